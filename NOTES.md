@@ -1,0 +1,41 @@
+# Notes
+
+A *gig* is one game, its *crew* are the people in its line, and the *ride* is the surfer's trip from
+the back wall to the stage.
+
+## Open questions
+- **What if there are only three friends?** Taken literally, the game would be a single lift. So a
+  venue has 6, 9 or 12 places, and if the crew is smaller, each player runs round to the front once
+  the surfer has passed them. A crew that fills the venue stands still, and a larger one stretches it.
+- **What happens after a drop?** The surfer stays put. The same three try the same weight again,
+  without the cards that they've just spent.
+- **Can a player run out of cards?** No. Each is dealt a card for every lift that they're under,
+  and two spares, since a third drop ends the game.
+- **How often may someone say that they're fresh or tired?** Once for each try at a lift. Otherwise
+  they could spell out a card by switching back and forth.
+- **What counts as wasted effort?** All the strength above the weight in a lift that held, and all
+  the strength in one that didn't. Cards that were never played are shown, but aren't waste.
+
+## Rules that always hold
+- A lift holds exactly when its three cards add up to at least its posted weight. Nothing left over
+  helps with the next one.
+- A lift that holds moves the surfer one place. One that doesn't costs one of three lives.
+- The game ends at the stage or at the third drop, and nothing is played or said after that.
+- Only the three under the surfer play, each one card from their own hand. It can't be taken back.
+- A spent card never returns, and nobody is ever asked to lift with an empty hand.
+- Until the game ends, nobody learns anything about another's card but whether the lift held. That
+  goes for the host too. Nobody sees another's hand until then either.
+- All that a player can say is "fresh" or "tired".
+- Nobody plays or speaks for another person, except a roadie who is covering for them.
+- Only the host orders the line, picks the venue and the surfer, and deals.
+- Once the cards are dealt, the line and the weights stay as they are, and there's no second deal.
+
+## Who may do what
+- **A visitor** can read the rules, sign up and sign in.
+- **Anyone who's signed in** can host a gig. With a gig's code they can see who hosts it and how
+  many are in line, and can join until the cards are dealt. They see nothing else of it.
+- **The crew** see the line, every weight, who has played, what's been said, how many cards each
+  holds, and whether each lift held. Each sees their own cards, and at the end, everyone's.
+- **The host** is one of the crew. Until the deal they can also add roadies, remove players, and
+  call the gig off.
+- Nobody is in charge of the site.
