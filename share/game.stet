@@ -16,3 +16,7 @@ pub const max_crew = 12
 // One step of the way to the stage: its posted weight, and the three who are under the surfer.
 pub data Lift { weight: Int, carriers: [Seat; 3] }
   where carriers[0] != carriers[1] and carriers[1] != carriers[2] and carriers[0] != carriers[2]
+
+pub fn Lift.has(self, seat: Int) -> Bool {
+  @carriers[0] == seat or @carriers[1] == seat or @carriers[2] == seat
+}

@@ -27,23 +27,87 @@ pub type Ride {
   // The surfer has moved once for each lift that held, and each drop has cost one life.
   claim @place == @attempts.count(attempt => attempt.held())
   claim @lives == 3 - (@attempts.size - @place)
+  // Only those under the surfer have a card down.
+  claim every seat, player in @players {
+    player.face_down is none or (@place < @route.size and @route[@place].has(seat))
+  }
+  // Everyone has a card for each lift that's ahead of them, and for each possible retry.
+  claim every seat in 0..@players.size {
+    @players[seat].card_count() >= lifts_for(seat, @route[@place..]) + @lives - 1
+  }
+
+spec fn Player.card_count(self) -> Int {
+  @hand.size + (if @face_down is none { 0 } else { 1 })
+}
+
+pub spec fn lifts_for(seat: Int, route: [Lift]) -> Int { route.count(lift => lift.has(seat)) }
 
 pub fn Ride.new(take route: List<Lift>, hands: [List<Strength>]) -> Ride {
+  proved require every seat in 0..hands.size { hands[seat].size >= lifts_for(seat, route) + 2 }
+
   Ride { route, players: hands.map(hand => Player { hand }) }
 }
 
 pub fn Ride.is_over(self) -> Bool {
-  claim result == (@lives == 0 or @place == @route.size)
+  spec held = @attempts.count(attempt => attempt.held())
+  claim result == (held == @route.size or @attempts.size - held == 3)
 
   @lives == 0 or @place == @route.size
 }
 
+// Whether the lift is waiting for this seat's card.
+pub fn Ride.awaits(self, seat: Seat) -> Bool {
+  // Nobody is ever asked to lift with an empty hand.
+  claim if result { not @players[seat].hand.is_empty() }
+
+  not @is_over() and @route[@place].has(seat) and @players[seat].face_down is none
+}
+
 // Puts a card face down. The third one settles the lift.
 pub fn Ride.play(edit self, seat: Seat, card: Strength) fails Refusal {
+  claim succeeds == (old @awaits(seat) and old @players[seat].hand.has(card))
+  claim if fails { identical(self, old self) }
+  claim @route == old @route and @players.size == old @players.size
+
+  // The card leaves its hand, and no hand gains one.
+  claim if succeeds {
+    is_permutation(@players[seat].hand + [card], old @players[seat].hand)
+  }
+
+  claim every other in 0..@players.size {
+    other == seat or @players[other].hand == (old @players)[other].hand
+  }
+
+  claim if succeeds { is_outcome(old self, seat, card, self) }
+
   if @is_over() { fail Refusal.game_over }
-  if not @route[@place].carriers.has(seat) { fail Refusal.not_carrying }
+  if not @route[@place].has(seat) { fail Refusal.not_carrying }
   @players[seat].put_down(card)
   if @attempt_if_ready() is some(attempt) { @settle(attempt) }
+}
+
+// What the brief says has to follow when `seat` plays `card`.
+spec fn is_outcome(before: Ride, seat: Seat, card: Strength, after: Ride) -> Bool {
+  lift = before.route[before.place]
+  [feet, hips, shoulders] = lift.carriers
+  if card_down(before, seat, card, feet) is some(a)
+      and card_down(before, seat, card, hips) is some(b)
+      and card_down(before, seat, card, shoulders) is some(c) {
+    is_enough = a + b + c >= lift.weight
+    after.place == before.place + (if is_enough { 1 } else { 0 })
+      and after.lives == before.lives - (if is_enough { 0 } else { 1 })
+      and every player in after.players { player.face_down is none }
+  } else {
+    after.place == before.place
+      and after.lives == before.lives
+      and every at in 0..after.players.size {
+        after.players[at].face_down == card_down(before, seat, card, at)
+      }
+  }
+}
+
+spec fn card_down(before: Ride, seat: Seat, card: Strength, at: Int) -> Strength? {
+  if at == seat { card } else { before.players[at].face_down }
 }
 
 fn Player.put_down(edit self, card: Strength) fails Refusal {
@@ -61,6 +125,8 @@ fn Ride.attempt_if_ready(self) -> Attempt? {
 }
 
 fn Ride.settle(edit self, take attempt: Attempt) {
+  proved require not @is_over()
+
   if attempt.held() { @place += 1 } else { @lives -= 1 }
   @attempts.push(attempt)
   @players = @players.map(player => Player { hand: player.hand })
@@ -68,6 +134,13 @@ fn Ride.settle(edit self, take attempt: Attempt) {
 
 // Anyone in the line may speak, but only once for each attempt.
 pub fn Ride.announce(edit self, seat: Seat, mood: Mood) fails Refusal {
+  require seat < @players.size
+  claim succeeds == (not old @is_over() and old @players[seat].mood is none)
+  claim identical(self, Ride { ..old self, players: @players })
+  claim every at, was in old @players {
+    @players[at].hand == was.hand and @players[at].face_down == was.face_down
+  }
+
   if @is_over() { fail Refusal.game_over }
   if @players[seat].mood is not none { fail Refusal.already_spoken }
   @players[seat].mood = mood
