@@ -1,5 +1,7 @@
 // The rules of the game. Only this module can change a Ride or read its cards, so its claims hold
 // whatever the rest of the server does.
+part sight
+
 import ../share/game { Lift, Mood, Seat, Strength, starting_lives }
 
 pub data Player { hand: List<Strength>, face_down: Strength? = none, mood: Mood? = none }
@@ -13,6 +15,10 @@ pub fn Attempt.held(self) -> Bool {
   claim result == (@cards[0] + @cards[1] + @cards[2] >= @lift.weight)
 
   @total() >= @lift.weight
+}
+
+pub fn Attempt.card_of(self, seat: Int) -> Strength? {
+  @cards[try @lift.carriers.find_where(carrier => carrier == seat)]
 }
 
 pub type Refusal = game_over | not_carrying | already_played | no_such_card | already_spoken

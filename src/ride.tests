@@ -69,3 +69,20 @@ test "anyone may speak, once for each attempt" {
   expect ride.attempts[0].moods == [none, some(:tired), none]
   ride.announce(1, :fresh)
 }
+
+test "a player sees their own cards, and only who else has played and whether it held" {
+  var ride = sample_ride()
+  lift_with(edit ride, [9, 4, 5])
+  ride.play(1, 9)
+  ride.play(3, 6)
+  sight = ride.sight(1)
+  expect sight.hand == [1, 4] and sight.face_down == 9
+  expect sight.outcomes.map(it => (it.held, it.own_card)) == [(true, some(4))]
+  expect sight.figures.map(it => it.has_played) == [false, true, false, true]
+  expect sight.figures.map(it => it.cards_left) == [2, 2, 3, 2]
+  expect ride.sight(3).outcomes[0].own_card is none
+  expect ride.revealed() is none
+
+  ride.play(2, 2)
+  expect ride.revealed()?.hands == [[1, 3], [1, 4], [4, 9], [1, 5]]
+}

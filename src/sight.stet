@@ -1,0 +1,95 @@
+// What a player may know of a ride. Cards leave this module only through `sight` and `revealed`.
+part of ride
+
+// What everyone can see of a player.
+pub data Figure { cards_left: Int, has_played: Bool, mood: Mood? }
+
+// What one player knows of a finished attempt. `own_card` is none if they weren't part of it.
+pub data Outcome { place: Size, lift: Lift, held: Bool, moods: [Mood?; 3], own_card: Strength? }
+
+pub data Sight {
+  seat: Seat,
+  hand: List<Strength>,
+  face_down: Strength?,
+  route: List<Lift>,
+  place: Size,
+  lives: Size,
+  figures: List<Figure>,  // by seat
+  outcomes: List<Outcome>,
+}
+
+pub fn Ride.sight(self, seat: Seat) -> Sight {
+  Sight {
+    seat,
+    hand: @players[seat].hand,
+    face_down: @players[seat].face_down,
+    route: @route,
+    place: @place,
+    lives: @lives,
+    figures: @players.map(player => player.figure()),
+    outcomes: @attempts.map(attempt => attempt.seen_by(seat)),
+  }
+}
+
+fn Player.figure(self) -> Figure {
+  Figure { cards_left: @hand.size, has_played: @face_down is not none, mood: @mood }
+}
+
+fn Attempt.seen_by(self, seat: Seat) -> Outcome {
+  Outcome { place: @place, lift: @lift, held: @held(), moods: @moods, own_card: @card_of(seat) }
+}
+
+// Every card that was played, and those that are left in each hand.
+pub data Reveal { attempts: List<Attempt>, hands: List<List<Strength>> }
+
+pub fn Ride.revealed(self) -> Reveal? {
+  claim (result is not none) == (@lives == 0 or @place == @route.size)
+
+  if not @is_over() { return none }
+  Reveal { attempts: @attempts, hands: @players.map(player => player.hand) }
+}
+
+// ## Why a sight keeps the secret
+// Take two rides that look the same to `viewer`, whatever the others hold or have played. These
+// show that they go on looking the same, move after move, unless a lift holds in one and not in the
+// other.
+
+pub fn a_card_stays_secret(
+  edit one: Ride,
+  edit other: Ride,
+  viewer: Seat,
+  seat: Seat,
+  one_card: Strength,
+  other_card: Strength,
+) -> Bool fails nothing {
+  claim result
+
+  if one.sight(viewer) != other.sight(viewer) { return true }
+  if seat == viewer and one_card != other_card { return true }
+  prove one.players.size == other.players.size
+  prove every at in 0..one.players.size { one.players[at].figure() == other.players[at].figure() }
+  one.play(seat, one_card) catch _ { return true }
+  other.play(seat, other_card) catch _ { return true }
+  if one.place != other.place { return true }
+  prove one.lives == other.lives
+  prove one.sight(viewer).hand == other.sight(viewer).hand
+  prove one.sight(viewer).face_down == other.sight(viewer).face_down
+  prove one.sight(viewer).figures == other.sight(viewer).figures
+  prove one.sight(viewer).outcomes == other.sight(viewer).outcomes
+  one.sight(viewer) == other.sight(viewer)
+}
+
+pub fn a_mood_tells_nothing_more(
+  edit one: Ride,
+  edit other: Ride,
+  viewer: Seat,
+  seat: Seat,
+  mood: Mood,
+) -> Bool fails nothing {
+  claim result
+
+  if one.sight(viewer) != other.sight(viewer) { return true }
+  one.announce(seat, mood) catch _ { return true }
+  other.announce(seat, mood) catch _ { return true }
+  one.sight(viewer) == other.sight(viewer)
+}
