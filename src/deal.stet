@@ -1,0 +1,51 @@
+// Dealing the cards and posting the weights. A deal works backward from a way to win: it draws
+// three cards for each lift, posts a weight that they can carry, and gives them to its carriers.
+// Nobody is told which card was meant for which lift.
+import ../share/game { CrewSize, Lift, Strength, Surfer, Venue, max_crew, seat_at }
+import ./ride { Ride }
+
+const max_lifts = max_crew - 2
+
+// Enough cards for the largest game. They're drawn before the change that deals them, which can't
+// use random numbers.
+pub data Draw { for_lifts: List<[Strength; 3]>, spares: List<[Strength; 2]> }
+  where for_lifts.size == max_lifts and spares.size == max_crew
+
+// `below(n)` gives a random number from 0 to n - 1. Spares are weak, so that a drop hurts.
+pub fn Draw.new(below: fn(Int) -> Int) -> Draw {
+  Draw {
+    for_lifts: List.filled_by(max_lifts, _ => [2 + below(8), 2 + below(8), 2 + below(8)]),
+    spares: List.filled_by(max_crew, _ => [1 + below(3), 2 + below(4)]),
+  }
+}
+
+pub fn Draw.deal(self, crew_size: CrewSize, venue: Venue, surfer: Surfer) -> Ride {
+  claim result.place == 0 and result.lives == 3
+
+  route = List.filled_by(venue.lift_count(crew_size), place => Lift {
+    weight: max(4, @for_lifts[place].sum() - surfer.slack),
+    carriers: [
+      seat_at(place, crew_size),
+      seat_at(place + 1, crew_size),
+      seat_at(place + 2, crew_size),
+    ],
+  })
+
+  hands = List.filled_by(crew_size, seat => @hand_for(seat, route))
+  Ride(route, hands)
+}
+
+// A hand is sorted, so that its order doesn't give the plan away.
+fn Draw.hand_for(self, seat: Int, route: [Lift]) -> List<Strength> {
+  claim result.size == ride.lifts_for(seat, route) + 2
+
+  var hand = List<Strength>()
+  hand.extend(@spares[seat])
+  for place, lift in route {
+    if lift.carriers.find_where(carrier => carrier == seat) is some(at) {
+      hand.push(@for_lifts[place][at])
+    }
+  }
+
+  hand.sorted()
+}
