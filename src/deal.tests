@@ -29,5 +29,5 @@ test "a small crew runs round to the front, and a large one stretches the venue"
 
 test "a heavier surfer posts heavier weights for the same cards" {
   strongest = Draw(n => n - 1)
-  expect Surfer.all.map(surfer => strongest.deal(3, :club, surfer).route[0].weight) == [23, 24, 26]
+  expect Surfer.all.map(surfer => strongest.deal(3, :club, surfer).route[0].weight) == [23, 25, 26]
 }

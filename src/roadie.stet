@@ -1,0 +1,50 @@
+// How a roadie plays. It decides from a Sight, so it knows no more than a person in its seat would.
+//
+// A margin is how far a card is above an even share of the weight, in thirds of a point. The
+// margins in this file are those that won the most simulated games.
+import ../share/game { Mood, Strength }
+import ./ride { Sight }
+
+fn margin(sight: Sight, strength: Strength) -> Int {
+  3 * strength - sight.route[sight.place].weight
+}
+
+// A roadie keeps quiet unless the card that it can spare is well off an even share.
+pub fn mood(sight: Sight) -> Mood? {
+  own = margin(sight, try card_to_spare(sight))
+  if own >= 5 { :fresh } else if own <= -3 { :tired } else { none }
+}
+
+// It plays the card that it can spare, unless what the other two have said makes that look like too
+// little or far too much.
+pub fn card(sight: Sight) -> Strength? {
+  claim if result is some(chosen) { sight.hand.has(chosen) }
+
+  spare = try card_to_spare(sight)
+  expected = margin(sight, spare) + margin_of_others(sight)
+  if expected < -3 { return weakest_reaching(sight, -3) else sight.hand.max() }
+  if expected >= 9 { return weakest_reaching(sight, 9) }
+  spare
+}
+
+fn weakest_reaching(sight: Sight, wanted: Int) -> Strength? {
+  sight.hand.filter(strength => margin(sight, strength) + margin_of_others(sight) >= wanted).min()
+}
+
+fn margin_of_others(sight: Sight) -> Int {
+  others = sight.route[sight.place].carriers.filter(seat => seat != sight.seat)
+  others.sum(seat => likely_margin(sight.figures[seat].mood))
+}
+
+table likely_margin(said: Mood?) -> Int {
+  some(:fresh) => 6
+  none         => 2
+  some(:tired) => -7
+}
+
+// Matches its strongest cards to its heaviest lifts, and returns the one that falls to this lift.
+fn card_to_spare(sight: Sight) -> Strength? {
+  weight = sight.route[sight.place].weight
+  heavier = sight.route[sight.place..].count(lift => lift.has(sight.seat) and lift.weight > weight)
+  sight.hand.sorted().reversed().get(heavier)
+}
