@@ -8,7 +8,11 @@ with scenarios
 // This fails if a player can see or change what's another's. It finds each export by itself.
 test "each route keeps users apart" {
   set_time_limit(5m)
-  access_test.run(play, set_up_users, [:shared("/_calls/account/sign_up")])
+  access_test.run(play, set_up_users, [
+    :shared("/_calls/account/sign_up"),
+    // A gig's code is an invitation, which works for whoever has it.
+    :shared_input("/_calls/gigs/open /_calls/lobby/join", "code"),
+  ])
 }
 
 // This is called for each of two users, on one server.

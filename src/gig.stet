@@ -1,3 +1,82 @@
-// A gig is one game: who hosts it, and who stands in its line.
+// A gig is one game: who hosts it, and who stands in its line. Its crew may know all of this. The
+// cards are in its Ride.
+import calls
+import ../share/game { Seat, Surfer, Venue, max_crew }
 
-pub data Gig { host_id: Text, created: Moment }
+// A roadie plays for a person who is away.
+pub type Presence = here | away | roadie
+
+// A person's id is their account's.
+pub data Fan { id: Text, name: Text, presence: Presence = :here }
+
+pub data Gig {
+  host_id: Text,
+  created: Moment,
+  line: List<Fan>,  // by seat
+  venue: Venue = :club,
+  surfer: Surfer = :pixie,
+  barred_ids: List<Text> = [],  // The people whom the host has removed.
+  is_dealt: Bool = false,
+} where line.size <= max_crew
+
+pub fn Gig.new(take host: Fan, now: Moment) -> Gig {
+  Gig { host_id: host.id, created: now, line: [host] }
+}
+
+pub fn Gig.seat_of(self, id: Str) -> Seat? {
+  claim if result is some(seat) {
+    @line[seat].id == id
+  } else {
+    every fan in @line { fan.id != id }
+  }
+
+  try @line.find_where(fan => fan.id == id)
+}
+
+pub fn Gig.host_name(self) -> Text {
+  @line[@seat_of(@host_id) else panic("a host can't leave the line")].name
+}
+
+// Returns why someone can't get in line, or none if they can.
+pub fn Gig.why_closed_to(self, id: Str) -> Text? {
+  if @barred_ids.has(id) { return "The host has taken you out of this line." }
+  if @is_dealt {
+    return "The cards have been dealt, so it's too late to join."
+  }
+
+  if @line.size == max_crew { return "The line is full." }
+  none
+}
+
+pub fn Gig.admit(edit self, take fan: Fan) {
+  if @seat_of(fan.id) is not none { return }
+  if @why_closed_to(fan.id) is some(reason) { fail calls.invalid(reason) }
+  @line.push(fan)
+}
+
+const roadie_names: List<Text> = [
+  "Amp", "Fuzz", "Gaffer", "Reverb", "Snare", "Tweeter", "Wah", "Capo", "Jack", "Treble", "Riff",
+]
+
+pub fn Gig.add_roadie(edit self) {
+  name = roadie_names.first_where(it => @seat_of("roadie-{it}") is none)
+    else fail calls.invalid("The line is full.")
+  @admit(Fan { id: "roadie-{name}", name, presence: :roadie })
+}
+
+pub fn Gig.remove(edit self, id: Str) {
+  if id == @host_id {
+    fail calls.invalid("The host can't leave, but can call the gig off.")
+  }
+
+  @line.retain(fan => fan.id != id)
+}
+
+// Puts someone just behind `before_id`, or at the stage end if that's none.
+pub fn Gig.move(edit self, id: Str, before_id: Str?) {
+  if before_id == id { return }
+  gone = calls.invalid("Someone has just left the line. Take another look.")
+  fan = @line.remove(@seat_of(id) else fail gone)
+  to = if before_id is some(next) { @seat_of(next) else fail gone } else { @line.size }
+  @line.insert(to, fan)
+}

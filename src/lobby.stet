@@ -1,7 +1,9 @@
 // What happens at a gig before the cards are dealt.
 import calls
 import server/backend { After, Tx, User }
-import ./gig { Gig }
+import ../share/game { Surfer, Venue }
+import ./access
+import ./gig { Fan, Gig }
 import ./state { State }
 
 // A code gets read aloud, so it has nothing that looks like something else. With no vowels, it
@@ -26,7 +28,59 @@ data NewGig { code: Text }
 NewGig is backend.Change {
   fn save(self, user: User, edit db: State, edit tx: Tx) -> Text {
     if db.gigs.has(@code) { fail calls.invalid("That didn't work. Please try again.") }
-    db.gigs.insert(@code, Gig { host_id: user.id, created: tx.now })
+    db.gigs.insert(@code, Gig(as_fan(db, user), tx.now))
     @code
   }
+}
+
+fn as_fan(db: State, user: User) -> Fan { Fan { id: user.id, name: db.name_of(user.id) } }
+
+export mutation join(user: User, edit db: State, code: Text) {
+  var gig = access.invited_gig(db, code)
+  gig.admit(as_fan(db, user))
+  db.gigs.put(code, gig)
+}
+
+export mutation leave(user: User, edit db: State, code: Text) {
+  var gig = access.undealt_gig(db, user, code)
+  gig.remove(user.id)
+  db.gigs.put(code, gig)
+}
+
+// ## For the host
+
+fn set_up(edit db: State, user: User, code: Str, change: fn(edit Gig) fails calls.CallError) {
+  var gig = access.gig_to_set_up(db, user, code)
+  change(edit gig)
+  db.gigs.put(code, gig)
+}
+
+export mutation choose_venue(user: User, edit db: State, code: Text, venue: Venue) {
+  set_up(edit db, user, code, it => { it.venue = venue })
+}
+
+export mutation choose_surfer(user: User, edit db: State, code: Text, surfer: Surfer) {
+  set_up(edit db, user, code, it => { it.surfer = surfer })
+}
+
+export mutation add_roadie(user: User, edit db: State, code: Text) {
+  set_up(edit db, user, code, it => it.add_roadie())
+}
+
+export mutation move(user: User, edit db: State, code: Text, fan_id: Text, before_id: Text?) {
+  set_up(edit db, user, code, it => it.move(fan_id, before_id))
+}
+
+// A person who is removed still has the code, so they're barred too.
+export mutation remove(user: User, edit db: State, code: Text, fan_id: Text) {
+  set_up(edit db, user, code, it => {
+    seat = it.seat_of(fan_id) else return
+    if it.line[seat].presence != :roadie { it.barred_ids.push(fan_id) }
+    it.remove(fan_id)
+  })
+}
+
+export mutation call_off(user: User, edit db: State, code: Text) {
+  _ = access.gig_to_set_up(db, user, code)
+  db.gigs.remove(code)
 }

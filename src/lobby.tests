@@ -1,5 +1,8 @@
+import tasks
 import server/scenarios { anonymous }
 import ./account { joined }
+import ./gigs { Invitation }
+import ./helpers { lined_up, refusal }
 import ./main { play }
 
 with scenarios
@@ -10,5 +13,73 @@ test "anyone who's signed in can host a gig, and each has its own code" {
     code = ann.send(Server.lobby.host())
     expect code.size == 6 and ann.send(Server.lobby.host()) != code
     expect anonymous().send(Server.lobby.host()) fails e and e.kind is :signed_out
+  })
+}
+
+test "friends join once each, and the host puts them in order" {
+  play(() => {
+    crew = lined_up(["Ann", "Bo", "Cy"])
+    (ann, code) = (crew.players[0], crew.code)
+    crew.players[1].send(Server.lobby.join(code))
+    ann.send(Server.lobby.add_roadie(code))
+    expect crew.names() == ["Ann", "Bo", "Cy", "Amp"]
+
+    ids = crew.bill().line.map(member => member.id)
+    ann.send(Server.lobby.move(code, ids[0], ids[2]))
+    expect crew.names() == ["Bo", "Ann", "Cy", "Amp"]
+    ann.send(Server.lobby.move(code, ids[1], none))
+    expect crew.names() == ["Ann", "Cy", "Amp", "Bo"]
+
+    crew.players[2].send(Server.lobby.leave(code))
+    expect refusal(ann, Server.lobby.move(code, ids[1], ids[2]))
+      == "Someone has just left the line. Take another look."
+    expect crew.names() == ["Ann", "Amp", "Bo"]
+  })
+}
+
+test "only the host sets a gig up, and the host can't leave it" {
+  play(() => {
+    (crew, stranger) = (lined_up(["Ann", "Bo", "Cy"]), joined("Mal"))
+    (code, cy_id) = (crew.code, crew.bill().line[2].id)
+    for call in [
+      Server.lobby.choose_venue(code, :arena),
+      Server.lobby.choose_surfer(code, :dex),
+      Server.lobby.add_roadie(code),
+      Server.lobby.move(code, cy_id, none),
+      Server.lobby.remove(code, cy_id),
+      Server.lobby.call_off(code),
+    ] {
+      expect refusal(crew.players[1], call) == "Only the host can do that."
+      expect refusal(stranger, call) == "You aren't in this gig's line."
+    }
+
+    expect refusal(crew.players[0], Server.lobby.leave(code))
+      == "The host can't leave, but can call the gig off."
+  })
+}
+
+test "someone who was removed sees only an invitation, and can't come back" {
+  play(() => {
+    crew = lined_up(["Ann", "Bo"])
+    crew.players[0].send(Server.lobby.remove(crew.code, crew.bill().line[1].id))
+    told = "The host has taken you out of this line."
+    expect refusal(crew.players[1], Server.lobby.join(crew.code)) == told
+    expect crew.players[1].send(Server.gigs.open(crew.code))
+      == :invitation(Invitation { host: "Ann", crew_size: 1, refusal: told })
+  })
+}
+
+test "four people race for the last two places, and two get in" {
+  play(() => {
+    crew = lined_up(["Ann"])
+    for _ in 0..9 { crew.players[0].send(Server.lobby.add_roadie(crew.code)) }
+    friends = ["Bo", "Cy", "Di", "Ed"].map(name => joined(name))
+    simulate(only: [], () => {
+      told = tasks.map_index(4, at => refusal(friends[at], Server.lobby.join(crew.code)))
+      expect told.count(it => it == "The line is full.") == 2
+    })
+
+    expect crew.names().size == 12
+    expect refusal(crew.players[0], Server.lobby.add_roadie(crew.code)) == "The line is full."
   })
 }

@@ -2,6 +2,7 @@
 import server/backend
 import server/http
 import ./account
+import ./gigs
 import ./lobby
 import ./state { database }
 
@@ -10,6 +11,7 @@ pub fn config() -> http.Config { http.Config {} }
 // A file's add_routes serves its queries and mutations.
 pub fn add(edit router: backend.Router) {
   account.add_routes(edit router)
+  gigs.add_routes(edit router)
   lobby.add_routes(edit router)
   backend.add_sign_out(edit router, database)
 }

@@ -15,7 +15,7 @@ test "nobody sets someone else's name" {
 }
 
 test "nobody makes someone else a host" {
-  anns = Gig { host_id: "ann", created: Moment.epoch() }
+  anns = Gig { host_id: "ann", created: Moment.epoch(), line: [] }
   expect is_allowed("ann", db => db.gigs.put("NEW", anns))
   expect not is_allowed("bo", db => db.gigs.put("NEW", anns))
 }

@@ -1,0 +1,44 @@
+// What the page shows of a gig.
+import server/backend { User }
+import ../share/game { Seat, Surfer, Venue }
+import ./access
+import ./gig { Gig }
+import ./state { State }
+
+pub type Presence = gig.Presence
+
+pub data Member { key id: Text, name: Text, presence: Presence, is_host: Bool, is_you: Bool }
+
+// What a gig's crew know of it from start to finish.
+pub data Bill { code: Text, host: Text, venue: Venue, surfer: Surfer, line: List<Member> }
+
+// All that someone outside the line is told. `refusal` says why they can't join.
+pub data Invitation { host: Text, crew_size: Int, refusal: Text? }
+
+pub type GigPage = invitation(Invitation) | lobby(Bill)
+
+export query open(user: User, db: State, code: Text) -> GigPage {
+  gig = access.invited_gig(db, code)
+  seat = gig.seat_of(user.id) else return :invitation(invitation_to(gig, user))
+  :lobby(bill_for(code, gig, seat))
+}
+
+fn invitation_to(gig: Gig, user: User) -> Invitation {
+  Invitation {
+    host: gig.host_name(),
+    crew_size: gig.line.size,
+    refusal: gig.why_closed_to(user.id),
+  }
+}
+
+fn bill_for(code: Str, gig: Gig, seat: Seat) -> Bill {
+  line = gig.line.map(fan => Member {
+    id: fan.id,
+    name: fan.name,
+    presence: fan.presence,
+    is_host: fan.id == gig.host_id,
+    is_you: fan.id == gig.line[seat].id,
+  })
+
+  Bill { code, host: gig.host_name(), venue: gig.venue, surfer: gig.surfer, line }
+}
