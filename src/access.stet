@@ -2,8 +2,10 @@
 // test the user themselves.
 import calls
 import server/backend { User }
+import server/private_rows { Private }
 import ../share/game { Seat }
 import ./gig { Gig }
+import ./ride { Move, Refusal, Reveal, Ride, Sight }
 import ./state { State }
 
 // A code is an invitation, so whoever has it may find the gig, in order to join.
@@ -29,4 +31,53 @@ pub fn gig_to_set_up(db: State, user: User, code: Str) -> Gig {
   gig = undealt_gig(db, user, code)
   if gig.host_id != user.id { fail calls.forbidden("Only the host can do that.") }
   gig
+}
+
+// ## Cards
+// A whole Ride never leaves this file, except wrapped up again to be saved.
+
+fn open_ride(db: State, code: Str) -> Ride {
+  stored = db.rides.get(code) else fail calls.invalid("The cards haven't been dealt yet.")
+  stored.read(private_rows.read_as(code)) else panic("a ride is saved under its owner")
+}
+
+pub fn sight(db: State, user: User, code: Str) -> Sight {
+  claim if succeeds {
+    db.gigs.row(code) is some(saved) and saved.line[result.seat].id == user.id
+  }
+
+  (_, seat) = own_gig(db, user, code)
+  open_ride(db, code).sight(seat)
+}
+
+// Returns none until the game has ended.
+pub fn revealed(db: State, user: User, code: Str) -> Reveal? {
+  _ = own_gig(db, user, code)
+  open_ride(db, code).revealed()
+}
+
+// `attempts_seen` is how many finished attempts the user's screen showed. Without it, a card that
+// arrives late could be spent on a lift that they hadn't seen.
+pub fn ride_after(
+  db: State,
+  user: User,
+  code: Str,
+  attempts_seen: Int,
+  move: Move,
+) -> Private<Ride> {
+  (_, seat) = own_gig(db, user, code)
+  ride = open_ride(db, code)
+  if attempts_seen != ride.attempt_count() {
+    fail calls.invalid("That lift is already over. Take another look.")
+  }
+
+  Private(code, ride.after(seat, move) catch refusal { fail calls.invalid(explain(refusal)) })
+}
+
+table explain(refusal: Refusal) -> Str {
+  :game_over      => "The game is over."
+  :not_carrying   => "You aren't under the surfer right now."
+  :already_played => "You've already played a card for this lift."
+  :no_such_card   => "That card isn't in your hand."
+  :already_spoken => "You can only speak once for each lift."
 }

@@ -19,6 +19,17 @@ pub fn Draw.new(below: fn(Int) -> Int) -> Draw {
   }
 }
 
+// Where a deal's cards come from. It's a port so that tests can stack the deck.
+pub port Deck {
+  draw() -> Draw
+}
+
+pub locked data ShuffledDeck {}
+
+pub ShuffledDeck is Deck {
+  fn draw(self) -> Draw { Draw(n => Random.below(n)) }
+}
+
 pub fn Draw.deal(self, crew_size: CrewSize, venue: Venue, surfer: Surfer) -> Ride {
   claim result.place == 0 and result.lives == 3
 

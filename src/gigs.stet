@@ -3,6 +3,7 @@ import server/backend { User }
 import ../share/game { Seat, Surfer, Venue }
 import ./access
 import ./gig { Gig }
+import ./ride { Sight }
 import ./state { State }
 
 pub type Presence = gig.Presence
@@ -15,12 +16,14 @@ pub data Bill { code: Text, host: Text, venue: Venue, surfer: Surfer, line: List
 // All that someone outside the line is told. `refusal` says why they can't join.
 pub data Invitation { host: Text, crew_size: Int, refusal: Text? }
 
-pub type GigPage = invitation(Invitation) | lobby(Bill)
+pub type GigPage = invitation(Invitation) | lobby(Bill) | riding(Bill, Sight)
 
 export query open(user: User, db: State, code: Text) -> GigPage {
   gig = access.invited_gig(db, code)
   seat = gig.seat_of(user.id) else return :invitation(invitation_to(gig, user))
-  :lobby(bill_for(code, gig, seat))
+  bill = bill_for(code, gig, seat)
+  if not gig.is_dealt { return :lobby(bill) }
+  :riding(bill, access.sight(db, user, code))
 }
 
 fn invitation_to(gig: Gig, user: User) -> Invitation {

@@ -1,9 +1,12 @@
 // What the scenes share.
 import calls { ExportCall }
 import server/scenarios { TestClient }
+import ../share/game { Strength }
 import ./account { joined }
 import ./gigs { Bill }
 import ./lobby
+import ./playing
+import ./ride { Sight }
 
 // A gig, and a client for each person in it, by seat. The first is the host.
 pub data Crew { code: Text, players: List<TestClient> }
@@ -26,4 +29,30 @@ pub fn Crew.names(self) -> List<Text> { @bill().line.map(member => member.name) 
 pub fn refusal<T: Owned>(client: TestClient, call: ExportCall<T>) -> Text? {
   _ = client.send(call) catch error { return error.message }
   none
+}
+
+// With a StackedDeck, this is the game that's set out in stacked_deck.tests.
+pub fn four_friends() -> Crew {
+  crew = lined_up(["Ann", "Bo", "Cy", "Di"])
+  crew.players[0].send(Server.lobby.choose_venue(crew.code, :basement))
+  crew.deal()
+  crew
+}
+
+pub fn Crew.deal(self) { @players[0].send(Server.playing.deal(@code)) }
+
+pub fn Crew.sight(self, seat: Int) -> Sight {
+  :riding(_, sight) = @players[seat].send(Server.gigs.open(@code)) else panic("it isn't under way")
+  sight
+}
+
+// The call that plays a card on the lift that's being tried.
+pub fn Crew.playing(self, card: Strength) -> ExportCall<()> {
+  Server.playing.play_card(@code, @sight(0).outcomes.size, card)
+}
+
+// Has the three under the surfer play these cards.
+pub fn Crew.lift(self, cards: [Strength; 3]) {
+  sight = @sight(0)
+  for at, seat in sight.route[sight.place].carriers { @players[seat].send(@playing(cards[at])) }
 }

@@ -10,11 +10,21 @@ import server/compression
 import server/config
 import server/earlier_pages
 import server/http
+import server/private_rows
 import server/saved_state
+import ./access
+import ./deal { Deck, ShuffledDeck }
 import ./routes
 import ./state { database }
 
+// A saved ride can only be opened by a function that's private to access.stet.
+claim never uses private_rows.read_as except [access.open_ride]
+
 fn main() {
+  with Deck = ShuffledDeck {} { serve() }
+}
+
+pub fn serve() {
   system.private_file_modes()  // so that this machine's other users can't read what it saves
   host = settings.host("HOST") else "127.0.0.1"
   port = settings.port("PORT") else 8080

@@ -2,6 +2,7 @@
 // whatever the rest of the server does.
 part sight
 
+import server/store
 import ../share/game { Lift, Mood, Seat, Strength, starting_lives }
 
 pub data Player { hand: List<Strength>, face_down: Strength? = none, mood: Mood? = none }
@@ -41,6 +42,8 @@ pub type Ride {
   claim every seat in 0..@players.size {
     @players[seat].card_count() >= lifts_for(seat, @route[@place..]) + @lives - 1
   }
+
+pub Ride is store.Row
 
 spec fn Player.card_count(self) -> Int {
   @hand.size + (if @face_down is none { 0 } else { 1 })
@@ -151,3 +154,17 @@ pub fn Ride.announce(edit self, seat: Seat, mood: Mood) fails Refusal {
   if @players[seat].mood is not none { fail Refusal.already_spoken }
   @players[seat].mood = mood
 }
+
+pub type Move = play(Strength) | announce(Mood)
+
+pub fn Ride.after(self, seat: Seat, move: Move) -> Ride fails Refusal {
+  var next = copy self
+  match move {
+    :play(card) => next.play(seat, card)
+    :announce(mood) => next.announce(seat, mood)
+  }
+
+  next
+}
+
+pub fn Ride.attempt_count(self) -> Int { @attempts.size }

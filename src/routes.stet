@@ -4,6 +4,7 @@ import server/http
 import ./account
 import ./gigs
 import ./lobby
+import ./playing
 import ./state { database }
 
 pub fn config() -> http.Config { http.Config {} }
@@ -13,6 +14,7 @@ pub fn add(edit router: backend.Router) {
   account.add_routes(edit router)
   gigs.add_routes(edit router)
   lobby.add_routes(edit router)
+  playing.add_routes(edit router)
   backend.add_sign_out(edit router, database)
 }
 

@@ -1,0 +1,27 @@
+// A server that always deals the same cards, so that scenes can compare what they see
+// with figures that were worked out by hand. For four players in the basement, with Pixie:
+//
+//   Ann holds 1 2 2 5 8      Ann, Bo and Cy lift 14
+//   Bo  holds 1 2 3 6 9      Bo, Cy and Di lift 17
+//   Cy  holds 1 2 3 7 8      Cy, Di and Ann lift 8
+//   Di  holds 1 2 4 7 9      Di, Ann and Bo lift 16
+import server/scenarios
+import ../share/game { Strength }
+import ./deal { Deck, Draw }
+import ./main { serve }
+
+const cards: List<[Strength; 3]> = [[5, 6, 7], [9, 8, 4], [3, 7, 2], [9, 8, 3], [4, 5, 6]]
+
+locked data StackedDeck {}
+
+StackedDeck is Deck {
+  fn draw(self) -> Draw {
+    Draw { for_lifts: cards + cards, spares: List.filled(12, [1, 2]) }
+  }
+}
+
+fn main() {
+  with Deck = StackedDeck {} { serve() }
+}
+
+pub fn play(scene: fn()) { scenarios.run(main, scene) }
