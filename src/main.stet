@@ -17,8 +17,8 @@ import ./deal { Deck, ShuffledDeck }
 import ./routes
 import ./state { database }
 
-// A saved ride can only be opened by a function that's private to access.stet.
-claim never uses private_rows.read_as except [access.open_ride]
+// A saved ride can only be opened by the rules, and by a function that's private to access.stet.
+claim never uses private_rows.read_as except [state.State.rules, access.open_ride]
 
 fn main() {
   with Deck = ShuffledDeck {} { serve() }

@@ -39,17 +39,18 @@ pub type Ride {
     player.face_down is none or (@place < @route.size and @route[@place].has(seat))
   }
   // Everyone has a card for each lift that's ahead of them, and for each possible retry.
+  // allow(slow-guard): a ride has at most twelve players and ten lifts.
   claim every seat in 0..@players.size {
     @players[seat].card_count() >= lifts_for(seat, @route[@place..]) + @lives - 1
   }
 
 pub Ride is store.Row
 
-spec fn Player.card_count(self) -> Int {
+fn Player.card_count(self) -> Int {
   @hand.size + (if @face_down is none { 0 } else { 1 })
 }
 
-pub spec fn lifts_for(seat: Int, route: [Lift]) -> Int { route.count(lift => lift.has(seat)) }
+pub fn lifts_for(seat: Int, route: [Lift]) -> Int { route.count(lift => lift.has(seat)) }
 
 pub fn Ride.new(take route: List<Lift>, hands: [List<Strength>]) -> Ride {
   proved require every seat in 0..hands.size { hands[seat].size >= lifts_for(seat, route) + 2 }
@@ -165,6 +166,13 @@ pub fn Ride.after(self, seat: Seat, move: Move) -> Ride fails Refusal {
   }
 
   next
+}
+
+// Whether one legal move by `seat` turns this ride into `next`.
+pub fn Ride.leads_to(self, next: Ride, seat: Seat) -> Bool {
+  cards = @players[seat].hand.map(card => Move.play(card))
+  moods = Mood.all.map(mood => Move.announce(mood))
+  (cards + moods).any(move => (@after(seat, move) == next) catch _ { false })
 }
 
 pub fn Ride.attempt_count(self) -> Int { @attempts.size }

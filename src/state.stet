@@ -5,6 +5,7 @@ import server/saved_state
 import server/store
 import ./gig { Gig }
 import ./ride { Ride }
+import ./rules
 
 pub type Nickname = Text
   where not it.is_blank() and it.char_count() <= 16, "Enter a nickname of up to 16 characters."
@@ -32,13 +33,36 @@ pub const store_options: saved_state.Options = saved_state.Options {
 pub State is saved_state.Stored {
   keeps_members = true
 
+  // If a change breaks one of these, nothing is saved. Those with `keeps_rule` are also proved for
+  // every mutation.
   fn rules(before: State, after: State, edit tx: saved_state.Tx) {
-    State { names, gigs, rides: _ } = after
+    State { names, gigs, rides } = after
 
     only_own_name = names.all_changes(before.names, (id, _, _) => id == tx.user_id)
     tx.guard_rule("nobody sets someone else's name", only_own_name)
 
-    hosts_own = gigs.all_new_values(before.gigs, gig => gig.host_id, id => id == tx.user_id)
-    tx.guard_rule("nobody makes someone else a host", hosts_own)
+    host_decides =
+      gigs.all_changes(before.gigs, (_, was, now) => rules.host_decides(was, now, tx.user_id))
+    kept_host_decides = tx.keeps_rule("only the host sets a gig up, and deals", host_decides)
+    proved require kept_host_decides
+
+    own_place = gigs.all_changes(
+      before.gigs,
+      (_, was, now) => rules.leaves_others_in_line(was, now, tx.user_id),
+    )
+    tx.guard_rule("only the host moves anyone else in the line", own_place)
+
+    deal_is_final = gigs.all_changes(before.gigs, (_, was, now) => rules.deal_is_final(was, now))
+    kept_deal_is_final = tx.keeps_rule("a gig stays as it was dealt", deal_is_final)
+    proved require kept_deal_is_final
+
+    fair_play = rides.all_changes(before.rides, (code, stored, new_stored) => {
+      (gig, reader) = (gigs.get(code) else return false, private_rows.read_as(code))
+      ride = (new_stored else return false).read(reader) else return false
+      was = stored else return rules.is_first_deal(before.gigs.get(code), gig, ride)
+      was.read(reader) is some(old_ride) and rules.is_own_move(gig, old_ride, ride, tx.user_id)
+    })
+
+    tx.guard_rule("a ride is dealt once, and then changes only by a player's own move", fair_play)
   }
 }

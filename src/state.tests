@@ -1,12 +1,40 @@
 // These tests break each rule on purpose. The mutations never do, so nothing else would notice if
 // one were weakened.
+import ../share/game { Seat }
+import ./gig { Fan }
+import ./ride { Move, sample_ride }
 
+fn anns_gig() -> Gig {
+  var gig = Gig(Fan { id: "ann", name: "Ann" }, Moment.epoch())
+  for id in ["bo", "cy", "di"] { gig.admit(Fan { id, name: id }) }
+  gig
+}
+
+// Ann has played a 9.
+fn ride_so_far() -> Ride { sample_ride().after(0, :play(9)) }
+
+// The edit starts from two of Ann's gigs. One is in its LOBBY, and the other has been DEALT.
 fn is_allowed(user_id: Str, make_edit: fn(edit State)) -> Bool {
-  before = State {}
+  var before = State {}
+  before.gigs.insert("LOBBY", anns_gig())
+  before.gigs.insert("DEALT", Gig { ..anns_gig(), is_dealt: true })
+  before.rides.insert("DEALT", Private("DEALT", ride_so_far()))
   var after = copy before, tx = saved_state.fake_tx(user_id, Moment.epoch())
   make_edit(edit after)
   saved_state.run_rules(before, after, edit tx)
   tx.broken_rule is none
+}
+
+fn may_edit(user_id: Str, code: Str, change: fn(edit Gig)) -> Bool {
+  is_allowed(user_id, db => { _ = db.gigs.update(code, gig => change(edit gig)) })
+}
+
+fn may_save(user_id: Str, code: Str, ride: Ride) -> Bool {
+  is_allowed(user_id, db => db.rides.put(code, Private(code, ride)))
+}
+
+fn may_move(user_id: Str, seat: Seat, move: Move) -> Bool {
+  may_save(user_id, "DEALT", ride_so_far().after(seat, move))
 }
 
 test "nobody sets someone else's name" {
@@ -14,8 +42,37 @@ test "nobody sets someone else's name" {
   expect not is_allowed("bo", db => db.names.put("ann", "Ann"))
 }
 
-test "nobody makes someone else a host" {
-  anns = Gig { host_id: "ann", created: Moment.epoch(), line: [] }
-  expect is_allowed("ann", db => db.gigs.put("NEW", anns))
-  expect not is_allowed("bo", db => db.gigs.put("NEW", anns))
+test "only the host sets a gig up, and deals" {
+  (user_id, is_host) = each(("ann", true), ("bo", false))
+  new_gig = anns_gig()
+  expect is_allowed(user_id, db => db.gigs.put("NEW", new_gig)) == is_host
+  expect is_allowed(user_id, db => db.gigs.remove("LOBBY")) == is_host
+  expect may_edit(user_id, "LOBBY", gig => { gig.venue = :arena }) == is_host
+  expect may_edit(user_id, "LOBBY", gig => { gig.is_dealt = true }) == is_host
+  expect not may_edit(user_id, "LOBBY", gig => { gig.host_id = "bo" })
+}
+
+test "only the host moves anyone else in the line" {
+  expect may_edit("ann", "LOBBY", gig => gig.line.swap(2, 3))
+  expect not may_edit("bo", "LOBBY", gig => gig.line.swap(2, 3))
+  expect may_edit("di", "LOBBY", gig => gig.line.truncate(3))
+  expect not may_edit("bo", "LOBBY", gig => gig.line.truncate(3))
+}
+
+test "a gig stays as it was dealt" {
+  expect not may_edit("ann", "DEALT", gig => gig.line.swap(2, 3))
+  expect not may_edit("ann", "DEALT", gig => { gig.surfer = :dex })
+  expect not may_edit("ann", "DEALT", gig => { gig.is_dealt = false })
+  expect not is_allowed("ann", db => db.gigs.remove("DEALT"))
+}
+
+test "nobody plays or speaks for another person" {
+  move = each(Move.play(4), Move.announce(:tired))
+  expect may_move("bo", 1, move)
+  expect not may_move(each("ann", "mal", ""), 1, move)
+}
+
+test "a card isn't taken back, and there's no second deal" {
+  expect not may_save("ann", each("DEALT", "LOBBY"), sample_ride())
+  expect not is_allowed("ann", db => db.rides.remove("DEALT"))
 }

@@ -1,0 +1,39 @@
+// The tests behind `State.rules`. Each compares a row as it `was` with how it is `now`, where none
+// means that it doesn't exist.
+import ./gig { Gig }
+import ./ride { Ride }
+
+pub fn host_decides(was: Gig?, now: Gig?, user_id: Str) -> Bool {
+  before = was else return now?.host_id == user_id
+  after = now else return before.host_id == user_id
+  after.host_id == before.host_id and (before.host_id == user_id or has_same_setup(before, after))
+}
+
+pub fn leaves_others_in_line(was: Gig?, now: Gig?, user_id: Str) -> Bool {
+  (some(before), some(after)) = (was, now) else return true
+  before.host_id == user_id
+    or ids(before).filter(id => id != user_id) == ids(after).filter(id => id != user_id)
+}
+
+pub fn deal_is_final(was: Gig?, now: Gig?) -> Bool {
+  before = was else return true
+  if not before.is_dealt { return true }
+  now is some(after) and has_same_setup(before, after) and ids(before) == ids(after)
+}
+
+pub fn is_first_deal(was: Gig?, gig: Gig, ride: Ride) -> Bool {
+  was?.is_dealt == false and gig.is_dealt and ride.attempt_count() == 0
+}
+
+pub fn is_own_move(gig: Gig, was: Ride, now: Ride, user_id: Str) -> Bool {
+  gig.seat_of(user_id) is some(seat) and was.leads_to(now, seat)
+}
+
+fn has_same_setup(a: Gig, b: Gig) -> Bool {
+  a.venue == b.venue
+    and a.surfer == b.surfer
+    and a.barred_ids == b.barred_ids
+    and a.is_dealt == b.is_dealt
+}
+
+fn ids(gig: Gig) -> List<Text> { gig.line.map(fan => fan.id) }
