@@ -1,7 +1,11 @@
 import server/access_test { Customer }
-import server/scenarios
+import server/scenarios { TestClient, anonymous }
+import server/two_worlds
 import ./account { joined }
-import ./main { play }
+import ./helpers { four_friends }
+import ./lobby
+import ./playing
+import ./stacked_deck { play }
 
 with scenarios
 
@@ -17,7 +21,53 @@ test "each route keeps users apart" {
 
 // This is called for each of two users, on one server.
 fn set_up_users(name: Str) -> Customer {
-  (user, signed_out) = (joined(name), joined("old-{name}"))
+  (user, friend, signed_out) = (joined(name), joined("pal-{name}"), joined("old-{name}"))
   expect signed_out.post("/_calls/sign_out", "").status() == 204
-  Customer { people: [user], refused: [(signed_out, "/_calls/account/my_name")] }
+
+  friend.send(Server.lobby.leave(ready_gig(user, friend)))
+  _ = ready_gig(user, friend)
+  code = ready_gig(user, friend)
+  user.send(Server.playing.deal(code))
+  user.send(Server.playing.announce(code, 0, :fresh))
+  user.send(Server.playing.play_card(code, 0, 5))
+  Customer { people: [user, friend], refused: [(signed_out, "/_calls/account/my_name")] }
+}
+
+fn ready_gig(host: TestClient, friend: TestClient) -> Text {
+  code = host.send(Server.lobby.host())
+  friend.send(Server.lobby.join(code))
+  host.send(Server.lobby.add_roadie(code))
+  code
+}
+
+// This plays a scene twice, changing only Bo's card. Then the others make every call that the
+// server has, and it fails if any reply differs. The lift is unfinished, or held, or was dropped.
+test "nobody can tell which card someone else has played" {
+  set_time_limit(5m)
+  others_cards: List<(Int, Int)> = each([(0, 5)], [(0, 5), (2, 7)], [(0, 1), (2, 1)])
+  two_worlds.run(play, worlds => {
+    crew = four_friends()
+    [ann, bo, cy, di] = crew.players else panic("there are four")
+    _ = worlds.secretly_either(
+      owner: bo,
+      outsiders: [ann, cy, di, joined("Mal"), anonymous()],
+      () => bo.post_call(crew.playing(3)),
+      () => bo.post_call(crew.playing(9)),
+    )
+
+    for (seat, card) in others_cards { crew.players[seat].send(crew.playing(card)) }
+  })
+}
+
+test "someone who only has the code learns nothing of a game, even once it has ended" {
+  set_time_limit(5m)
+  two_worlds.run(play, worlds => {
+    crew = four_friends()
+    _ = worlds.secretly(owner: crew.players[0], outsiders: [joined("Mal"), anonymous()], () => {
+      crew.lift([1, 1, 1])
+      crew.lift([2, 2, 2])
+      for seat in 1..=2 { crew.players[seat].send(crew.playing(3)) }
+      crew.players[0].post_call(crew.playing(5))
+    })
+  })
 }
