@@ -4,8 +4,10 @@ import calls
 import server/backend { User }
 import server/private_rows { Private }
 import ../share/game { Seat }
+import ../share/sight { Sight }
 import ./gig { Gig }
-import ./ride { Move, Refusal, Reveal, Ride, Sight }
+import ./ride { Move, Refusal, Reveal, Ride }
+import ./roadie
 import ./state { State }
 
 // A code is an invitation, so whoever has it may find the gig, in order to join.
@@ -36,9 +38,14 @@ pub fn gig_to_set_up(db: State, user: User, code: Str) -> Gig {
 // ## Cards
 // A whole Ride never leaves this file, except wrapped up again to be saved.
 
-fn open_ride(db: State, code: Str) -> Ride {
-  stored = db.rides.get(code) else fail calls.invalid("The cards haven't been dealt yet.")
-  stored.read(private_rows.read_as(code)) else panic("a ride is saved under its owner")
+fn open_ride(db: State, code: Str) -> Ride? {
+  stored = try db.rides.get(code)
+  stored.read(private_rows.read_as(code))
+}
+
+fn own_ride(db: State, user: User, code: Str) -> (Ride, Seat) {
+  (_, seat) = own_gig(db, user, code)
+  (open_ride(db, code) else fail calls.invalid("The cards haven't been dealt yet."), seat)
 }
 
 pub fn sight(db: State, user: User, code: Str) -> Sight {
@@ -46,14 +53,14 @@ pub fn sight(db: State, user: User, code: Str) -> Sight {
     db.gigs.row(code) is some(saved) and saved.line[result.seat].id == user.id
   }
 
-  (_, seat) = own_gig(db, user, code)
-  open_ride(db, code).sight(seat)
+  (ride, seat) = own_ride(db, user, code)
+  ride.sight(seat)
 }
 
 // Returns none until the game has ended.
 pub fn revealed(db: State, user: User, code: Str) -> Reveal? {
-  _ = own_gig(db, user, code)
-  open_ride(db, code).revealed()
+  (ride, _) = own_ride(db, user, code)
+  ride.revealed()
 }
 
 // `attempts_seen` is how many finished attempts the user's screen showed. Without it, a card that
@@ -65,13 +72,20 @@ pub fn ride_after(
   attempts_seen: Int,
   move: Move,
 ) -> Private<Ride> {
-  (_, seat) = own_gig(db, user, code)
-  ride = open_ride(db, code)
+  (ride, seat) = own_ride(db, user, code)
   if attempts_seen != ride.attempt_count() {
     fail calls.invalid("That lift is already over. Take another look.")
   }
 
   Private(code, ride.after(seat, move) catch refusal { fail calls.invalid(explain(refusal)) })
+}
+
+// Returns none if the roadies have nothing to do.
+pub fn ride_after_roadie(db: State, code: Str) -> Private<Ride>? {
+  (gig, ride) = (try db.gigs.get(code), try open_ride(db, code))
+  sights = gig.roadie_seats().map(it => ride.sight(it))
+  (seat, move) = try roadie.next_move(sights)
+  Private(code, ride.after(seat, move) catch _ { panic("a roadie only makes legal moves") })
 }
 
 table explain(refusal: Refusal) -> Str {

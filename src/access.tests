@@ -37,6 +37,7 @@ fn ready_gig(host: TestClient, friend: TestClient) -> Text {
   code = host.send(Server.lobby.host())
   friend.send(Server.lobby.join(code))
   host.send(Server.lobby.add_roadie(code))
+  host.send(Server.lobby.move(code, "roadie-Amp", none))
   code
 }
 

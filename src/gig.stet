@@ -17,6 +17,7 @@ pub data Gig {
   surfer: Surfer = :pixie,
   barred_ids: List<Text> = [],  // The people whom the host has removed.
   is_dealt: Bool = false,
+  roadies_due: Moment? = none,  // When the roadies will next look for a move.
 } where line.size <= max_crew
 
 pub fn Gig.new(take host: Fan, now: Moment) -> Gig {
@@ -79,4 +80,15 @@ pub fn Gig.move(edit self, id: Str, before_id: Str?) {
   fan = @line.remove(@seat_of(id) else fail gone)
   to = if before_id is some(next) { @seat_of(next) else fail gone } else { @line.size }
   @line.insert(to, fan)
+}
+
+// Roadies pause before each move, so that people can follow what they do.
+const roadie_pause = 700ms
+
+pub fn Gig.wake_roadies(edit self, now: Moment) {
+  if @line.any(fan => fan.presence != :here) { @roadies_due = now + roadie_pause }
+}
+
+pub fn Gig.roadie_seats(self) -> List<Seat> {
+  @line.filter(fan => fan.presence != :here).filter_map(fan => @seat_of(fan.id))
 }

@@ -1,9 +1,9 @@
 // What the page shows of a gig.
 import server/backend { User }
 import ../share/game { Seat, Surfer, Venue }
+import ../share/sight { Sight }
 import ./access
 import ./gig { Gig }
-import ./ride { Sight }
 import ./state { State }
 
 pub type Presence = gig.Presence

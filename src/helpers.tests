@@ -2,11 +2,11 @@
 import calls { ExportCall }
 import server/scenarios { TestClient }
 import ../share/game { Strength }
+import ../share/sight { Sight }
 import ./account { joined }
 import ./gigs { Bill }
 import ./lobby
 import ./playing
-import ./ride { Sight }
 
 // A gig, and a client for each person in it, by seat. The first is the host.
 pub data Crew { code: Text, players: List<TestClient> }

@@ -1,12 +1,13 @@
 // Dealing, and the two moves that a player can make.
 import calls
 import server/backend { After, Tx, User }
+import server/jobs
 import server/private_rows { Private }
 import ../share/game { CrewSize, Mood, Strength }
 import ./access
 import ./deal { Deck, Draw }
-import ./ride { Move }
-import ./state { State }
+import ./ride { Ride }
+import ./state { database, State }
 
 export mutation deal(_user: User, code: Text) -> After<Dealing, ()> {
   After(Dealing { code, draw: Deck.draw() })
@@ -15,13 +16,14 @@ export mutation deal(_user: User, code: Text) -> After<Dealing, ()> {
 data Dealing { code: Text, draw: Draw }
 
 Dealing is backend.Change {
-  fn save(self, user: User, edit db: State, edit _tx: Tx) {
+  fn save(self, user: User, edit db: State, edit tx: Tx) {
     var gig = access.gig_to_set_up(db, user, @code)
     crew_size = CrewSize.of(gig.line.size)
       else fail calls.invalid("It takes three to carry a surfer. Invite a friend, or add a roadie.")
 
     db.rides.insert(@code, Private(@code, @draw.deal(crew_size, gig.venue, gig.surfer)))
     gig.is_dealt = true
+    gig.wake_roadies(tx.now)
     db.gigs.put(@code, gig)
   }
 }
@@ -29,17 +31,41 @@ Dealing is backend.Change {
 export mutation play_card(
   user: User,
   edit db: State,
+  edit tx: Tx,
   code: Text,
   attempts_seen: Int,
   card: Strength,
 ) {
-  make_move(edit db, user, code, attempts_seen, :play(card))
+  save_move(edit db, tx.now, code, access.ride_after(db, user, code, attempts_seen, :play(card)))
 }
 
-export mutation announce(user: User, edit db: State, code: Text, attempts_seen: Int, mood: Mood) {
-  make_move(edit db, user, code, attempts_seen, :announce(mood))
+export mutation announce(
+  user: User,
+  edit db: State,
+  edit tx: Tx,
+  code: Text,
+  attempts_seen: Int,
+  mood: Mood,
+) {
+  save_move(
+    edit db,
+    tx.now,
+    code,
+    access.ride_after(db, user, code, attempts_seen, :announce(mood)),
+  )
 }
 
-fn make_move(edit db: State, user: User, code: Str, attempts_seen: Int, move: Move) {
-  db.rides.put(code, access.ride_after(db, user, code, attempts_seen, move))
+fn save_move(edit db: State, now: Moment, code: Str, take ride: Private<Ride>) {
+  db.rides.put(code, ride)
+  _ = db.gigs.update(code, gig => gig.wake_roadies(now))
+}
+
+// Makes the roadies' moves, until the server stops.
+pub fn run_roadies() {
+  jobs.when_due(database, db => db.gigs.times(it => it.roadies_due), move_a_roadie)
+}
+
+fn move_a_roadie(edit db: State, edit tx: Tx, code: Str) {
+  _ = db.gigs.update(code, gig => { gig.roadies_due = none })
+  if access.ride_after_roadie(db, code) is some(ride) { save_move(edit db, tx.now, code, ride) }
 }

@@ -1,5 +1,5 @@
 import tasks
-import server/scenarios { kill, start }
+import server/scenarios { kill, start, wait }
 import ./account { joined }
 import ./helpers { four_friends, lined_up, refusal }
 import ./lobby
@@ -110,5 +110,24 @@ test "a drop costs one life, even if the server crashes or its disk fails" {
     _ = simulate(() => ann.post_call(last_card))
     ann.send(last_card)
     expect crew.sight(0).lives == 2 and crew.sight(0).hand == [1, 2, 5, 8]
+  })
+}
+
+test "roadies speak first, wait for the people, and carry on after a restart" {
+  play(() => {
+    crew = lined_up(["Ann"])
+    for _ in 0..2 { crew.players[0].send(Server.lobby.add_roadie(crew.code)) }
+    crew.deal()
+    wait(10s)
+
+    // Each saves three cards for heavier lifts. For this 14, Amp can spare a 7, and Fuzz a 5.
+    expect crew.sight(0).figures.map(figure => figure.mood) == [none, some(:fresh), none]
+    expect crew.sight(0).awaited() == [0, 1, 2]
+
+    crew.players[0].send(crew.playing(5))
+    kill()
+    start([])
+    wait(10s)
+    expect crew.sight(0).place == 1 and crew.sight(0).awaited() == [1, 2, 0]
   })
 }

@@ -1,9 +1,10 @@
 // The rules of the game. Only this module can change a Ride or read its cards, so its claims hold
 // whatever the rest of the server does.
-part sight
+part secrecy
 
 import server/store
 import ../share/game { Lift, Mood, Seat, Strength, starting_lives }
+import ../share/sight { Figure, Outcome, Sight }
 
 pub data Player { hand: List<Strength>, face_down: Strength? = none, mood: Mood? = none }
 

@@ -2,8 +2,24 @@
 //
 // A margin is how far a card is above an even share of the weight, in thirds of a point. The
 // margins in this file are those that won the most simulated games.
-import ../share/game { Mood, Strength }
-import ./ride { Sight }
+import ../share/game { Mood, Seat, Strength }
+import ../share/sight { Sight }
+import ./ride { Move }
+
+// Returns the next move for any of the seats that roadies are playing. They speak first and play
+// last, so that they and the people beside them can hear each other.
+pub fn next_move(sights: [Sight]) -> (Seat, Move)? {
+  carrying = sights.filter(sight => sight.awaits(sight.seat))
+  for sight in carrying {
+    if sight.figures[sight.seat].mood is none and mood(sight) is some(said) {
+      return (sight.seat, :announce(said))
+    }
+  }
+
+  first = try carrying.first()
+  if first.awaited().size > carrying.size { return none }
+  (first.seat, :play(try card(first)))
+}
 
 fn margin(sight: Sight, strength: Strength) -> Int {
   3 * strength - sight.route[sight.place].weight

@@ -16,6 +16,7 @@ pub fn add(edit router: backend.Router) {
   lobby.add_routes(edit router)
   playing.add_routes(edit router)
   backend.add_sign_out(edit router, database)
+  router.background(() => playing.run_roadies())
 }
 
 // Says who sent each request.

@@ -10,9 +10,15 @@ import ./rules
 pub type Nickname = Text
   where not it.is_blank() and it.char_count() <= 16, "Enter a nickname of up to 16 characters."
 
+pub data GigIndexes { roadies_due: store.Due }
+
+pub GigIndexes is store.Indexes<Text, Gig> {
+  fn add_keys(edit self, _code: Text, gig: Gig) { @roadies_due.add(gig.roadies_due) }
+}
+
 pub type State {
-  pub names: store.Table<Text, Nickname> = store.Table(),  // by user id
-  pub gigs: store.Table<Text, Gig> = store.Table(),        // by code
+  pub names: store.Table<Text, Nickname> = store.Table(),                        // by user id
+  pub gigs: store.Table<Text, Gig, store.InMemory, GigIndexes> = store.Table(),  // by code
 
   // By code, which is also a ride's owner. Only access.stet and the rules can look inside one.
   pub rides: store.Table<Text, Private<Ride>> = store.Table(),

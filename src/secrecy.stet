@@ -1,23 +1,6 @@
 // What a player may know of a ride. Cards leave this module only through `sight` and `revealed`.
 part of ride
 
-// What everyone can see of a player.
-pub data Figure { cards_left: Int, has_played: Bool, mood: Mood? }
-
-// What one player knows of a finished attempt. `own_card` is none if they weren't part of it.
-pub data Outcome { place: Size, lift: Lift, held: Bool, moods: [Mood?; 3], own_card: Strength? }
-
-pub data Sight {
-  seat: Seat,
-  hand: List<Strength>,
-  face_down: Strength?,
-  route: List<Lift>,
-  place: Size,
-  lives: Size,
-  figures: List<Figure>,  // by seat
-  outcomes: List<Outcome>,
-}
-
 pub fn Ride.sight(self, seat: Seat) -> Sight {
   Sight {
     seat,
