@@ -39,3 +39,11 @@ the back wall to the stage.
 - **The host** is one of the crew. Until the deal they can also add roadies, remove players, and
   call the gig off.
 - Nobody is in charge of the site.
+
+## Other rules
+- A crew has 3 to 12 members, counting roadies. Someone whom the host removes can't rejoin that gig.
+- A roadie knows only what a person in its place would. It speaks only while it's under the surfer,
+  and plays after the people who are there with it.
+- After the deal nobody can leave, but anyone can have a roadie cover for them, and come back later.
+  Once a lift has waited a minute, any of the crew can send a roadie to whoever is holding it up.
+  That minute starts again when someone comes back.

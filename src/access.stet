@@ -63,29 +63,35 @@ pub fn revealed(db: State, user: User, code: Str) -> Reveal? {
   ride.revealed()
 }
 
+// A ride after a move, ready to be saved.
+pub data Moved { ride: Private<Ride>, settles_lift: Bool }
+
+fn Moved.new(code: Str, ride: Ride, seat: Seat, move: Move) -> Moved {
+  next = ride.after(seat, move)
+  Moved { settles_lift: next.attempt_count() > ride.attempt_count(), ride: Private(code, next) }
+}
+
 // `attempts_seen` is how many finished attempts the user's screen showed. Without it, a card that
 // arrives late could be spent on a lift that they hadn't seen.
-pub fn ride_after(
-  db: State,
-  user: User,
-  code: Str,
-  attempts_seen: Int,
-  move: Move,
-) -> Private<Ride> {
+pub fn own_move(db: State, user: User, code: Str, attempts_seen: Int, move: Move) -> Moved {
   (ride, seat) = own_ride(db, user, code)
+  if invited_gig(db, code).line[seat].presence != :here {
+    fail calls.invalid("A roadie is covering for you. Take your place back first.")
+  }
+
   if attempts_seen != ride.attempt_count() {
     fail calls.invalid("That lift is already over. Take another look.")
   }
 
-  Private(code, ride.after(seat, move) catch refusal { fail calls.invalid(explain(refusal)) })
+  Moved(code, ride, seat, move) catch refusal { fail calls.invalid(explain(refusal)) }
 }
 
 // Returns none if the roadies have nothing to do.
-pub fn ride_after_roadie(db: State, code: Str) -> Private<Ride>? {
+pub fn roadie_move(db: State, code: Str) -> Moved? {
   (gig, ride) = (try db.gigs.get(code), try open_ride(db, code))
   sights = gig.roadie_seats().map(it => ride.sight(it))
   (seat, move) = try roadie.next_move(sights)
-  Private(code, ride.after(seat, move) catch _ { panic("a roadie only makes legal moves") })
+  Moved(code, ride, seat, move) catch _ { panic("a roadie only makes legal moves") }
 }
 
 table explain(refusal: Refusal) -> Str {
@@ -94,4 +100,27 @@ table explain(refusal: Refusal) -> Str {
   :already_played => "You've already played a card for this lift."
   :no_such_card   => "That card isn't in your hand."
   :already_spoken => "You can only speak once for each lift."
+}
+
+// ## Covering for someone
+
+pub fn gig_under_way(db: State, user: User, code: Str) -> (Gig, Seat) {
+  if revealed(db, user, code) is not none { fail calls.invalid(explain(:game_over)) }
+  own_gig(db, user, code)
+}
+
+// The other people who have kept the lift waiting for too long.
+pub fn stragglers(db: State, user: User, code: Str, now: Moment) -> List<Seat> {
+  (gig, own_seat) = own_gig(db, user, code)
+  awaited = sight(db, user, code).awaited()
+  if not gig.is_stalled(now) { return [] }
+  awaited.filter(seat => seat != own_seat and gig.line[seat].presence == :here)
+}
+
+pub fn gig_to_cover(db: State, user: User, code: Str, seat: Seat, now: Moment) -> Gig {
+  if not stragglers(db, user, code, now).has(seat) {
+    fail calls.invalid("A roadie can only cover for someone who has held up a lift for a minute.")
+  }
+
+  invited_gig(db, code)
 }

@@ -17,11 +17,12 @@ pub data Gig {
   surfer: Surfer = :pixie,
   barred_ids: List<Text> = [],  // The people whom the host has removed.
   is_dealt: Bool = false,
+  waiting_since: Moment,        // When this attempt began, or someone last came back to it.
   roadies_due: Moment? = none,  // When the roadies will next look for a move.
 } where line.size <= max_crew
 
 pub fn Gig.new(take host: Fan, now: Moment) -> Gig {
-  Gig { host_id: host.id, created: now, line: [host] }
+  Gig { host_id: host.id, created: now, line: [host], waiting_since: now }
 }
 
 pub fn Gig.seat_of(self, id: Str) -> Seat? {
@@ -91,4 +92,15 @@ pub fn Gig.wake_roadies(edit self, now: Moment) {
 
 pub fn Gig.roadie_seats(self) -> List<Seat> {
   @line.filter(fan => fan.presence != :here).filter_map(fan => @seat_of(fan.id))
+}
+
+// Whether the crew have waited long enough to send a roadie to someone who hasn't played.
+pub fn Gig.is_stalled(self, now: Moment) -> Bool { now >= @waiting_since + 1m }
+
+pub fn Gig.with_presence(self, seat: Seat, presence: Presence, now: Moment) -> Gig {
+  var changed = copy self
+  if @line[seat].presence == :away and presence == :here { changed.waiting_since = now }
+  changed.line[seat].presence = presence
+  changed.wake_roadies(now)
+  changed
 }

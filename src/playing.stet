@@ -6,7 +6,6 @@ import server/private_rows { Private }
 import ../share/game { CrewSize, Mood, Strength }
 import ./access
 import ./deal { Deck, Draw }
-import ./ride { Ride }
 import ./state { database, State }
 
 export mutation deal(_user: User, code: Text) -> After<Dealing, ()> {
@@ -23,6 +22,7 @@ Dealing is backend.Change {
 
     db.rides.insert(@code, Private(@code, @draw.deal(crew_size, gig.venue, gig.surfer)))
     gig.is_dealt = true
+    gig.waiting_since = tx.now
     gig.wake_roadies(tx.now)
     db.gigs.put(@code, gig)
   }
@@ -36,7 +36,7 @@ export mutation play_card(
   attempts_seen: Int,
   card: Strength,
 ) {
-  save_move(edit db, tx.now, code, access.ride_after(db, user, code, attempts_seen, :play(card)))
+  save_move(edit db, tx.now, code, access.own_move(db, user, code, attempts_seen, :play(card)))
 }
 
 export mutation announce(
@@ -47,17 +47,15 @@ export mutation announce(
   attempts_seen: Int,
   mood: Mood,
 ) {
-  save_move(
-    edit db,
-    tx.now,
-    code,
-    access.ride_after(db, user, code, attempts_seen, :announce(mood)),
-  )
+  save_move(edit db, tx.now, code, access.own_move(db, user, code, attempts_seen, :announce(mood)))
 }
 
-fn save_move(edit db: State, now: Moment, code: Str, take ride: Private<Ride>) {
-  db.rides.put(code, ride)
-  _ = db.gigs.update(code, gig => gig.wake_roadies(now))
+fn save_move(edit db: State, now: Moment, code: Str, moved: access.Moved) {
+  db.rides.put(code, moved.ride)
+  _ = db.gigs.update(code, gig => {
+    if moved.settles_lift { gig.waiting_since = now }
+    gig.wake_roadies(now)
+  })
 }
 
 // Makes the roadies' moves, until the server stops.
@@ -67,5 +65,5 @@ pub fn run_roadies() {
 
 fn move_a_roadie(edit db: State, edit tx: Tx, code: Str) {
   _ = db.gigs.update(code, gig => { gig.roadies_due = none })
-  if access.ride_after_roadie(db, code) is some(ride) { save_move(edit db, tx.now, code, ride) }
+  if access.roadie_move(db, code) is some(moved) { save_move(edit db, tx.now, code, moved) }
 }

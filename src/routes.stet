@@ -2,6 +2,7 @@
 import server/backend
 import server/http
 import ./account
+import ./covering
 import ./gigs
 import ./lobby
 import ./playing
@@ -12,6 +13,7 @@ pub fn config() -> http.Config { http.Config {} }
 // A file's add_routes serves its queries and mutations.
 pub fn add(edit router: backend.Router) {
   account.add_routes(edit router)
+  covering.add_routes(edit router)
   gigs.add_routes(edit router)
   lobby.add_routes(edit router)
   playing.add_routes(edit router)

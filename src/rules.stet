@@ -21,6 +21,13 @@ pub fn deal_is_final(was: Gig?, now: Gig?) -> Bool {
   now is some(after) and has_same_setup(before, after) and ids(before) == ids(after)
 }
 
+pub fn waits_before_covering(was: Gig?, now: Gig?, user_id: Str, time: Moment) -> Bool {
+  (some(before), some(after)) = (was, now) else return true
+  (before.is_dealt and before.is_stalled(time)) or after.line.all(fan => {
+    fan.presence != :away or fan.id == user_id or before.line.has(fan)
+  })
+}
+
 pub fn is_first_deal(was: Gig?, gig: Gig, ride: Ride) -> Bool {
   was?.is_dealt == false and gig.is_dealt and ride.attempt_count() == 0
 }

@@ -62,6 +62,12 @@ pub State is saved_state.Stored {
     kept_deal_is_final = tx.keeps_rule("a gig stays as it was dealt", deal_is_final)
     proved require kept_deal_is_final
 
+    is_patient = gigs.all_changes(
+      before.gigs,
+      (_, was, now) => rules.waits_before_covering(was, now, tx.user_id, tx.now),
+    )
+    tx.guard_rule("nobody is covered for unasked until a lift has waited a minute", is_patient)
+
     fair_play = rides.all_changes(before.rides, (code, stored, new_stored) => {
       (gig, reader) = (gigs.get(code) else return false, private_rows.read_as(code))
       ride = (new_stored else return false).read(reader) else return false

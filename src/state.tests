@@ -76,3 +76,8 @@ test "a card isn't taken back, and there's no second deal" {
   expect not may_save("ann", each("DEALT", "LOBBY"), sample_ride())
   expect not is_allowed("ann", db => db.rides.remove("DEALT"))
 }
+
+test "nobody is covered for unasked until a lift has waited a minute" {
+  expect may_edit("bo", "DEALT", gig => { gig.line[1].presence = :away })
+  expect not may_edit("ann", "DEALT", gig => { gig.line[1].presence = :away })
+}

@@ -1,0 +1,20 @@
+// A roadie can cover for someone who is away, so that a dead phone doesn't strand the whole crew.
+import server/backend { Now, Tx, User }
+import ../share/game { Seat }
+import ./access
+import ./state { State }
+
+export mutation set_away(user: User, edit db: State, edit tx: Tx, code: Text, is_away: Bool) {
+  (gig, seat) = access.gig_under_way(db, user, code)
+  db.gigs.put(code, gig.with_presence(seat, if is_away { :away } else { :here }, tx.now))
+}
+
+// The seats that the user may send a roadie to.
+export query stragglers(user: User, db: State, now: Now, code: Text) -> List<Seat> {
+  access.stragglers(db, user, code, now)
+}
+
+export mutation send_roadie(user: User, edit db: State, edit tx: Tx, code: Text, seat: Seat) {
+  gig = access.gig_to_cover(db, user, code, seat, tx.now)
+  db.gigs.put(code, gig.with_presence(seat, :away, tx.now))
+}

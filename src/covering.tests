@@ -1,0 +1,58 @@
+import server/scenarios { wait }
+import ./account { joined }
+import ./helpers { four_friends, refusal }
+import ./stacked_deck { play }
+
+with scenarios
+
+const too_soon = "A roadie can only cover for someone who has held up a lift for a minute."
+
+test "after a minute, any of the crew can send a roadie, even to the host" {
+  play(() => {
+    crew = four_friends()
+    (di, cover_ann) = (crew.players[3], Server.covering.send_roadie(crew.code, 0))
+    wait(55s)
+    crew.players[1].send(crew.playing(9))
+    crew.players[2].send(crew.playing(8))
+    expect di.send(Server.covering.stragglers(crew.code)).is_empty()
+    expect refusal(di, cover_ann) == too_soon
+
+    wait(5s)
+    expect di.send(Server.covering.stragglers(crew.code)) == [0]
+    for seat in [1, 3, 11] {
+      expect refusal(di, Server.covering.send_roadie(crew.code, seat)) == too_soon
+    }
+
+    expect refusal(joined("Mal"), cover_ann) == "You aren't in this gig's line."
+    di.send(cover_ann)
+    wait(5s)
+    expect crew.sight(0).place == 1
+
+    // The next lift has a minute of its own.
+    expect refusal(di, Server.covering.send_roadie(crew.code, 1)) == too_soon
+  })
+}
+
+test "someone who steps away can come back, and then has a whole minute" {
+  play(() => {
+    crew = four_friends()
+    bo = crew.players[1]
+    bo.send(Server.covering.set_away(crew.code, true))
+    wait(5m)
+    expect refusal(bo, crew.playing(9))
+      == "A roadie is covering for you. Take your place back first."
+    bo.send(Server.covering.set_away(crew.code, false))
+    expect refusal(crew.players[0], Server.covering.send_roadie(crew.code, 1)) == too_soon
+    bo.send(crew.playing(9))
+  })
+}
+
+test "roadies finish a game that everyone has left" {
+  play(() => {
+    crew = four_friends()
+    for player in crew.players { player.send(Server.covering.set_away(crew.code, true)) }
+    wait(1m)
+    expect refusal(crew.players[0], Server.covering.set_away(crew.code, false))
+      == "The game is over."
+  })
+}
