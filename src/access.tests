@@ -1,11 +1,12 @@
 import server/access_test { Customer }
-import server/scenarios { TestClient, anonymous }
+import server/scenarios { TestClient, anonymous, wait }
 import server/two_worlds
 import ./account { joined }
 import ./helpers { four_friends }
 import ./lobby
 import ./playing
 import ./stacked_deck { play }
+import ./covering
 
 with scenarios
 
@@ -30,6 +31,8 @@ fn set_up_users(name: Str) -> Customer {
   user.send(Server.playing.deal(code))
   user.send(Server.playing.announce(code, 0, :fresh))
   user.send(Server.playing.play_card(code, 0, 5))
+  wait(1m)
+  user.send(Server.covering.send_roadie(code, 1))
   Customer { people: [user, friend], refused: [(signed_out, "/_calls/account/my_name")] }
 }
 
