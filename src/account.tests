@@ -1,4 +1,4 @@
-import test_tabs { BrowserTab, open_tab }
+import test_tabs { BrowserTab, css, open_tab }
 import server/scenarios { TestClient, anonymous, as_user }
 import ./main { play }
 
@@ -44,5 +44,13 @@ test "nobody can sign up under a nickname that's taken" with test_tabs {
     (_, tab) = (joined("Ann"), open_tab("/"))
     sign_up_by_form(tab, each("Ann", "ANN", " Ann "))
     expect tab.is_visible("That nickname is taken. If it's yours, sign in.")
+  })
+}
+
+test "a visitor can read the rules" with test_tabs {
+  play(() => {
+    tab = open_tab("/")
+    tab.click("Rules")
+    expect tab.has_text(css("dialog"), "A drop costs one of your three lives")
   })
 }

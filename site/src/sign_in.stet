@@ -12,7 +12,7 @@ pub view SignInForm() {
       <h2>"Get your wristband"</h2>
       <SignUpForm/>
     } else {
-      <h2>"Welcome back"</h2>
+      <h2>"On the guest list?"</h2>
       <form on.submit={await Server.account.sign_in(form)}>
         <Field label="Nickname" name="name" required autocomplete="username"/>
         <Field
@@ -42,6 +42,10 @@ view SignUpForm() {
 
       if error.code == "taken" {
         fail calls.invalid("That nickname is taken. If it's yours, sign in.", field: "name")
+      }
+
+      if error.code == "bad-name" {
+        fail calls.invalid("That nickname won't work. Try letters and numbers.", field: "name")
       }
 
       fail error
