@@ -36,8 +36,8 @@ pub fn Venue.lift_count(self, crew_size: Int) -> Int { max(@places, crew_size) -
 pub fn seat_at(place: Size, crew_size: CrewSize) -> Seat { place % crew_size }
 
 // `slack` is how much strength a deal has to spare for each lift.
-pub table Surfer | label: Str | build: Str  | slack: Size {
-  pixie          | "Pixie"    | "Forgiving" | 4
-  dex            | "Dex"      | "Tight"     | 2
-  big_lou        | "Big Lou"  | "Brutal"    | 1
+pub table Surfer | label: Str | difficulty: Str | slack: Size {
+  pixie          | "Pixie"    | "Forgiving"     | 4
+  dex            | "Dex"      | "Tight"         | 2
+  big_lou        | "Big Lou"  | "Brutal"        | 1
 }

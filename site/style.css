@@ -34,3 +34,9 @@ h1 { font-size: clamp(1.6rem, 4vw, 2.3rem); font-style: italic; overflow-wrap: a
 .sign-in-again[open] { display: grid; gap: 1rem }
 .sign-in-again > .row { order: -1 }
 .sign-in-again::backdrop { background: var(--background) }
+
+/* Two columns under the picture, or one on a phone. */
+.panels { display: grid; grid-template-columns: minmax(0, 1fr); gap: 1rem; align-items: start }
+@media (width > 52rem) { .panels { grid-template-columns: minmax(0, 3fr) minmax(0, 2fr) } }
+
+.invitation { max-width: 28rem; margin: 12vh auto 0 }

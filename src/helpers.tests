@@ -1,5 +1,6 @@
 // What the scenes share.
 import calls { ExportCall }
+import test_tabs { BrowserTab }
 import server/scenarios { TestClient }
 import ../share/game { Strength }
 import ../share/sight { Sight }
@@ -56,3 +57,5 @@ pub fn Crew.lift(self, cards: [Strength; 3]) {
   sight = @sight(0)
   for at, seat in sight.route[sight.place].carriers { @players[seat].send(@playing(cards[at])) }
 }
+
+pub fn Crew.tab(self, seat: Int) -> BrowserTab { @players[seat].open_tab("/gigs/{@code}") }

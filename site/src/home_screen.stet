@@ -1,13 +1,39 @@
-// The first screen, where a player hosts a gig.
+// The first screen, where a player hosts a gig or joins one.
+import router
 import ../../src/account
 import ../../src/lobby
 import ./layout { Layout }
 
 view HomeScreen() at "/" in Layout {
   live name = await Server.account.my_name()
-  var code = ""
 
   <h1>"Hey, {@name}"</h1>
-  <button class="primary" on.click={@code = await Server.lobby.host()}>"Host a gig"</button>
-  <p role="status">{@code}</p>
+  <div class="columns">
+    <div class="card stack">
+      <hgroup>
+        <h2>"Start something"</h2>
+        <p>"Line up your friends, or practice with a couple of roadies."</p>
+      </hgroup>
+      <button class="primary" on.click={go_to_gig(await Server.lobby.host())}>"Host a gig"</button>
+    </div>
+    <div class="card stack">
+      <hgroup><h2>"Got a code?"</h2><p>"It's on your host's screen."</p></hgroup>
+      <form class="row" on.submit={go_to_gig(form)}>
+        <div>
+          <input
+            name="code"
+            aria-label="Gig code"
+            placeholder="Gig code"
+            required
+            autocomplete="off"
+            autocapitalize="characters"
+            data-never-store=""
+          />
+        </div>
+        <button>"Find the gig"</button>
+      </form>
+    </div>
+  </div>
 }
+
+fn go_to_gig(code: Text) { router.push("/gigs/{code.replace(" ", "").upper_ascii()}") }

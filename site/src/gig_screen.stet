@@ -1,0 +1,33 @@
+// A gig has one address from start to finish, so its link is also its invitation.
+import ../../src/gigs { Invitation }
+import ../../src/lobby
+import ./layout { Layout }
+import ./lobby_screen { Lobby }
+
+view GigScreen(code: Text) at "/gigs/{code}" in Layout {
+  live shown = await Server.gigs.open(code)
+
+  task live { await Server.follow_changes() }
+
+  match @shown {
+    :invitation(invitation) => <Invited code={code} invitation={invitation}/>
+    :lobby(bill) => <Lobby bill={bill}/>
+    :riding(_, _) => <h1>"The cards have been dealt"</h1>
+  }
+}
+
+view Invited(code: Str, invitation: Invitation) {
+  <title>"{invitation.host}'s gig"</title>
+  <div class="card stack invitation">
+    <h1>"{invitation.host}'s gig"</h1>
+    if invitation.refusal is some(reason) {
+      <p>{reason}</p>
+      <a class="button" href="/">"Back to your gigs"</a>
+    } else {
+      <p>
+        "The surfer has {invitation.crew_size.with_noun("pair", "pairs")} of hands to land on so far. Lend yours?"
+      </p>
+      <button class="primary" on.click={await Server.lobby.join(code)}>"Get in line"</button>
+    }
+  </div>
+}

@@ -1,0 +1,74 @@
+import test_tabs { BrowserTab, css, open_tab }
+import server/scenarios { wait }
+import ./account { joined, sign_up_by_form }
+import ./helpers { lined_up }
+import ./main { play }
+
+with scenarios, test_tabs
+
+fn line(tab: BrowserTab) -> List<Text> { tab.texts(css(".lineup strong")) }
+
+test "one friend follows the host's link and signs up, and another types the code" {
+  play(() => {
+    ann = joined("Ann").open_tab("/")
+    ann.click("Host a gig")
+    code = ann.texts(css(".gig-code"))[0]
+    expect ann.is_visible("It takes three to carry a surfer, so you need 2 more.")
+    expect ann.is_disabled("Deal the cards")
+    ann.click("Copy link")
+    expect ann.copied() is some(link)
+      and link.starts_with("http")
+      and link.ends_with("/gigs/{code}")
+
+    bo = open_tab("/gigs/{code}", browser: "Bo's")
+    sign_up_by_form(bo, "Bo")
+    bo.click("Get in line")
+
+    cy = joined("Cy").open_tab("/")
+    cy.type("Gig code", " {code.lower_ascii()}")
+    cy.click("Find the gig")
+    expect cy.has_text(css("main"), "2 pairs of hands")
+    cy.click("Get in line")
+    wait(1s)
+    expect [ann, bo, cy].all(tab => line(tab) == ["Ann", "Bo", "Cy"])
+    expect bo.texts(css(".person .name")) == ["Ann", "You", "Cy"]
+    expect ann.is_enabled("Deal the cards") and not bo.is_visible("Deal the cards")
+  })
+}
+
+test "everyone sees the host's order, venue and surfer" {
+  play(() => {
+    crew = lined_up(["Ann", "Bo"])
+    (ann, bo) = (crew.tab(0), crew.tab(1))
+    ann.click("Add a roadie")
+    ann.click("Arena 10 lifts")
+    ann.click("Big Lou Brutal")
+    ann.press_in("Move Ann", "space")
+    ann.press("down")
+    ann.press("space")
+    wait(1s)
+    expect line(ann) == ["Bo", "Ann", "Amp"] and line(bo) == line(ann)
+    expect bo.texts(css("[aria-pressed=true]")) == ["Arena 10 lifts", "Big Lou Brutal"]
+    expect bo.is_disabled("Club 7 lifts")
+  })
+}
+
+test "a friend leaves, the host removes another, and then calls it off" {
+  play(() => {
+    crew = lined_up(["Ann", "Bo", "Cy"])
+    (ann, bo, cy) = (crew.tab(0), crew.tab(1), crew.tab(2))
+    cy.click("Leave the line")
+    wait(1s)
+    ann.click("Remove Bo")
+    ann.click("Remove")
+    wait(1s)
+    expect line(ann) == ["Ann"] and cy.is_visible("Get in line")
+    expect bo.is_visible("The host has taken you out of this line.")
+
+    ann.click("Call it off")
+    ann.click("Yes, call it off")
+    wait(1s)
+    expect ann.address() == "/"
+    expect cy.is_visible("There's no gig with that code. It may have been called off.")
+  })
+}
