@@ -5,7 +5,7 @@ import ./game { Lift, Mood, Seat, Strength }
 pub data Figure { cards_left: Int, has_played: Bool, mood: Mood? }
 
 // What one player knows of a finished attempt. `own_card` is none if they weren't part of it.
-pub data Outcome { place: Size, lift: Lift, held: Bool, moods: [Mood?; 3], own_card: Strength? }
+pub data Outcome { lift: Lift, held: Bool, own_card: Strength? }
 
 pub data Sight {
   seat: Seat,

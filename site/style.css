@@ -17,6 +17,7 @@
   --ink: #1a0f2b;
   --spotlight: #ffd84d;
   --card-back: #c2226f;
+  --card-height: 4.5rem;
   --held: #5ef2a8;
   --dropped: #ff7b7b;
 }
@@ -40,3 +41,23 @@ h1 { font-size: clamp(1.6rem, 4vw, 2.3rem); font-style: italic; overflow-wrap: a
 @media (width > 52rem) { .panels { grid-template-columns: minmax(0, 3fr) minmax(0, 2fr) } }
 
 .invitation { max-width: 28rem; margin: 12vh auto 0 }
+
+.held { color: var(--held) }
+.fell { color: var(--dropped) }
+.badge.mood { background: var(--mood); color: var(--ink); font-weight: 700 }
+
+.playing-card {
+  display: grid;
+  flex: none;
+  place-items: center;
+  width: calc(var(--card-height) * 0.7);
+  height: var(--card-height);
+  border: 3px solid #fffaf0;
+  border-radius: 8px;
+  background: linear-gradient(to top, var(--spotlight) var(--fill), #fffaf0 0);
+  color: var(--ink);
+  font: 700 calc(var(--card-height) * 0.48)/1 var(--font-heading);
+}
+
+.playing-card.back { background: repeating-linear-gradient(45deg, var(--card-back) 0 6px, #8d1650 0 12px) }
+.playing-card.missing { border: 2px dashed #6d5a8c; background: none }

@@ -19,7 +19,7 @@ fn Player.figure(self) -> Figure {
 }
 
 fn Attempt.seen_by(self, seat: Seat) -> Outcome {
-  Outcome { place: @place, lift: @lift, held: @held(), moods: @moods, own_card: @card_of(seat) }
+  Outcome { lift: @lift, held: @held(), own_card: @card_of(seat) }
 }
 
 // Every card that was played, and those that are left in each hand.

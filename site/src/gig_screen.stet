@@ -3,6 +3,7 @@ import ../../src/gigs { Invitation }
 import ../../src/lobby
 import ./layout { Layout }
 import ./lobby_screen { Lobby }
+import ./ride_screen { RideScreen }
 
 view GigScreen(code: Text) at "/gigs/{code}" in Layout {
   live shown = await Server.gigs.open(code)
@@ -12,7 +13,7 @@ view GigScreen(code: Text) at "/gigs/{code}" in Layout {
   match @shown {
     :invitation(invitation) => <Invited code={code} invitation={invitation}/>
     :lobby(bill) => <Lobby bill={bill}/>
-    :riding(_, _) => <h1>"The cards have been dealt"</h1>
+    :riding(bill, sight) => <RideScreen bill={bill} sight={sight}/>
   }
 }
 

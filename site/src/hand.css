@@ -1,0 +1,10 @@
+.hand { display: flex; flex-wrap: wrap; gap: 0.6rem 0.45rem }
+.hand button { width: auto; padding: 0; border-radius: 8px; transition: translate 0.12s }
+.hand button:disabled { opacity: 0.75 }
+.hand button:enabled:hover { translate: 0 -3px }
+.hand button[aria-pressed=true]:enabled { translate: 0 -8px; box-shadow: 0 0 0 3px var(--card), 0 0 0 6px #ff4fa3 }
+
+.moves button { flex: 1; min-height: 2.75rem }
+.moves .primary { flex: 2 1 12rem }
+.moves :global(svg) { color: var(--mood) }
+.moves [aria-pressed=true] { opacity: 1; box-shadow: inset 0 0 0 2px var(--mood) }

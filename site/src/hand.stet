@@ -1,0 +1,71 @@
+// A player's own cards, and the two words that they may say.
+import icons { Icon }
+import ../../share/game { Mood }
+import ../../share/sight { Sight }
+import ../../src/gigs { Bill }
+import ../../src/playing
+import ./pieces { StrengthCard }
+
+// A card can't be taken back, so it's picked first and then played.
+pub view Hand(bill: Bill, sight: Sight) {
+  var picked_at: Int? = none
+  live may_play = sight.awaits(sight.seat)
+  live picked = if @may_play and @picked_at is some(at) { sight.hand.get(at) } else { none }
+
+  <hgroup>
+    <h2>"Your hand"</h2>
+    <p class="advice">{advice(sight)}</p>
+  </hgroup>
+  <div class="hand">
+    for at, strength in sight.hand key at {
+      <button
+        class="plain"
+        aria-label="Strength {strength}"
+        aria-pressed={@may_play and @picked_at == at}
+        disabled={not @may_play}
+        on.click={@picked_at = at}
+      >
+        <StrengthCard strength={strength}/>
+      </button>
+    }
+  </div>
+  <div class="row moves">
+    for mood in Mood.all {
+      <MoodButton code={bill.code} sight={sight} mood={mood}/>
+    }
+    if @picked is some(card) {
+      <button
+        class="primary"
+        on.click={await Server.playing.play_card(bill.code, sight.outcomes.size, card)}
+      >
+        "Play {card} face down"
+      </button>
+    } else if @may_play {
+      <button class="primary" disabled>"Pick a card"</button>
+    }
+  </div>
+}
+
+fn advice(sight: Sight) -> Text {
+  if sight.face_down is some(card) { return "Your {card} is down. Only you can see it." }
+  match sight.route[sight.place..].find_where(lift => lift.has(sight.seat)) {
+    some(0) => "You're under the surfer. Say how you feel, if you like, and play a card."
+    some(1) => "You're up next."
+    some(lifts) => "You're up in {lifts} lifts."
+    none => "Your lifting is done. Cheer them on!"
+  }
+}
+
+view MoodButton(code: Str, sight: Sight, mood: Mood) {
+  live said = sight.figures[sight.seat].mood
+
+  <button
+    class="{mood.name}"
+    aria-pressed={@said == mood}
+    disabled={@said is not none}
+    on.click={await Server.playing.announce(code, sight.outcomes.size, mood)}
+  >
+    <Icon name={if mood == :fresh { icons.zap } else { icons.battery_low }}/>
+    "I'm {mood.name}"
+  </button>
+}

@@ -1,0 +1,22 @@
+ol, ul { margin: 0; padding: 0; list-style: none }
+li { margin: 0 }
+
+.weights { display: flex; flex-wrap: wrap; gap: 0.4rem }
+
+.weights li {
+  display: grid;
+  place-items: center;
+  width: 2.5rem;
+  height: 2.5rem;
+  border-radius: 50%;
+  background: var(--muted);
+  font: 1.2rem var(--font-heading);
+}
+
+.weights .yours { box-shadow: inset 0 0 0 3px #ff4fa3 }
+.weights .done { opacity: 0.35 }
+.weights [aria-current] { background: var(--spotlight); color: var(--ink) }
+
+.notes { margin-top: -0.6rem }
+.notes li { display: flex; align-items: center; gap: 0.5rem; min-height: 1.8rem }
+.notes .end { margin-inline-start: auto }
