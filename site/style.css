@@ -3,14 +3,15 @@
 @palette { color: #e0338a }
 
 :root {
-  --background: #110a1d;
-  --card: #1b122c;
-  --popover: #221737;
-  --secondary: #2f2347;
-  --muted: #261a3c;
-  --accent: #352850;
-  --border: #352850;
-  --muted-foreground: #b5a8cc;
+  /* The screen is always dark. The light colors are for a printout. */
+  --background: light-dark(#fff, #110a1d);
+  --card: light-dark(#fff, #1b122c);
+  --popover: light-dark(#fff, #221737);
+  --secondary: light-dark(#f1edf7, #2f2347);
+  --muted: light-dark(#f6f3fa, #261a3c);
+  --accent: light-dark(#f1edf7, #352850);
+  --border: light-dark(#e2dcec, #352850);
+  --muted-foreground: light-dark(#5c5072, #b5a8cc);
   --radius: 10px;
   --font-size: 0.95rem;
   --font-heading: "Avenir Next Condensed", "Roboto Condensed", "Arial Narrow", "Liberation Sans Narrow", sans-serif;
@@ -61,3 +62,5 @@ h1 { font-size: clamp(1.6rem, 4vw, 2.3rem); font-style: italic; overflow-wrap: a
 
 .playing-card.back { background: repeating-linear-gradient(45deg, var(--card-back) 0 6px, #8d1650 0 12px) }
 .playing-card.missing { border: 2px dashed #6d5a8c; background: none }
+.small-cards { --card-height: 2.1rem; display: flex; flex-wrap: wrap; gap: 0.2rem }
+.small-cards .playing-card { border-width: 2px; border-radius: 4px }

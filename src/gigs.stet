@@ -4,6 +4,7 @@ import ../share/game { Seat, Surfer, Venue }
 import ../share/sight { Sight }
 import ./access
 import ./gig { Gig }
+import ./recap { Recap }
 import ./state { State }
 
 pub type Presence = gig.Presence
@@ -16,14 +17,20 @@ pub data Bill { code: Text, host: Text, venue: Venue, surfer: Surfer, line: List
 // All that someone outside the line is told. `refusal` says why they can't join.
 pub data Invitation { host: Text, crew_size: Int, refusal: Text? }
 
-pub type GigPage = invitation(Invitation) | lobby(Bill) | riding(Bill, Sight)
+pub type GigPage =
+  | invitation(Invitation)
+  | lobby(Bill)
+  | riding(Bill, Sight)
+  | ended(Bill, Sight, Recap)
 
 export query open(user: User, db: State, code: Text) -> GigPage {
   gig = access.invited_gig(db, code)
   seat = gig.seat_of(user.id) else return :invitation(invitation_to(gig, user))
   bill = bill_for(code, gig, seat)
   if not gig.is_dealt { return :lobby(bill) }
-  :riding(bill, access.sight(db, user, code))
+  sight = access.sight(db, user, code)
+  cards = access.revealed(db, user, code) else return :riding(bill, sight)
+  :ended(bill, sight, Recap(cards))
 }
 
 fn invitation_to(gig: Gig, user: User) -> Invitation {

@@ -1,7 +1,7 @@
 // What the scenes share.
 import calls { ExportCall }
-import test_tabs { BrowserTab }
-import server/scenarios { TestClient }
+import test_tabs { BrowserTab, css }
+import server/scenarios { TestClient, wait }
 import ../share/game { Strength }
 import ../share/sight { Sight }
 import ./account { joined }
@@ -59,3 +59,11 @@ pub fn Crew.lift(self, cards: [Strength; 3]) {
 }
 
 pub fn Crew.tab(self, seat: Int) -> BrowserTab { @players[seat].open_tab("/gigs/{@code}") }
+
+pub fn play_card(tab: BrowserTab, card: Int) {
+  wait(1s)  // The page ignores a click on a button that has only just moved.
+  tab.click("Strength {card}")
+  tab.click("Play {card} face down")
+}
+
+pub fn shown(tab: BrowserTab, selector: Str) -> Text { tab.texts(css(selector)).join(" | ") }

@@ -1,18 +1,10 @@
 // The figures here come from the game that's set out in stacked_deck.tests.
 import test_tabs { BrowserTab, css }
 import server/scenarios { wait }
-import ./helpers { four_friends }
+import ./helpers { four_friends, play_card, shown }
 import ./stacked_deck { play }
 
 with scenarios, test_tabs
-
-fn play_card(tab: BrowserTab, card: Int) {
-  wait(1s)  // The page ignores a click on a button that has only just moved.
-  tab.click("Strength {card}")
-  tab.click("Play {card} face down")
-}
-
-fn shown(tab: BrowserTab, selector: Str) -> Text { tab.texts(css(selector)).join(" | ") }
 
 // Where the four players and the surfer are drawn.
 fn positions(tab: BrowserTab) -> List<Text> {

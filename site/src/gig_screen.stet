@@ -1,6 +1,7 @@
 // A gig has one address from start to finish, so its link is also its invitation.
 import ../../src/gigs { Invitation }
 import ../../src/lobby
+import ./ending_screen { Ending }
 import ./layout { Layout }
 import ./lobby_screen { Lobby }
 import ./ride_screen { RideScreen }
@@ -14,6 +15,7 @@ view GigScreen(code: Text) at "/gigs/{code}" in Layout {
     :invitation(invitation) => <Invited code={code} invitation={invitation}/>
     :lobby(bill) => <Lobby bill={bill}/>
     :riding(bill, sight) => <RideScreen bill={bill} sight={sight}/>
+    :ended(bill, sight, recap) => <Ending bill={bill} sight={sight} recap={recap}/>
   }
 }
 

@@ -19,7 +19,7 @@ fn standing_place(seat: Int, crew_size: Int, surfer_place: Int, place_count: Int
 }
 
 // There's no `sight` until the cards are dealt.
-pub view Scene(bill: Bill, sight: Sight? = none) {
+pub view Scene(bill: Bill, sight: read Sight? = none) {
   live lift_count = bill.venue.lift_count(bill.line.size)
   live place = sight?.place else 0
   live is_won = @place == @lift_count

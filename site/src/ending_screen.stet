@@ -1,0 +1,97 @@
+// The ending, where the crew find out what everyone played.
+import ../../share/sight { Sight }
+import ../../src/gigs { Bill }
+import ../../src/recap { Recap, Review }
+import ./pieces { MoodBadge, StrengthCard, name_at }
+import ./scene { Scene }
+import ./scoreboard { Scoreboard }
+
+pub view Ending(bill: Bill, sight: Sight, recap: Recap) {
+  live wasted = recap.surplus + recap.lost_in_drops
+  live longest_bar = recap.reviews.map(review => max(review.total, review.weight)).max() else 1
+
+  <title>"{bill.host}'s gig"</title>
+  <header>
+    <hgroup role="status">
+      if sight.lives > 0 {
+        <h1>"{bill.surfer.label} made the stage!"</h1>
+        <p>
+          "You finished with {sight.lives.with_noun("life", "lives")} left. Here's what it cost."
+        </p>
+      } else {
+        <h1>"{bill.surfer.label} hit the floor"</h1>
+        <p>
+          "You were {(sight.route.size - sight.place).with_noun("lift", "lifts")} from the stage. Here's where the strength went."
+        </p>
+      }
+    </hgroup>
+  </header>
+  <Scene bill={bill} sight={sight}/>
+  <dl class="stats">
+    <div>
+      <dt>"Wasted effort"</dt>
+      <dd class="waste">"{@wasted}"</dd>
+      <dd>"of {recap.spent} spent"</dd>
+    </div>
+    <div><dt>"Overdone"</dt><dd>"{recap.surplus}"</dd><dd>"above the weights"</dd></div>
+    <div><dt>"In vain"</dt><dd>"{recap.lost_in_drops}"</dd><dd>"spent on drops"</dd></div>
+    <div><dt>"Well spent"</dt><dd>"{recap.carried}"</dd><dd>"of weight carried"</dd></div>
+  </dl>
+  <div class="card stack">
+    <hgroup>
+      <h2>"Every card, face up"</h2>
+      <p>"The white mark is the posted weight, and whatever is striped was wasted."</p>
+    </hgroup>
+    <ol>
+      for at, review in recap.reviews key at {
+        <ReviewRow bill={bill} review={review} longest_bar={@longest_bar} style.--order={at}/>
+      }
+    </ol>
+  </div>
+  <Scoreboard bill={bill} tallies={recap.tallies}/>
+}
+
+view ReviewRow(bill: Bill, review: Review, longest_bar: Int, ...li) {
+  <li class="review" ...>
+    <div class="efforts">
+      for effort in review.efforts key effort.seat {
+        <div>
+          <StrengthCard strength={effort.card}/>
+          <div>
+            <span class="name">{name_at(bill, effort.seat)}</span> " "
+            <MoodBadge mood={effort.mood}/>
+          </div>
+        </div>
+      }
+    </div>
+    <div class="result">
+      <p>"Lift {review.place + 1}: {review.total} against {review.weight}"</p>
+      <p
+        class={if not review.held { "fell" } else if review.wasted > 0 { "waste" } else { "held" }}
+      >
+        <strong>{verdict(review)}</strong>
+      </p>
+      <div class="bar" aria-hidden="true">
+        <span
+          class="needed"
+          style.width="{100 * (review.total - review.wasted) / longest_bar}%"
+        ></span>
+        <span
+          class="striped"
+          class.fell={not review.held}
+          class.waste={review.held}
+          style.width="{100 * review.wasted / longest_bar}%"
+        ></span>
+        <span class="mark" style.left="{100 * review.weight / longest_bar}%"></span>
+      </div>
+    </div>
+  </li>
+}
+
+fn verdict(review: Review) -> Text {
+  if not review.held {
+    return "{review.weight - review.total} short, all {review.wasted} wasted"
+  }
+
+  if review.wasted == 0 { "Perfect!" } else { "{review.wasted} wasted" }
+}

@@ -1,0 +1,92 @@
+// The figures here come from the game that's set out in stacked_deck.tests.
+import test_tabs { css }
+import server/scenarios { wait }
+import ./helpers { Crew, four_friends, play_card, refusal, shown }
+import ./stacked_deck { play }
+import ./playing
+
+with scenarios, test_tabs
+
+pub fn won_game() -> Crew {
+  crew = four_friends()
+  crew.players[0].send(Server.playing.announce(crew.code, 0, :tired))
+  crew.lift([5, 6, 7])
+  crew.lift([3, 3, 4])
+  crew.lift([9, 8, 1])
+  crew.lift([2, 7, 2])
+  crew.lift([9, 8, 1])
+  crew
+}
+
+pub fn lost_game() -> Crew {
+  crew = four_friends()
+  crew.lift([5, 6, 3])
+  crew.lift([1, 1, 1])
+  crew.lift([2, 7, 7])
+  crew.lift([3, 2, 9])
+  crew
+}
+
+test "the ending shows every card, and adds up the waste" {
+  play(() => {
+    bo = won_game().tab(1)
+    expect bo.is_visible("Pixie made the stage!") and bo.count(css(".pose.won")) == 1
+    expect bo.is_visible("You finished with 2 lives left. Here's what it cost.")
+    expect shown(bo, ".stats dt + dd") == "20 | 10 | 10 | 55" and bo.is_visible("of 75 spent")
+    expect bo.texts(css(".efforts")) == [
+      "5 Ann tired 6 You 7 Cy",
+      "3 You 3 Cy 4 Di",
+      "9 You 8 Cy 1 Di",
+      "2 Cy 7 Di 2 Ann",
+      "9 Di 8 Ann 1 You",
+    ]
+    expect bo.texts(css(".result")) == [
+      "Lift 1: 18 against 14 4 wasted",
+      "Lift 2: 10 against 17 7 short, all 10 wasted",
+      "Lift 2: 18 against 17 1 wasted",
+      "Lift 3: 11 against 8 3 wasted",
+      "Lift 4: 18 against 16 2 wasted",
+    ]
+
+    // The longest bar is 18, so the first one's parts are 14/18 and 4/18.
+    expect ["needed", "striped", "mark"].map(
+      part => bo.attribute(css(".review:first-child .{part}"), "style") else ""
+    ) == ["width: 77%;", "width: 22%;", "left: 77%;"]
+
+    // The weights that they faced add up to 38, 64, 56 and 58.
+    expect bo.texts(css("tbody tr")) == [
+      "Ann Show-off 5 2 8 1 2 15 +2",
+      "You Passenger 6 3 9 1 2 19 -2",
+      "Cy 7 3 8 2 1 20 +1",
+      "Di Show-off 4 1 7 9 2 21 +2",
+    ]
+  })
+}
+
+test "a third drop ends the game, and reveals it too" {
+  play(() => {
+    crew = lost_game()
+    ann = crew.tab(0)
+    expect ann.is_visible("Pixie hit the floor") and ann.count(css(".pose.lost")) == 1
+    expect ann.has_text(css("main"), "You were 3 lifts from the stage.")
+    expect shown(ann, ".stats dt + dd") == "33 | 0 | 33 | 14"
+    expect ann.texts(css(".result"))[0] == "Lift 1: 14 against 14 Perfect!"
+    expect refusal(crew.players[1], Server.playing.play_card(crew.code, 4, 9))
+      == "The game is over."
+  })
+}
+
+test "nothing is revealed until the last card is down" {
+  play(() => {
+    crew = four_friends()
+    (ann, di) = (crew.tab(0), crew.tab(3))
+    crew.lift([1, 1, 1])
+    crew.lift([2, 2, 2])
+    for seat in 1..=2 { crew.players[seat].send(crew.playing(3)) }
+    wait(1s)
+    expect di.count(css(".review")) == 0 and not di.received_text().contains(`"efforts":`)
+    play_card(ann, 5)
+    wait(1s)
+    expect di.count(css(".review")) == 3 and di.received_text().contains(`"efforts":`)
+  })
+}
