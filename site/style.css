@@ -18,7 +18,7 @@
   --ink: #1a0f2b;
   --spotlight: #ffd84d;
   --card-back: #c2226f;
-  --card-height: 4.5rem;
+  --card-height: clamp(3.5rem, min(14vw, 8.5vh), 4.75rem);
   --held: #5ef2a8;
   --dropped: #ff7b7b;
 }
@@ -28,7 +28,7 @@
 
 h1, h2, .brand { font-weight: 700; text-transform: uppercase; letter-spacing: 0.02em }
 h1 { font-size: clamp(1.6rem, 4vw, 2.3rem); font-style: italic; overflow-wrap: anywhere }
-.brand { font-family: var(--font-heading) }
+.brand { font-family: var(--font-heading); line-height: 1.05 }
 
 .sign-in button { width: 100% }
 .signed-out { visibility: hidden }
@@ -41,6 +41,7 @@ h1 { font-size: clamp(1.6rem, 4vw, 2.3rem); font-style: italic; overflow-wrap: a
 .panels { display: grid; grid-template-columns: minmax(0, 1fr); gap: 1rem; align-items: start }
 @media (width > 52rem) { .panels { grid-template-columns: minmax(0, 3fr) minmax(0, 2fr) } }
 
+.lineup li > strong, .lineup .avatar + strong { margin-inline: 0.3rem }
 .invitation { max-width: 28rem; margin: 12vh auto 0 }
 
 .held { color: var(--held) }

@@ -21,6 +21,7 @@ test "each player sees their own hand, the weights, and when they're up" {
     expect shown(ann, ".yours b") == "14 | 8 | 16" and shown(di, ".yours b") == "17 | 8 | 16"
     expect shown(ann, ".news") == "Pixie is up! Waiting for you, Bo and Cy."
     expect ann.title() == "Your lift!" and di.title() == "Ann's gig"
+    expect ann.is_visible("You're lifting! Save something for 8 and 16.")
     expect di.is_visible("You're up next.") and di.is_disabled("Strength 9")
   })
 }

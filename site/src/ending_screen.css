@@ -9,7 +9,7 @@ ol { margin: 0; padding: 0; list-style: none }
   gap: 0.5rem 1.5rem;
   align-items: center;
   margin: 0;
-  padding-block: 0.65rem;
+  padding-block: 0.7rem 0.95rem;
   border-top: 1px solid var(--border);
 }
 
@@ -17,7 +17,7 @@ ol { margin: 0; padding: 0; list-style: none }
 .efforts > div { display: grid; grid-template-columns: auto minmax(0, 1fr); gap: 0.5rem; align-items: center }
 .name { display: block; overflow: hidden; text-overflow: ellipsis; white-space: nowrap }
 
-.result { display: flex; flex-wrap: wrap; justify-content: space-between; gap: 0.35rem }
+.result { display: flex; flex-wrap: wrap; justify-content: space-between; gap: 0 0.35rem }
 .bar { position: relative; display: flex; width: 100%; height: 0.8rem; background: var(--muted) }
 .needed { background: #2fae74 }
 .striped { background: repeating-linear-gradient(-45deg, currentColor 0 5px, transparent 0 8px) }

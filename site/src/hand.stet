@@ -4,7 +4,7 @@ import ../../share/game { Mood }
 import ../../share/sight { Sight }
 import ../../src/gigs { Bill }
 import ../../src/playing
-import ./pieces { StrengthCard }
+import ./pieces { StrengthCard, listed }
 
 // A card can't be taken back, so it's picked first and then played.
 pub view Hand(bill: Bill, sight: Sight) {
@@ -49,11 +49,17 @@ pub view Hand(bill: Bill, sight: Sight) {
 fn advice(sight: Sight) -> Text {
   if sight.face_down is some(card) { return "Your {card} is down. Only you can see it." }
   match sight.route[sight.place..].find_where(lift => lift.has(sight.seat)) {
-    some(0) => "You're under the surfer. Say how you feel, if you like, and play a card."
+    some(0) => "You're lifting! {what_follows(sight)}"
     some(1) => "You're up next."
     some(lifts) => "You're up in {lifts} lifts."
     none => "Your lifting is done. Cheer them on!"
   }
+}
+
+fn what_follows(sight: Sight) -> Text {
+  later = sight.route[sight.place + 1..].filter(lift => lift.has(sight.seat))
+  if later.is_empty() { return "This is your last lift." }
+  "Save something for {listed(later.map(lift => "{lift.weight}"))}."
 }
 
 view MoodButton(code: Str, sight: Sight, mood: Mood) {

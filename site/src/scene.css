@@ -1,5 +1,5 @@
 .scene {
-  --height: clamp(210px, 34vh, 330px);
+  --height: clamp(170px, min(31vh, 45vw), 330px);
   container-type: inline-size;
   height: var(--height);
   overflow: hidden;
@@ -35,9 +35,20 @@ svg {
 
 @media (prefers-reduced-motion: no-preference) {
   svg, .mover, .pose { transition: 0.9s ease-in-out; transition-property: translate, rotate, scale }
+  .pose.won { animation: land-on-stage 1.1s ease-out }
+  .pose.lost { animation: hit-the-floor 0.5s ease-in }
   .dropped { animation: drop 1.3s ease-in-out }
 }
 
 @keyframes drop {
   25%, 55% { translate: 0 150px; rotate: 5deg }
+}
+
+@keyframes land-on-stage {
+  from { translate: -240px 126px; rotate: 0deg; scale: 1 }
+  55% { translate: -90px 70px }
+}
+
+@keyframes hit-the-floor {
+  from { translate: 0 126px }
 }

@@ -1,8 +1,9 @@
 // The picture of the venue: the back wall, the crew, the surfer, the posted weights and the stage.
-import ../../share/game { seat_at }
+import ../../share/game { CrewSize, min_crew, seat_at }
 import ../../share/sight { Sight }
 import ../../src/gigs { Bill }
-import ./people_art { Person, SurferArt }
+import ./people_art { Person, SurferArt, short_name }
+import ./pieces { name_at }
 import ./venue_art { BackWall, Crowd, Stage }
 
 const place_width = 100
@@ -43,8 +44,10 @@ pub view Scene(bill: Bill, sight: read Sight? = none) {
         for at, lift in seen.route key at {
           <WeightSign weight={lift.weight} at={at} place={seen.place}/>
         }
-        for at in (seen.place + bill.line.size)..(@lift_count + 2) {
-          <NextPlace name={bill.line[seat_at(at, bill.line.size)].name} at={at}/>
+      }
+      if CrewSize.of(bill.line.size) is some(crew_size) {
+        for at in (@place + crew_size)..(@lift_count + 2) {
+          <NextPlace name={name_at(bill, seat_at(at, crew_size))} at={at}/>
         }
       }
 
@@ -61,7 +64,7 @@ pub view Scene(bill: Bill, sight: read Sight? = none) {
       }
 
       <g class="mover surfer" style.translate="{@surfer_x}px">
-        <g class="pose" class.won={@is_won} class.lost={@is_lost}>
+        <g class="pose" class.won={@is_won} class.lost={@is_lost or bill.line.size < min_crew}>
           // The key starts the animation over at each drop.
           <g
             key={sight?.lives else 0}
@@ -89,9 +92,10 @@ view WeightSign(weight: Int, at: Int, place: Int) {
   </g>
 }
 
+// Marks where someone will stand once they've run round.
 view NextPlace(name: Str, at: Int) {
   <g class="next-place" transform="translate({x_of(at)})">
     <ellipse cy="296" rx="30" ry="6"/>
-    <text y="325">{people_art.short_name(name)}</text>
+    <text y="325">{short_name(name)}</text>
   </g>
 }

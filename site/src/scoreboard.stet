@@ -6,20 +6,14 @@ import ../../src/gigs { Bill }
 import ../../src/recap { Tally }
 import ./pieces { StrengthCard, name_at }
 
-data Score { seat: Int, name: Text, spent: Int, over_share: Int, unspent: Int }
+data Score { seat: Int, name: Text, spent: Int, over_share: Int }
 
 Score is fields.Fields
 
 fn Score.new(bill: Bill, seat: Int, tally: Tally) -> Score {
   even_share = (tally.weight_faced + 1) / 3  // A third, to the nearest point.
   spent = tally.played.sum()
-  Score {
-    seat,
-    name: name_at(bill, seat),
-    spent,
-    over_share: spent - even_share,
-    unspent: tally.unplayed.sum(),
-  }
+  Score { seat, name: name_at(bill, seat), spent, over_share: spent - even_share }
 }
 
 // The players who were furthest above and below an even share get a title, which a tie shares.
@@ -35,7 +29,7 @@ pub view Scoreboard(bill: Bill, tallies: [Tally]) {
   live columns = [
     data_table.column("name", "Player"),
     data_table.column("played", "Played", sortable: false, has_data: false),
-    data_table.column("unspent", "Never played"),
+    data_table.column("unplayed", "Never played", sortable: false, has_data: false),
     data_table.column("spent", "Spent", numeric: true),
     data_table.column("over_share", "Against an even share", numeric: true),
   ]
@@ -50,7 +44,7 @@ pub view Scoreboard(bill: Bill, tallies: [Tally]) {
           if title_for(score, @scores) is some(title) { <span class="badge primary">{title}</span> }
         }
         "played" => <SmallCards cards={tallies[score.seat].played}/>
-        "unspent" => <SmallCards cards={tallies[score.seat].unplayed}/>
+        "unplayed" => <SmallCards cards={tallies[score.seat].unplayed}/>
         "over_share" => if score.over_share > 0 {
           "+{score.over_share}"
         } else {
