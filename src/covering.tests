@@ -1,6 +1,7 @@
+import test_tabs
 import server/scenarios { wait }
 import ./account { joined }
-import ./helpers { four_friends, refusal }
+import ./helpers { four_friends, refusal, shown }
 import ./stacked_deck { play }
 
 with scenarios
@@ -54,5 +55,25 @@ test "roadies finish a game that everyone has left" {
     wait(1m)
     expect refusal(crew.players[0], Server.covering.set_away(crew.code, false))
       == "The game is over."
+  })
+}
+
+test "the page offers a roadie for just those who are late, who can then come back" with test_tabs {
+  play(() => {
+    crew = four_friends()
+    (ann, bo) = (crew.tab(0), crew.tab(1))
+    crew.players[2].send(crew.playing(7))
+    expect shown(ann, ".alert p") == ""
+    wait(65s)
+    expect shown(ann, ".alert p") == "Bo has kept you waiting for over a minute."
+    ann.click("Send a roadie to Bo")
+    wait(3s)
+    expect shown(ann, ".alert p") == "" and shown(ann, ".person:has(.cap) .name") == "Bo"
+
+    bo.click("Take my place back")
+    expect bo.is_enabled("Strength 9")
+    wait(1s)
+    bo.click("Have a roadie cover for me")
+    expect bo.is_visible("A roadie is covering for you")
   })
 }

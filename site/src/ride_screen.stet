@@ -3,12 +3,14 @@ import icons { Icon }
 import ../../share/game { starting_lives }
 import ../../share/sight { Sight }
 import ../../src/gigs { Bill }
+import ./cover { Covered, StepAway, Stragglers }
 import ./hand { Hand }
 import ./pieces { MoodBadge, StrengthCard, listed, name_at }
 import ./ride_notes { History, PostedWeights, TheLine }
 import ./scene { Scene }
 
 pub view RideScreen(bill: Bill, sight: Sight) {
+  live is_here = bill.line[sight.seat].presence == :here
   live awaited =
     sight.awaited().map(seat => if seat == sight.seat { "you" } else { bill.line[seat].name })
 
@@ -33,14 +35,19 @@ pub view RideScreen(bill: Bill, sight: Sight) {
   <div class="panels">
     <div class="card stack">
       <CurrentLift bill={bill} sight={sight}/>
-
-      // The key drops a card that was picked for an earlier attempt.
-      <Hand key={sight.outcomes.size} bill={bill} sight={sight}/>
+      if @is_here {
+        // The key drops a card that was picked for an earlier attempt.
+        <Hand key={sight.outcomes.size} bill={bill} sight={sight}/>
+      } else {
+        <Covered code={bill.code}/>
+      }
+      <Stragglers bill={bill}/>
     </div>
     <div class="card stack">
       <PostedWeights sight={sight}/>
       <TheLine bill={bill} sight={sight}/>
       <History sight={sight}/>
+      if @is_here { <StepAway code={bill.code}/> }
     </div>
   </div>
 }
