@@ -47,3 +47,5 @@ the back wall to the stage.
 - After the deal nobody can leave, but anyone can have a roadie cover for them, and come back later.
   Once a lift has waited a minute, any of the crew can send a roadie to whoever is holding it up.
   That minute starts again when someone comes back.
+- At the end, the first of the crew to call for an encore hosts it. It's a new gig with the same
+  venue, surfer and roadies, which the others can join with one press.

@@ -63,6 +63,14 @@ pub fn revealed(db: State, user: User, code: Str) -> Reveal? {
   ride.revealed()
 }
 
+pub fn ended_gig(db: State, user: User, code: Str) -> Gig {
+  if revealed(db, user, code) is none { fail calls.invalid("This game hasn't ended yet.") }
+  invited_gig(db, code)
+}
+
+// Who is hosting this gig's encore, if anyone is.
+pub fn encore_host(db: State, gig: Gig) -> Text? { db.gigs.get(try gig.encore_code)?.host_name() }
+
 // A ride after a move, ready to be saved.
 pub data Moved { ride: Private<Ride>, settles_lift: Bool }
 

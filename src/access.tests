@@ -7,6 +7,7 @@ import ./lobby
 import ./playing
 import ./stacked_deck { play }
 import ./covering
+import ./hosting
 
 with scenarios
 
@@ -31,13 +32,19 @@ fn set_up_users(name: Str) -> Customer {
   user.send(Server.playing.deal(code))
   user.send(Server.playing.announce(code, 0, :fresh))
   user.send(Server.playing.play_card(code, 0, 5))
+
+  abandoned = ready_gig(user, friend)
+  user.send(Server.playing.deal(abandoned))
+  for player in [user, friend] { player.send(Server.covering.set_away(abandoned, true)) }
+
   wait(1m)
+  _ = user.send(Server.hosting.encore(abandoned))
   user.send(Server.covering.send_roadie(code, 1))
   Customer { people: [user, friend], refused: [(signed_out, "/_calls/account/my_name")] }
 }
 
 fn ready_gig(host: TestClient, friend: TestClient) -> Text {
-  code = host.send(Server.lobby.host())
+  code = host.send(Server.hosting.host())
   friend.send(Server.lobby.join(code))
   host.send(Server.lobby.add_roadie(code))
   host.send(Server.lobby.move(code, "roadie-Amp", none))

@@ -19,10 +19,18 @@ pub data Gig {
   is_dealt: Bool = false,
   waiting_since: Moment,        // When this attempt began, or someone last came back to it.
   roadies_due: Moment? = none,  // When the roadies will next look for a move.
+  encore_code: Text? = none,
 } where line.size <= max_crew
 
 pub fn Gig.new(take host: Fan, now: Moment) -> Gig {
   Gig { host_id: host.id, created: now, line: [host], waiting_since: now }
+}
+
+// The roadies stay on for an encore, but each person chooses for themselves.
+pub fn Gig.encore(self, take host: Fan, now: Moment) -> Gig {
+  var next = Gig { ..Gig(host, now), venue: @venue, surfer: @surfer }
+  next.line.extend(@line.filter(fan => fan.presence == :roadie))
+  next
 }
 
 pub fn Gig.seat_of(self, id: Str) -> Seat? {

@@ -21,7 +21,7 @@ pub type GigPage =
   | invitation(Invitation)
   | lobby(Bill)
   | riding(Bill, Sight)
-  | ended(Bill, Sight, Recap)
+  | ended(bill: Bill, sight: Sight, recap: Recap, encore_host: Text?)
 
 export query open(user: User, db: State, code: Text) -> GigPage {
   gig = access.invited_gig(db, code)
@@ -30,7 +30,7 @@ export query open(user: User, db: State, code: Text) -> GigPage {
   if not gig.is_dealt { return :lobby(bill) }
   sight = access.sight(db, user, code)
   cards = access.revealed(db, user, code) else return :riding(bill, sight)
-  :ended(bill, sight, Recap(cards))
+  :ended(bill, sight, Recap(cards), access.encore_host(db, gig))
 }
 
 fn invitation_to(gig: Gig, user: User) -> Invitation {

@@ -8,13 +8,14 @@ import ./account { joined }
 import ./gigs { Bill }
 import ./lobby
 import ./playing
+import ./hosting
 
 // A gig, and a client for each person in it, by seat. The first is the host.
 pub data Crew { code: Text, players: List<TestClient> }
 
 pub fn lined_up(names: [Str]) -> Crew {
   players = names.map(name => joined(name))
-  code = players[0].send(Server.lobby.host())
+  code = players[0].send(Server.hosting.host())
   for player in players { player.send(Server.lobby.join(code)) }
   Crew { code, players }
 }

@@ -1,43 +1,14 @@
 // What happens at a gig before the cards are dealt.
 import calls
-import server/backend { After, Tx, User }
+import server/backend { User }
 import ../share/game { Surfer, Venue }
 import ./access
-import ./gig { Fan, Gig }
+import ./gig { Gig }
 import ./state { State }
-
-// A code gets read aloud, so it has nothing that looks like something else. With no vowels, it
-// can't spell anything either.
-const code_characters = "BCDFGHJKMNPQRSTVWXZ3456789"
-const code_size = 6
-
-fn random_code() -> Text {
-  var code = ""
-  for _ in 0..code_size {
-    code.push_char(Char(code_characters[Random.below(code_characters.size)]))
-  }
-
-  code
-}
-
-// Returns the new gig's code.
-export mutation host(_user: User) -> After<NewGig, Text> { After(NewGig { code: random_code() }) }
-
-data NewGig { code: Text }
-
-NewGig is backend.Change {
-  fn save(self, user: User, edit db: State, edit tx: Tx) -> Text {
-    if db.gigs.has(@code) { fail calls.invalid("That didn't work. Please try again.") }
-    db.gigs.insert(@code, Gig(as_fan(db, user), tx.now))
-    @code
-  }
-}
-
-fn as_fan(db: State, user: User) -> Fan { Fan { id: user.id, name: db.name_of(user.id) } }
 
 export mutation join(user: User, edit db: State, code: Text) {
   var gig = access.invited_gig(db, code)
-  gig.admit(as_fan(db, user))
+  gig.admit(db.fan(user.id))
   db.gigs.put(code, gig)
 }
 

@@ -4,6 +4,7 @@ import server/http
 import ./account
 import ./covering
 import ./gigs
+import ./hosting
 import ./lobby
 import ./playing
 import ./state { database }
@@ -15,6 +16,7 @@ pub fn add(edit router: backend.Router) {
   account.add_routes(edit router)
   covering.add_routes(edit router)
   gigs.add_routes(edit router)
+  hosting.add_routes(edit router)
   lobby.add_routes(edit router)
   playing.add_routes(edit router)
   backend.add_sign_out(edit router, database)

@@ -3,7 +3,7 @@ import server/members
 import server/private_rows { Private }
 import server/saved_state
 import server/store
-import ./gig { Gig }
+import ./gig { Fan, Gig }
 import ./ride { Ride }
 import ./rules
 
@@ -29,6 +29,8 @@ pub State is store.Tables
 pub fn State.name_of(self, user_id: Str) -> Text {
   @names.get(user_id) else panic("signing up saves a name")
 }
+
+pub fn State.fan(self, user_id: Str) -> Fan { Fan { id: user_id, name: @name_of(user_id) } }
 
 pub const database = saved_state.Database<State>.new()
 

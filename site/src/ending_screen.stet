@@ -1,14 +1,21 @@
 // The ending, where the crew find out what everyone played.
+import router
 import ../../share/sight { Sight }
 import ../../src/gigs { Bill }
+import ../../src/hosting
 import ../../src/recap { Recap, Review }
 import ./pieces { MoodBadge, StrengthCard, name_at }
 import ./scene { Scene }
 import ./scoreboard { Scoreboard }
 
-pub view Ending(bill: Bill, sight: Sight, recap: Recap) {
+pub view Ending(bill: Bill, sight: Sight, recap: Recap, encore_host: Text?) {
   live wasted = recap.surplus + recap.lost_in_drops
   live longest_bar = recap.reviews.map(review => max(review.total, review.weight)).max() else 1
+
+  fn go_to_encore() {
+    code = await Server.hosting.encore(bill.code)
+    router.push("/gigs/{code}")
+  }
 
   <title>"{bill.host}'s gig"</title>
   <header>
@@ -25,6 +32,9 @@ pub view Ending(bill: Bill, sight: Sight, recap: Recap) {
         </p>
       }
     </hgroup>
+    <button class="primary" on.click={await go_to_encore()}>
+      if encore_host is some(host) { "Join {host}'s encore" } else { "Play an encore" }
+    </button>
   </header>
   <Scene bill={bill} sight={sight}/>
   <dl class="stats">

@@ -15,7 +15,12 @@ view GigScreen(code: Text) at "/gigs/{code}" in Layout {
     :invitation(invitation) => <Invited code={code} invitation={invitation}/>
     :lobby(bill) => <Lobby bill={bill}/>
     :riding(bill, sight) => <RideScreen bill={bill} sight={sight}/>
-    :ended(bill, sight, recap) => <Ending bill={bill} sight={sight} recap={recap}/>
+    :ended(bill, sight, recap, encore_host) => <Ending
+      bill={bill}
+      sight={sight}
+      recap={recap}
+      encore_host={encore_host}
+    />
   }
 }
 

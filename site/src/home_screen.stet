@@ -1,7 +1,7 @@
 // The first screen, where a player hosts a gig or joins one.
 import router
 import ../../src/account
-import ../../src/lobby
+import ../../src/hosting
 import ./layout { Layout }
 
 view HomeScreen() at "/" in Layout {
@@ -14,7 +14,9 @@ view HomeScreen() at "/" in Layout {
         <h2>"Start something"</h2>
         <p>"Line up your friends, or practice with a couple of roadies."</p>
       </hgroup>
-      <button class="primary" on.click={go_to_gig(await Server.lobby.host())}>"Host a gig"</button>
+      <button class="primary" on.click={go_to_gig(await Server.hosting.host())}>
+        "Host a gig"
+      </button>
     </div>
     <div class="card stack">
       <hgroup><h2>"Got a code?"</h2><p>"It's on your host's screen."</p></hgroup>

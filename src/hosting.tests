@@ -1,0 +1,67 @@
+import tasks
+import test_tabs
+import server/scenarios { anonymous, wait }
+import ./account { joined }
+import ./ending_page { lost_game }
+import ./helpers { Crew, four_friends, lined_up, refusal, shown }
+import ./stacked_deck { play }
+import ./lobby
+import ./covering
+
+with scenarios
+
+test "anyone who's signed in can host a gig, and each has its own code" {
+  play(() => {
+    ann = joined("Ann")
+    code = ann.send(Server.hosting.host())
+    expect code.size == 6 and ann.send(Server.hosting.host()) != code
+    expect anonymous().send(Server.hosting.host()) fails e and e.kind is :signed_out
+  })
+}
+
+test "one player calls for an encore, and another follows them there" with test_tabs {
+  play(() => {
+    crew = lost_game()
+    (ann, cy) = (crew.tab(0), crew.tab(2))
+    cy.click("Play an encore")
+    wait(2s)
+    ann.click("Join Cy's encore")
+    expect ann.address() == cy.address() and ann.is_visible("Cy's gig")
+    expect shown(ann, ".lineup strong") == "Cy | Ann"
+    expect shown(ann, "[aria-pressed=true] strong") == "Basement | Pixie"
+  })
+}
+
+test "if everyone calls for an encore at once, they all end up in the same one" {
+  play(() => {
+    crew = lost_game()
+    simulate(only: [], () => {
+      codes = tasks.map_index(4, seat => crew.players[seat].send(Server.hosting.encore(crew.code)))
+      expect codes.all(code => code == codes[0])
+      expect Crew { ..crew, code: codes[0] }.names().sorted() == ["Ann", "Bo", "Cy", "Di"]
+    })
+  })
+}
+
+test "an encore keeps the roadies, and can be called for again if it's called off" {
+  play(() => {
+    crew = lined_up(["Ann"])
+    ann = crew.players[0]
+    for _ in 0..2 { ann.send(Server.lobby.add_roadie(crew.code)) }
+    crew.deal()
+    ann.send(Server.covering.set_away(crew.code, true))
+    wait(1m)
+    ann.send(Server.lobby.call_off(ann.send(Server.hosting.encore(crew.code))))
+    next = Crew { ..crew, code: ann.send(Server.hosting.encore(crew.code)) }
+    expect next.bill().line.map(member => member.presence) == [:here, :roadie, :roadie]
+  })
+}
+
+test "only the crew can call for an encore, and only at the end" {
+  play(() => {
+    crew = four_friends()
+    calling = Server.hosting.encore(crew.code)
+    expect refusal(crew.players[0], calling) == "This game hasn't ended yet."
+    expect refusal(joined("Mal"), calling) == "You aren't in this gig's line."
+  })
+}
