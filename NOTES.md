@@ -49,3 +49,4 @@ the back wall to the stage.
   That minute starts again when someone comes back.
 - At the end, the first of the crew to call for an encore hosts it. It's a new gig with the same
   venue, surfer and roadies, which the others can join with one press.
+- The home screen lists a player's newest 50 gigs. Older ones still open by their links.

@@ -23,6 +23,11 @@ pub fn own_gig(db: State, user: User, code: Str) -> (Gig, Seat) {
   (gig, seat)
 }
 
+// The user's newest gigs, with their codes.
+pub fn latest_gigs(db: State, user: User, count: Size) -> List<(Text, Gig)> {
+  db.gigs.all_by(it => it.player).under(user.id).reversed().limit(count).to_list()
+}
+
 pub fn undealt_gig(db: State, user: User, code: Str) -> Gig {
   (gig, _) = own_gig(db, user, code)
   if gig.is_dealt { fail calls.invalid("The cards have already been dealt.") }

@@ -24,7 +24,9 @@ test "after a minute, any of the crew can send a roadie, even to the host" {
       expect refusal(di, Server.covering.send_roadie(crew.code, seat)) == too_soon
     }
 
-    expect refusal(joined("Mal"), cover_ann) == "You aren't in this gig's line."
+    mal = joined("Mal")
+    expect refusal(mal, Server.covering.stragglers(crew.code)) == "You aren't in this gig's line."
+    expect refusal(mal, cover_ann) == "You aren't in this gig's line."
     di.send(cover_ann)
     wait(5s)
     expect crew.sight(0).place == 1

@@ -24,12 +24,14 @@ pub data Recap {
   carried: Int,  // The weights of the lifts that held.
   surplus: Int,  // What those lifts were given beyond their weights.
   lost_in_drops: Int,
+  wasted: Int,
 }
 
 pub fn Recap.new(cards: Reveal) -> Recap {
   // Every point of strength that was played is counted once, as either needed or wasted.
   claim result.spent == cards.attempts.sum(it => it.cards[0] + it.cards[1] + it.cards[2])
-  claim result.spent == result.carried + result.surplus + result.lost_in_drops
+  claim result.spent == result.carried + result.wasted
+  claim result.wasted == result.surplus + result.lost_in_drops
   claim result.surplus >= 0
 
   attempts = cards.attempts
@@ -40,6 +42,7 @@ pub fn Recap.new(cards: Reveal) -> Recap {
     carried: attempts.sum(it => if it.held() { it.lift.weight } else { 0 }),
     surplus: attempts.sum(it => if it.held() { wasted(it) } else { 0 }),
     lost_in_drops: attempts.sum(it => if it.held() { 0 } else { wasted(it) }),
+    wasted: attempts.sum(wasted),
   }
 }
 

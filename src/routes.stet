@@ -6,6 +6,7 @@ import ./covering
 import ./gigs
 import ./hosting
 import ./lobby
+import ./my_gigs
 import ./playing
 import ./state { database }
 
@@ -18,6 +19,7 @@ pub fn add(edit router: backend.Router) {
   gigs.add_routes(edit router)
   hosting.add_routes(edit router)
   lobby.add_routes(edit router)
+  my_gigs.add_routes(edit router)
   playing.add_routes(edit router)
   backend.add_sign_out(edit router, database)
   router.background(() => playing.run_roadies())

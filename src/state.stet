@@ -10,10 +10,16 @@ import ./rules
 pub type Nickname = Text
   where not it.is_blank() and it.char_count() <= 16, "Enter a nickname of up to 16 characters."
 
-pub data GigIndexes { roadies_due: store.Due }
+pub data GigIndexes { player: store.Index<(Text, Moment)>, roadies_due: store.Due }
 
 pub GigIndexes is store.Indexes<Text, Gig> {
-  fn add_keys(edit self, _code: Text, gig: Gig) { @roadies_due.add(gig.roadies_due) }
+  fn add_keys(edit self, _code: Text, gig: Gig) {
+    for fan in gig.line {
+      if fan.presence != :roadie { @player.add((fan.id, gig.created)) }
+    }
+
+    @roadies_due.add(gig.roadies_due)
+  }
 }
 
 pub type State {

@@ -9,7 +9,6 @@ import ./scene { Scene }
 import ./scoreboard { Scoreboard }
 
 pub view Ending(bill: Bill, sight: Sight, recap: Recap, encore_host: Text?) {
-  live wasted = recap.surplus + recap.lost_in_drops
   live longest_bar = recap.reviews.map(review => max(review.total, review.weight)).max() else 1
 
   fn go_to_encore() {
@@ -40,7 +39,7 @@ pub view Ending(bill: Bill, sight: Sight, recap: Recap, encore_host: Text?) {
   <dl class="stats">
     <div>
       <dt>"Wasted effort"</dt>
-      <dd class="waste">"{@wasted}"</dd>
+      <dd class="waste">"{recap.wasted}"</dd>
       <dd>"of {recap.spent} spent"</dd>
     </div>
     <div><dt>"Overdone"</dt><dd>"{recap.surplus}"</dd><dd>"above the weights"</dd></div>

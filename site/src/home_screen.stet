@@ -1,11 +1,16 @@
-// The first screen, where a player hosts a gig or joins one.
+// The first screen, where a player hosts a gig, joins one, or goes back to one.
 import router
 import ../../src/account
 import ../../src/hosting
+import ../../src/my_gigs
+import ./gig_lists { OpenGigs, PastGigs }
 import ./layout { Layout }
 
 view HomeScreen() at "/" in Layout {
   live name = await Server.account.my_name()
+  live listings = await Server.my_gigs.list()
+
+  task live { await Server.follow_changes() }
 
   <h1>"Hey, {@name}"</h1>
   <div class="columns">
@@ -36,6 +41,8 @@ view HomeScreen() at "/" in Layout {
       </form>
     </div>
   </div>
+  <OpenGigs listings={@listings}/>
+  <PastGigs listings={@listings}/>
 }
 
 fn go_to_gig(code: Text) { router.push("/gigs/{code.replace(" ", "").upper_ascii()}") }

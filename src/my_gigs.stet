@@ -1,0 +1,49 @@
+// The list of a player's own gigs.
+import server/backend { User }
+import ../share/game { Surfer, Venue }
+import ./access
+import ./gig { Gig }
+import ./recap { Recap }
+import ./state { State }
+
+pub type Progress = lining_up | under_way | your_lift | ended(is_won: Bool, wasted: Int)
+
+pub data Listing {
+  key code: Text,
+  host: Text,
+  crew: List<Text>,
+  venue: Venue,
+  surfer: Surfer,
+  created: Moment,
+  progress: Progress,
+}
+
+const max_listed = 50
+
+// Gives the newest first.
+export query list(user: User, db: State) -> List<Listing> {
+  var listings = List<Listing>()
+  for (code, gig) in access.latest_gigs(db, user, max_listed) {
+    listings.push(Listing {
+      code,
+      host: gig.host_name(),
+      crew: gig.line.map(fan => fan.name),
+      venue: gig.venue,
+      surfer: gig.surfer,
+      created: gig.created,
+      progress: progress(db, user, code, gig),
+    })
+  }
+
+  listings
+}
+
+fn progress(db: State, user: User, code: Str, gig: Gig) -> Progress {
+  if not gig.is_dealt { return :lining_up }
+  sight = access.sight(db, user, code)
+  if access.revealed(db, user, code) is some(cards) {
+    return :ended(is_won: sight.lives > 0, wasted: Recap(cards).wasted)
+  }
+
+  if sight.awaits(sight.seat) { :your_lift } else { :under_way }
+}

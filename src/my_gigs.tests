@@ -1,0 +1,59 @@
+import test_tabs
+import server/scenarios { wait }
+import ./account { joined }
+import ./ending_page { lost_game, won_game }
+import ./helpers { four_friends, shown }
+import ./hosting
+import ./stacked_deck { play }
+
+with scenarios
+
+test "each player's home lists their own gigs, newest first, and whose lift it is" with test_tabs {
+  play(() => {
+    crew = four_friends()
+    wait(1m)
+    _ = crew.players[0].send(Server.hosting.host())
+    (ann, di) = (crew.players[0].open_tab("/"), crew.players[3].open_tab("/"))
+    expect shown(ann, ".open-gigs li")
+      == "Ann's gig Ann Lining up | Ann's gig Ann, Bo, Cy and Di Your lift"
+    expect shown(di, ".open-gigs .badge") == "Under way"
+    expect shown(joined("Mal").open_tab("/"), ".open-gigs li") == ""
+
+    crew.lift([5, 6, 7])
+    wait(1s)
+    expect shown(di, ".open-gigs .badge") == "Your lift"
+  })
+}
+
+test "a gig that has ended is listed with its result and its waste" with test_tabs {
+  is_won = each(true, false)
+  play(() => {
+    crew = if is_won { won_game() } else { lost_game() }
+    (ending, wasted, wins) = if is_won {
+      ("Made the stage", 20, 1)
+    } else {
+      ("Hit the floor", 33, 0)
+    }
+
+    wait(2h)
+    bo = crew.players[1].open_tab("/")
+    expect shown(bo, ".open-gigs li") == ""
+    expect shown(bo, "tbody tr")
+      == "Pixie at the Basement Ann, Bo, Cy and Di {ending} 2 hours ago {wasted}"
+    expect bo.is_visible("You've reached the stage in {wins} of your last 1.")
+    bo.click("Pixie at the Basement")
+    expect bo.address() == "/gigs/{crew.code}"
+  })
+}
+
+test "only the newest fifty are listed" {
+  play(() => {
+    ann = joined("Ann")
+    codes = List.filled_by(51, _ => {
+      wait(1s)
+      ann.send(Server.hosting.host())
+    })
+
+    expect ann.send(Server.my_gigs.list()).map(it => it.code) == codes[1..].reversed()
+  })
+}
