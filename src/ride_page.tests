@@ -1,6 +1,7 @@
 // The figures here come from the game that's set out in stacked_deck.tests.
 import test_tabs { BrowserTab, css }
 import server/scenarios { wait }
+import ./account { joined }
 import ./helpers { four_friends, play_card, shown }
 import ./stacked_deck { play }
 
@@ -90,5 +91,36 @@ test "a card that arrives after the lift is over stays in the hand, and the play
     wait(10s)
     expect bo.is_visible("That lift is already over. Take another look.")
     expect shown(bo, ".hand button") == "1 | 2 | 3 | 9"
+  })
+}
+
+test "a hidden tab's title says when it's the player's lift" {
+  play(() => {
+    crew = four_friends()
+    di = crew.tab(3)
+    di.hide()
+    crew.lift([5, 6, 7])
+    wait(10s)
+    expect di.title() == "Your lift!"
+  })
+}
+
+test "one person plays a whole game with two roadies" {
+  play(() => {
+    ann = joined("Ann").open_tab("/")
+    for button in [
+      "Host a gig", "Add a roadie", "Add a roadie", "Basement 4 lifts", "Deal the cards",
+    ] {
+      ann.click(button)
+      wait(1s)
+    }
+
+    for card in [5, 4, 7, 9] {
+      wait(5s)
+      play_card(ann, card)
+    }
+
+    wait(5s)
+    expect ann.is_visible("Pixie made the stage!")
   })
 }

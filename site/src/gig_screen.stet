@@ -1,4 +1,5 @@
 // A gig has one address from start to finish, so its link is also its invitation.
+import tab
 import ../../src/gigs { Invitation }
 import ../../src/lobby
 import ./ending_screen { Ending }
@@ -10,6 +11,16 @@ view GigScreen(code: Text) at "/gigs/{code}" in Layout {
   live shown = await Server.gigs.open(code)
 
   task live { await Server.follow_changes() }
+
+  // A hidden tab doesn't follow changes, but its title should still say when it's the player's lift.
+  task watch_while_hidden {
+    run while not tab.visible and @shown is :lobby(_) | :riding(_, _)
+
+    loop {
+      await sleep(5s)
+      Server.refresh()
+    }
+  }
 
   match @shown {
     :invitation(invitation) => <Invited code={code} invitation={invitation}/>
