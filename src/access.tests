@@ -1,4 +1,5 @@
 import server/access_test { Customer }
+import server/request_search
 import server/scenarios { TestClient, anonymous, wait }
 import server/two_worlds
 import ./account { joined }
@@ -81,4 +82,9 @@ test "someone who only has the code learns nothing of a game, even once it has e
       crew.players[0].post_call(crew.playing(5))
     })
   })
+}
+
+test "no request breaks a rule or panics" (seed: request_search.Seed) {
+  set_time_limit(5m)
+  request_search.run(play, seed, set_up_users)
 }
