@@ -40,7 +40,7 @@ test "a gig that has ended is listed with its result and its waste" with test_ta
     expect shown(bo, ".open-gigs li") == ""
     expect shown(bo, "tbody tr")
       == "Pixie at the Basement Ann, Bo, Cy and Di {ending} 2 hours ago {wasted}"
-    expect bo.is_visible("You've reached the stage in {wins} of your last 1.")
+    expect bo.is_visible("{wins} of 1 made the stage.")
     bo.click("Pixie at the Basement")
     expect bo.address() == "/gigs/{crew.code}"
   })

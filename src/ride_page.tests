@@ -117,6 +117,7 @@ test "one person plays a whole game with two roadies" {
 
     for card in [5, 4, 7, 9] {
       wait(5s)
+      expect shown(ann, ".news").ends_with("Waiting for you.")
       play_card(ann, card)
     }
 

@@ -1,3 +1,4 @@
+hgroup { outline: none }
 .waste { color: var(--spotlight) }
 
 ol { margin: 0; padding: 0; list-style: none }

@@ -18,7 +18,8 @@ pub view Ending(bill: Bill, sight: Sight, recap: Recap, encore_host: Text?) {
 
   <title>"{bill.host}'s gig"</title>
   <header>
-    <hgroup role="status">
+    // The focus brings the news into view, wherever the player had scrolled to.
+    <hgroup tabindex="-1" autofocus>
       if sight.lives > 0 {
         <h1>"{bill.surfer.label} made the stage!"</h1>
         <p>

@@ -12,7 +12,7 @@ pub view OpenGigs(listings: [Listing]) {
   if @open.is_empty() {
     <p class="empty">"You aren't in a line. Host a gig, or ask a friend for their code."</p>
   }
-  <ul class="list open-gigs">
+  <ul class="card list open-gigs">
     for listing in @open {
       <li>
         <div>
@@ -60,7 +60,7 @@ pub view PastGigs(listings: [Listing]) {
   if @past.is_empty() { return }
   <hgroup>
     <h2>"Past gigs"</h2>
-    <p>"You've reached the stage in {@past.count(gig => gig.is_won)} of your last {@past.size}."</p>
+    <p>"{@past.count(gig => gig.is_won)} of {@past.size} made the stage."</p>
   </hgroup>
   <data_table.Table table={@table} label="Past gigs">
     view cell(gig, field) {

@@ -12,7 +12,8 @@ view GigScreen(code: Text) at "/gigs/{code}" in Layout {
 
   task live { await Server.follow_changes() }
 
-  // A hidden tab doesn't follow changes, but its title should still say when it's the player's lift.
+  // A hidden tab doesn't follow changes, but its title should still say when it's the player's
+  // lift.
   task watch_while_hidden {
     run while not tab.visible and @shown is :lobby(_) | :riding(_, _)
 

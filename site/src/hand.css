@@ -4,6 +4,8 @@
 .hand button:enabled:hover { translate: 0 -3px }
 .hand button[aria-pressed=true]:enabled { translate: 0 -8px; box-shadow: 0 0 0 3px var(--card), 0 0 0 6px #ff4fa3 }
 
+/* These stay in reach on a short screen. */
+.moves { position: sticky; bottom: 0; margin-block: -0.5rem; padding-block: 0.5rem; background: var(--card) }
 .moves button { flex: 1; min-height: 2.75rem }
 .moves .primary { flex: 2 1 12rem }
 .moves :global(svg) { color: var(--mood) }

@@ -5,6 +5,7 @@ import ../../src/hosting
 import ../../src/my_gigs
 import ./gig_lists { OpenGigs, PastGigs }
 import ./layout { Layout }
+import ./poster { Poster }
 
 view HomeScreen() at "/" in Layout {
   live name = await Server.account.my_name()
@@ -13,6 +14,7 @@ view HomeScreen() at "/" in Layout {
   task live { await Server.follow_changes() }
 
   <h1>"Hey, {@name}"</h1>
+  <Poster/>
   <div class="columns">
     <div class="card stack">
       <hgroup>

@@ -8,7 +8,8 @@ pub fn short_name(name: Str) -> Text {
   if name.char_count() <= 9 { name } else { "{name.first_chars(8)}…" }
 }
 
-pub view Person(member: Member, seat: Int, figure: Figure?, has_arms_up: Bool) {
+// A face shows what its owner has said, or else their `reaction` to the ending.
+pub view Person(member: Member, seat: Int, figure: Figure?, reaction: Mood?, has_arms_up: Bool) {
   live mood = figure?.mood
 
   <g style.color="hsl({(190 + seat * 83) % 360} 75% 68%)">
@@ -19,7 +20,7 @@ pub view Person(member: Member, seat: Int, figure: Figure?, has_arms_up: Bool) {
       <path class="limb" d="M-20 218L-33 252M20 218L33 252"/>
     }
     <rect x="-23" y="207" width="46" height="58" rx="14" fill="currentColor"/>
-    <Face mood={@mood}/>
+    <Face mood={@mood else reaction}/>
     if member.presence != :here { <path class="cap" d="M-20 177a20 18 0 0 1 40 -3h12v5H-20Z"/> }
     if figure?.has_played == true {
       <rect class="face-down" x="-13" y="214" width="26" height="36" rx="4"/>

@@ -11,8 +11,6 @@ import ./scene { Scene }
 
 pub view RideScreen(bill: Bill, sight: Sight) {
   live is_here = bill.line[sight.seat].presence == :here
-  live awaited =
-    sight.awaited().map(seat => if seat == sight.seat { "you" } else { bill.line[seat].name })
 
   <title>
     if sight.awaits(sight.seat) { "Your lift!" } else { "{bill.host}'s gig" }
@@ -26,7 +24,7 @@ pub view RideScreen(bill: Bill, sight: Sight) {
           some(false) => <strong class="fell">"Dropped! The same three try again. "</strong>
           none => <strong>"{bill.surfer.label} is up! "</strong>
         }
-        "Waiting for {listed(@awaited)}."
+        "Waiting for {awaited_names(bill, sight)}."
       </p>
     </hgroup>
     <Lives left={sight.lives}/>
@@ -50,6 +48,13 @@ pub view RideScreen(bill: Bill, sight: Sight) {
       if @is_here { <StepAway code={bill.code}/> }
     </div>
   </div>
+}
+
+// Roadies play last, so they aren't named while they're waiting for a person themselves.
+fn awaited_names(bill: Bill, sight: Sight) -> Text {
+  var awaited = sight.awaited().map(seat => bill.line[seat])
+  if awaited.any(it => it.presence == :here) { awaited.retain(it => it.presence == :here) }
+  listed(awaited.map(member => if member.is_you { "you" } else { member.name }))
 }
 
 view Lives(left: Int) {

@@ -58,6 +58,7 @@ pub view Scene(bill: Bill, sight: read Sight? = none) {
             member={member}
             seat={seat}
             figure={sight.map(seen => seen.figures[seat])}
+            reaction={if @is_won { :fresh } else if @is_lost { :tired } else { none }}
             has_arms_up={@is_won or (not @is_lost and @place <= at < @place + 3)}
           />
         </g>

@@ -1,9 +1,6 @@
 // What a visitor sees: a game in full swing, the rules, and the way in.
 import router
-import ../../share/game { Lift }
-import ../../share/sight { Figure, Sight }
-import ../../src/gigs { Bill, Member }
-import ./scene { Scene }
+import ./poster { Poster }
 import ./sign_in { SignInForm }
 
 pub view Welcome() {
@@ -17,7 +14,7 @@ pub view Welcome() {
       }
     </p>
   </hgroup>
-  <Scene bill={poster_bill()} sight={poster_sight()}/>
+  <Poster/>
   <div class="columns">
     <div><SignInForm/></div>
     <div class="wide stack"><HowToPlay/></div>
@@ -44,27 +41,4 @@ pub view HowToPlay() {
       "Once for each lift, you may say that you're fresh or tired. You only learn whether it held, until the ending turns every card over."
     </li>
   </ol>
-}
-
-fn poster_bill() -> Bill {
-  line = ["Mia", "Theo", "Zara", "Sam", "Noor", "Kit", "Jo", "Ravi", "Bea"].map(name => Member {
-    id: name,
-    name,
-    presence: :here,
-    is_host: false,
-    is_you: false,
-  })
-
-  Bill { code: "", host: "Mia", venue: :club, surfer: :pixie, line }
-}
-
-fn poster_sight() -> Sight {
-  weights = [11, 16, 9, 18, 13, 20, 15]
-  route =
-    List.filled_by(weights.size, at => Lift { weight: weights[at], carriers: [at, at + 1, at + 2] })
-  var figures = List.filled(9, Figure { cards_left: 3, has_played: false, mood: none })
-  figures[3].mood = :tired
-  figures[4].has_played = true
-  figures[5].mood = :fresh
-  Sight { seat: 0, hand: [], face_down: none, route, place: 3, lives: 3, figures, outcomes: [] }
 }
