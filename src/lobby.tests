@@ -74,3 +74,11 @@ test "four people race for the last two places, and two get in" {
     expect refusal(crew.players[0], Server.lobby.add_roadie(crew.code)) == "The line is full."
   })
 }
+
+test "someone who guesses at codes is slowed down" {
+  play(() => {
+    mal = joined("Mal")
+    statuses = List.filled_by(200, n => mal.post_call(Server.lobby.join("{n}")).status())
+    expect statuses[0] == 404 and statuses.has(429)
+  })
+}

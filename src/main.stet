@@ -1,5 +1,5 @@
-// Starts the server, which embeds the built page. Its settings are HOST, PORT, HOSTS, DATA and
-// STET_BEHIND_PROXY.
+// Starts the server, which embeds the built page. Its settings are HOST, PORT, HOSTS, DATA,
+// STET_BEHIND_PROXY and CALLS_PER_SECOND.
 
 import cores
 import settings
@@ -24,6 +24,7 @@ fn main() {
   with Deck = ShuffledDeck {} { serve() }
 }
 
+// Tests call this with a stacked deck.
 pub fn serve() {
   system.private_file_modes()  // so that this machine's other users can't read what it saves
   host = settings.host("HOST") else "127.0.0.1"

@@ -1,4 +1,5 @@
 // The server's routes.
+import settings
 import server/backend
 import server/http
 import ./account
@@ -10,7 +11,11 @@ import ./my_gigs
 import ./playing
 import ./state { database }
 
-pub fn config() -> http.Config { http.Config {} }
+// The limit is far above what a player needs, and slows down anyone who is guessing at codes.
+pub fn config() -> http.Config {
+  limit = settings.int("CALLS_PER_SECOND", 1, max: 1_000_000) else 20
+  http.Config { calls_per_tenant_per_second: limit }
+}
 
 // A file's add_routes serves its queries and mutations.
 pub fn add(edit router: backend.Router) {

@@ -24,4 +24,7 @@ fn main() {
   with Deck = StackedDeck {} { serve() }
 }
 
-pub fn play(scene: fn()) { scenarios.run(main, scene) }
+// The tests that try every route make calls far faster than a player may.
+pub fn play(scene: fn()) {
+  scenarios.run(main, settings: ["CALLS_PER_SECOND=100000"], scene)
+}
