@@ -68,6 +68,10 @@ pub fn Ride.is_over(self) -> Bool {
 
 // Whether the lift is waiting for this seat's card.
 pub fn Ride.awaits(self, seat: Seat) -> Bool {
+  // `play` and its claim both call this, so only this claim would notice if it refused too much.
+  claim result
+    == (not @is_over() and @route[@place].carriers.has(seat) and @players[seat].face_down is none)
+
   // Nobody is ever asked to lift with an empty hand.
   claim if result { not @players[seat].hand.is_empty() }
 
