@@ -56,9 +56,6 @@ pub fn a_card_stays_secret(
   if one.place != other.place { return true }
   prove one.lives == other.lives
   prove one.sight(viewer).hand == other.sight(viewer).hand
-  prove one.sight(viewer).face_down == other.sight(viewer).face_down
-  prove one.sight(viewer).figures == other.sight(viewer).figures
-  prove one.sight(viewer).outcomes == other.sight(viewer).outcomes
   one.sight(viewer) == other.sight(viewer)
 }
 
