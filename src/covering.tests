@@ -1,7 +1,7 @@
 import test_tabs
 import server/scenarios { wait }
 import ./account { joined }
-import ./helpers { four_friends, refusal, shown }
+import ./helpers { four_friends, lined_up, refusal, shown }
 import ./stacked_deck { play }
 
 with scenarios
@@ -33,6 +33,15 @@ test "after a minute, any of the crew can send a roadie, even to the host" {
 
     // The next lift has a minute of its own.
     expect refusal(di, Server.covering.send_roadie(crew.code, 1)) == too_soon
+  })
+}
+
+test "time in the lobby doesn't count as keeping anyone waiting" {
+  play(() => {
+    crew = lined_up(["Ann", "Bo", "Cy"])
+    wait(10m)
+    crew.deal()
+    expect refusal(crew.players[0], Server.covering.send_roadie(crew.code, 1)) == too_soon
   })
 }
 

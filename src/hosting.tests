@@ -43,17 +43,19 @@ test "if everyone calls for an encore at once, they all end up in the same one" 
   })
 }
 
-test "an encore keeps the roadies, and can be called for again if it's called off" {
+test "an encore keeps the surfer and roadies, and can be replaced if it's called off" {
   play(() => {
     crew = lined_up(["Ann"])
     ann = crew.players[0]
     for _ in 0..2 { ann.send(Server.lobby.add_roadie(crew.code)) }
+    ann.send(Server.lobby.choose_surfer(crew.code, :dex))
     crew.deal()
     ann.send(Server.covering.set_away(crew.code, true))
     wait(1m)
     ann.send(Server.lobby.call_off(ann.send(Server.hosting.encore(crew.code))))
     next = Crew { ..crew, code: ann.send(Server.hosting.encore(crew.code)) }
     expect next.bill().line.map(member => member.presence) == [:here, :roadie, :roadie]
+    expect next.bill().surfer == :dex
   })
 }
 

@@ -22,6 +22,16 @@ test "only the host deals, to three or more, and only once" {
   })
 }
 
+test "the deal follows the host's venue and surfer" {
+  play(() => {
+    crew = lined_up(["Ann", "Bo", "Cy"])
+    crew.players[0].send(Server.lobby.choose_venue(crew.code, :arena))
+    crew.players[0].send(Server.lobby.choose_surfer(crew.code, :big_lou))
+    crew.deal()
+    expect crew.sight(0).route.map(lift => lift.weight) == [17, 20, 11, 19, 14, 17, 20, 11, 19, 14]
+  })
+}
+
 test "the line can't change after the deal" {
   play(() => {
     crew = lined_up(["Ann", "Bo", "Cy"])

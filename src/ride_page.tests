@@ -55,6 +55,9 @@ test "a lift that holds moves the surfer, and a drop costs a life" {
     // Ann has run round to the fifth place, and the surfer, who is last, is centered on Cy.
     after_one_lift = [510, 210, 310, 410, 310].map(x => "translate: {x}px;")
     expect positions(bo) == after_one_lift
+    expect shown(bo, ".person:has(.raised) .name") == "You | Cy | Di"
+    expect shown(bo, ".next-place") == "You"
+    expect shown(bo, ".weights .done b") == "14" and shown(bo, ".sign.done") == "14"
 
     crew.lift([6, 8, 2])
     wait(1s)

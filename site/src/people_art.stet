@@ -15,7 +15,7 @@ pub view Person(member: Member, seat: Int, figure: Figure?, reaction: Mood?, has
   <g style.color="hsl({(190 + seat * 83) % 360} 75% 68%)">
     <path class="limb legs" d="M-11 255V290M11 255V290"/>
     if has_arms_up {
-      <path class="limb" d="M-19 218L-35 190L-28 146M19 218L35 190L28 146"/>
+      <path class="limb raised" d="M-19 218L-35 190L-28 146M19 218L35 190L28 146"/>
     } else {
       <path class="limb" d="M-20 218L-33 252M20 218L33 252"/>
     }
