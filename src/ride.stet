@@ -95,6 +95,12 @@ pub fn Ride.play(edit self, seat: Seat, card: Strength) fails Refusal {
 
   claim if succeeds { is_outcome(old self, seat, card, self) }
 
+  // Everyone's word stands until the attempt is settled, and then they're all cleared.
+  spec settles = succeeds and is_last_to_play(old self, seat)
+  claim every at, was in old @players {
+    @players[at].mood == if settles { none } else { was.mood }
+  }
+
   if @is_over() { fail Refusal.game_over }
   if not @route[@place].has(seat) { fail Refusal.not_carrying }
   @players[seat].put_down(card)
@@ -119,6 +125,12 @@ spec fn is_outcome(before: Ride, seat: Seat, card: Strength, after: Ride) -> Boo
         after.players[at].face_down == card_down(before, seat, card, at)
       }
   }
+}
+
+spec fn is_last_to_play(before: Ride, seat: Seat) -> Bool {
+  before.route[before.place].carriers.all(
+    at => at == seat or before.players[at].face_down is not none
+  )
 }
 
 spec fn card_down(before: Ride, seat: Seat, card: Strength, at: Int) -> Strength? {
@@ -154,6 +166,11 @@ pub fn Ride.announce(edit self, seat: Seat, mood: Mood) fails Refusal {
   claim identical(self, Ride { ..old self, players: @players })
   claim every at, was in old @players {
     @players[at].hand == was.hand and @players[at].face_down == was.face_down
+  }
+
+  // The word that was said is saved for its speaker, and nobody else's changes.
+  claim every at, was in old @players {
+    @players[at].mood == if succeeds and at == seat { some(mood) } else { was.mood }
   }
 
   if @is_over() { fail Refusal.game_over }

@@ -70,6 +70,17 @@ test "anyone may speak, once for each attempt" {
   ride.announce(1, :fresh)
 }
 
+test "words stand until the third card, and are then cleared whether or not the lift held" {
+  var ride = sample_ride()
+  ride.announce(3, :fresh)
+  ride.play(0, 3)
+  ride.announce(0, :tired)
+  ride.play(1, 4)
+  expect ride.sight(2).figures.map(it => it.mood) == [some(:tired), none, none, some(:fresh)]
+  ride.play(2, each(4, 5))
+  expect ride.sight(2).figures.all(it => it.mood is none)
+}
+
 test "a player sees their own cards, and only who else has played and whether it held" {
   var ride = sample_ride()
   lift_with(edit ride, [9, 4, 5])

@@ -2,6 +2,9 @@
 part of ride
 
 pub fn Ride.sight(self, seat: Seat) -> Sight {
+  // Everyone hears each word, from the seat that said it.
+  claim result.figures.map(figure => figure.mood) == @players.map(player => player.mood)
+
   Sight {
     seat,
     hand: @players[seat].hand,
