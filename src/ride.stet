@@ -20,6 +20,12 @@ pub fn Attempt.held(self) -> Bool {
 }
 
 pub fn Attempt.card_of(self, seat: Int) -> Strength? {
+  claim every at, carrier in @lift.carriers {
+    if carrier == seat { result == @cards[at] }
+  }
+
+  claim (result is none) == @lift.carriers.all(carrier => carrier != seat)
+
   @cards[try @lift.carriers.find_where(carrier => carrier == seat)]
 }
 
@@ -35,17 +41,32 @@ pub type Ride {
   // The surfer has moved once for each lift that held, and each drop has cost one life.
   claim @place == @attempts.count(attempt => attempt.held())
   claim @lives == 3 - (@attempts.size - @place)
-  // Only those under the surfer have a card down.
+  // Only those under the surfer have a card down, and nobody has once the game is over.
   claim every seat, player in @players {
-    player.face_down is none or (@place < @route.size and @route[@place].has(seat))
+    player.face_down is none or (@lives > 0 and @place < @route.size and @route[@place].has(seat))
   }
   // Everyone has a card for each lift that's ahead of them, and for each possible retry.
   // allow(slow-guard): a ride has at most twelve players and ten lifts.
   claim every seat in 0..@players.size {
     @players[seat].card_count() >= lifts_for(seat, @route[@place..]) + @lives - 1
   }
+  // No card is ever lost, made up, or put down to the wrong player.
+  claim every pub method {
+    every seat in 0..@players.size {
+      every strength: Strength {
+        @copies_of(seat, strength) == (old self).copies_of(seat, strength)
+      }
+    }
+  }
 
 pub Ride is store.Row
+
+// How many of a player's cards have this strength, whether they're held, face down or on record.
+spec fn Ride.copies_of(self, seat: Int, strength: Strength) -> Int {
+  @players[seat].hand.count_of(strength)
+    + Int(@players[seat].face_down == strength)
+    + @attempts.count(attempt => attempt.card_of(seat) == strength)
+}
 
 fn Player.card_count(self) -> Int {
   @hand.size + (if @face_down is none { 0 } else { 1 })
@@ -55,6 +76,9 @@ pub fn lifts_for(seat: Int, route: [Lift]) -> Int { route.count(lift => lift.has
 
 pub fn Ride.new(take route: List<Lift>, hands: [List<Strength>]) -> Ride {
   proved require every seat in 0..hands.size { hands[seat].size >= lifts_for(seat, route) + 2 }
+  claim result.route == route and result.attempts.is_empty()
+  claim result.players.map(player => player.hand) == hands
+  claim every player in result.players { player.face_down is none and player.mood is none }
 
   Ride { route, players: hands.map(hand => Player { hand }) }
 }
@@ -101,6 +125,15 @@ pub fn Ride.play(edit self, seat: Seat, card: Strength) fails Refusal {
     @players[at].mood == if settles { none } else { was.mood }
   }
 
+  // Settling adds one attempt to the record, and nothing else touches it.
+  claim if settles {
+    @attempts.last() is some(latest)
+      and @attempts == old @attempts + [latest]
+      and is_true_record(latest, old self, seat, card)
+  } else {
+    @attempts == old @attempts
+  }
+
   if @is_over() { fail Refusal.game_over }
   if not @route[@place].has(seat) { fail Refusal.not_carrying }
   @players[seat].put_down(card)
@@ -131,6 +164,16 @@ spec fn is_last_to_play(before: Ride, seat: Seat) -> Bool {
   before.route[before.place].carriers.all(
     at => at == seat or before.players[at].face_down is not none
   )
+}
+
+// The attempt has the lift that was tried, and under each carrier, their own card and word.
+spec fn is_true_record(attempt: Attempt, before: Ride, seat: Seat, card: Strength) -> Bool {
+  attempt.place == before.place
+    and attempt.lift == before.route[before.place]
+    and every at, carrier in attempt.lift.carriers {
+      card_down(before, seat, card, carrier) == attempt.cards[at]
+        and before.players[carrier].mood == attempt.moods[at]
+    }
 }
 
 spec fn card_down(before: Ride, seat: Seat, card: Strength, at: Int) -> Strength? {

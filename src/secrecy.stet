@@ -31,6 +31,15 @@ pub data Reveal { attempts: List<Attempt>, hands: List<List<Strength>> }
 pub fn Ride.revealed(self) -> Reveal? {
   claim (result is not none) == (@lives == 0 or @place == @route.size)
 
+  // It has every attempt and every hand, and no card is left face down.
+  claim if result is some(shown) {
+    shown.attempts == @attempts
+      and shown.hands.size == @players.size
+      and every seat, player in @players {
+        shown.hands[seat] == player.hand and player.face_down is none
+      }
+  }
+
   if not @is_over() { return none }
   Reveal { attempts: @attempts, hands: @players.map(player => player.hand) }
 }
