@@ -33,6 +33,18 @@ pub fn Recap.new(cards: Reveal) -> Recap {
   claim result.spent == result.carried + result.wasted
   claim result.wasted == result.surplus + result.lost_in_drops
   claim result.surplus >= 0
+  claim result.carried == cards.attempts.filter(it => it.held()).sum(it => it.lift.weight)
+  claim result.lost_in_drops == cards.attempts.filter(it => not it.held()).sum(it => it.total())
+
+  // Each attempt is shown in its turn, and each player with their own cards.
+  claim result.reviews.size == cards.attempts.size and result.tallies.size == cards.hands.size
+  claim every at, attempt in cards.attempts { is_review_of(result.reviews[at], attempt) }
+  claim every seat, shown in result.tallies {
+    shown.played == cards.attempts.filter_map(it => it.card_of(seat))
+      and shown.unplayed == cards.hands[seat]
+      and shown.weight_faced
+        == cards.attempts.sum(it => if it.lift.has(seat) { it.lift.weight } else { 0 })
+  }
 
   attempts = cards.attempts
   Recap {
@@ -44,6 +56,20 @@ pub fn Recap.new(cards: Reveal) -> Recap {
     lost_in_drops: attempts.sum(it => if it.held() { 0 } else { wasted(it) }),
     wasted: attempts.sum(wasted),
   }
+}
+
+spec fn is_review_of(shown: Review, attempt: Attempt) -> Bool {
+  shown.place == attempt.place
+    and shown.weight == attempt.lift.weight
+    and shown.total == attempt.cards.sum()
+    and shown.held == (shown.total >= shown.weight)
+    and shown.wasted == shown.total - (if shown.held { shown.weight } else { 0 })
+    and shown.efforts.size == 3
+    and every at, effort in shown.efforts {
+      effort.seat == attempt.lift.carriers[at]
+        and effort.card == attempt.cards[at]
+        and effort.mood == attempt.moods[at]
+    }
 }
 
 fn wasted(attempt: Attempt) -> Int {
