@@ -4,6 +4,9 @@ A *gig* is one game, its *crew* are the people in its line, and the *ride* is th
 the back wall to the stage.
 
 ## Open questions
+- **May the posted weights hint at the hands?** They do. So that every deal can be won, a weight is
+  the total of one card from each of its carriers, less the surfer's slack. Usually that says little,
+  but Pixie's heaviest lift, 23, shows that all three were dealt a 9. A deal tells nothing more.
 - **What if there are only three friends?** Taken literally, the game would be a single lift. So a
   venue has 6, 9 or 12 places, and if the crew is smaller, each player runs round to the front once
   the surfer has passed them. A crew that fills the venue stands still, and a larger one stretches it.
@@ -23,8 +26,8 @@ the back wall to the stage.
 - The game ends at the stage or at the third drop, and nothing is played or said after that.
 - Only the three under the surfer play, each one card from their own hand. It can't be taken back.
 - A spent card never returns, and nobody is ever asked to lift with an empty hand.
-- Until the game ends, nobody learns anything about another's card but whether the lift held. That
-  goes for the host too. Nobody sees another's hand until then either.
+- Until the game ends, nobody learns anything about the card that another played but whether the
+  lift held. That goes for the host too. Nobody sees another's hand until then either.
 - All that a player can say is "fresh" or "tired".
 - Nobody plays or speaks for another person, except a roadie who is covering for them.
 - Only the host orders the line, picks the venue and the surfer, and deals.

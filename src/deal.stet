@@ -1,7 +1,7 @@
 // Dealing the cards and posting the weights. A deal works backward from a way to win: it draws
 // three cards for each lift, posts a weight that they can carry, and gives them to its carriers.
 // Nobody is told which card was meant for which lift.
-import ../share/game { CrewSize, Lift, Strength, Surfer, Venue, max_crew, seat_at }
+import ../share/game { CrewSize, Lift, Seat, Strength, Surfer, Venue, max_crew, seat_at }
 import ./ride { Ride }
 
 const max_lifts = max_crew - 2
@@ -49,6 +49,7 @@ pub fn Draw.deal(self, crew_size: CrewSize, venue: Venue, surfer: Surfer) -> Rid
 // A hand is sorted, so that its order doesn't give the plan away.
 fn Draw.hand_for(self, seat: Int, route: [Lift]) -> List<Strength> {
   claim result.size == ride.lifts_for(seat, route) + 2
+  claim every at in 1..result.size { result[at - 1] <= result[at] }
 
   var hand = List<Strength>()
   hand.extend(@spares[seat])
@@ -59,4 +60,50 @@ fn Draw.hand_for(self, seat: Int, route: [Lift]) -> List<Strength> {
   }
 
   hand.sorted()
+}
+
+// A deal tells a player their own cards, and what each lift's three add up to, since that sets its
+// weight. It tells them nothing else of anyone's hand, nor which lift a card of theirs was meant
+// for.
+pub proof fn a_deal_stays_secret(
+  one: Draw,
+  other: Draw,
+  crew_size: CrewSize,
+  venue: Venue,
+  surfer: Surfer,
+  viewer: Seat,
+) {
+  require viewer < crew_size
+  require every place in 0..venue.lift_count(crew_size) {
+    one.for_lifts[place].sum() == other.for_lifts[place].sum()
+  }
+
+  claim if one.deal(crew_size, venue, surfer) returns a
+      and other.deal(crew_size, venue, surfer) returns b
+      and is_permutation(one.hand_for(viewer, a.route), other.hand_for(viewer, b.route)) {
+    a.sight(viewer) == b.sight(viewer)
+  }
+
+  if one.deal(crew_size, venue, surfer) returns a
+      and other.deal(crew_size, venue, surfer) returns b
+      and is_permutation(one.hand_for(viewer, a.route), other.hand_for(viewer, b.route)) {
+    prove every place in 0..a.route.size { a.route[place].weight == b.route[place].weight }
+    prove a.route == b.route
+    permutation_sorted(
+      one.hand_for(viewer, a.route),
+      other.hand_for(viewer, b.route),
+      (x, y) => x < y,
+    )
+    prove every seat in 0..crew_size {
+      a.sight(viewer).figures[seat].cards_left == ride.lifts_for(seat, a.route) + 2
+    }
+
+    prove every seat in 0..crew_size {
+      b.sight(viewer).figures[seat].cards_left == ride.lifts_for(seat, a.route) + 2
+    }
+
+    prove every seat in 0..crew_size {
+      a.sight(viewer).figures[seat] == b.sight(viewer).figures[seat]
+    }
+  }
 }

@@ -45,9 +45,17 @@ pub fn Ride.revealed(self) -> Reveal? {
 }
 
 // ## Why a sight keeps the secret
-// Take two rides that look the same to `viewer`, whatever the others hold or have played. These
-// show that they go on looking the same, move after move, unless a lift holds in one and not in the
-// other.
+// Two rides begin by looking the same to `viewer`, whatever cards the others were dealt. They go on
+// looking the same, move after move, unless a lift holds in one and not in the other.
+
+pub proof fn a_hand_starts_secret(route: List<Lift>, one: List<List<Strength>>, other: List<List<Strength>>, viewer: Seat) {
+  require viewer < one.size and one.size == other.size
+  require every seat in 0..one.size { one[seat].size == other[seat].size }
+  require every seat in 0..one.size { one[seat].size >= lifts_for(seat, route) + 2 }
+  require one[viewer] == other[viewer]
+
+  claim if Ride(route, one) returns a and Ride(route, other) returns b { a.sight(viewer) == b.sight(viewer) }
+}
 
 pub fn a_card_stays_secret(
   edit one: Ride,
