@@ -38,7 +38,7 @@ export query list(user: User, db: State) -> List<Listing> {
   listings
 }
 
-fn progress(db: State, user: User, code: Str, gig: Gig) -> Progress {
+pub fn progress(db: State, user: User, code: Str, gig: Gig) -> Progress {
   if not gig.is_dealt { return :lining_up }
   sight = access.sight(db, user, code)
   if access.revealed(db, user, code) is some(cards) {

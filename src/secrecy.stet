@@ -48,13 +48,20 @@ pub fn Ride.revealed(self) -> Reveal? {
 // Two rides begin by looking the same to `viewer`, whatever cards the others were dealt. They go on
 // looking the same, move after move, unless a lift holds in one and not in the other.
 
-pub proof fn a_hand_starts_secret(route: List<Lift>, one: List<List<Strength>>, other: List<List<Strength>>, viewer: Seat) {
+pub proof fn a_hand_starts_secret(
+  route: List<Lift>,
+  one: List<List<Strength>>,
+  other: List<List<Strength>>,
+  viewer: Seat,
+) {
   require viewer < one.size and one.size == other.size
   require every seat in 0..one.size { one[seat].size == other[seat].size }
   require every seat in 0..one.size { one[seat].size >= lifts_for(seat, route) + 2 }
   require one[viewer] == other[viewer]
 
-  claim if Ride(route, one) returns a and Ride(route, other) returns b { a.sight(viewer) == b.sight(viewer) }
+  claim if Ride(route, one) returns a and Ride(route, other) returns b {
+    a.sight(viewer) == b.sight(viewer)
+  }
 }
 
 pub fn a_card_stays_secret(
@@ -92,4 +99,18 @@ pub fn a_mood_tells_nothing_more(
   one.announce(seat, mood) catch _ { return true }
   other.announce(seat, mood) catch _ { return true }
   one.sight(viewer) == other.sight(viewer)
+}
+
+// Nor can a player find anything out by trying a move, and seeing whether or why it's refused.
+pub fn a_refusal_tells_nothing(one: Ride, other: Ride, viewer: Seat, move: Move) -> Bool
+    fails nothing {
+  claim result
+
+  if one.sight(viewer) != other.sight(viewer) { return true }
+  one.refusal_of(viewer, move) == other.refusal_of(viewer, move)
+}
+
+fn Ride.refusal_of(self, seat: Seat, move: Move) -> Refusal? {
+  _ = @after(seat, move) catch refusal { return refusal }
+  none
 }
