@@ -224,6 +224,8 @@ pub fn Ride.announce(edit self, seat: Seat, mood: Mood) fails Refusal {
 pub type Move = play(Strength) | announce(Mood)
 
 pub fn Ride.after(self, seat: Seat, move: Move) -> Ride fails Refusal {
+  claim if succeeds { @stays_spent_in(result) and result.route == @route }
+
   var next = copy self
   match move {
     :play(card) => next.play(seat, card)
@@ -238,6 +240,33 @@ pub fn Ride.leads_to(self, next: Ride, seat: Seat) -> Bool {
   cards = @players[seat].hand.map(card => Move.play(card))
   moods = Mood.all.map(mood => Move.announce(mood))
   (cards + moods).any(move => (@after(seat, move) == next) catch _ { false })
+}
+
+// Whether all that's spent in this ride is still spent in `next`. It doesn't use `play`, so that it
+// can't share a mistake with it.
+pub fn Ride.stays_spent_in(self, next: Ride) -> Bool {
+  next.players.size == @players.size
+    and next.attempts.size >= @attempts.size
+    and next.attempts[..@attempts.size] == @attempts
+    and every seat, player in @players {
+      later = next.players[seat]
+      has_no_new_card(player.hand, later.hand)
+        and (player.face_down is none
+          or player.face_down == next.card_in_attempt(seat, @attempts.size))
+    }
+}
+
+fn has_no_new_card(was: [Strength], now: [Strength]) -> Bool {
+  now.all(card => now.count(it => it == card) <= was.count(it => it == card))
+}
+
+// The card that `seat` played in an attempt, which is either on record or the one that's under way.
+fn Ride.card_in_attempt(self, seat: Int, number: Int) -> Strength? {
+  if @attempts.get(number) is some(attempt) {
+    attempt.card_of(seat)
+  } else {
+    @players[seat].face_down
+  }
 }
 
 pub fn Ride.attempt_count(self) -> Int { @attempts.size }

@@ -1,8 +1,8 @@
 // Four players and two lifts. Seats 0 to 2 lift 12, and then seats 1 to 3 lift 15.
-pub fn sample_ride() -> Ride {
+pub fn sample_ride(last_weight: Int = 15) -> Ride {
   route: List<Lift> = [
     Lift { weight: 12, carriers: [0, 1, 2] },
-    Lift { weight: 15, carriers: [1, 2, 3] },
+    Lift { weight: last_weight, carriers: [1, 2, 3] },
   ]
   Ride(route, [[1, 3, 9], [1, 4, 4, 9], [2, 4, 5, 9], [1, 5, 6]])
 }
@@ -96,4 +96,29 @@ test "a player sees their own cards, and only who else has played and whether it
 
   ride.play(2, 2)
   expect ride.revealed()?.hands == [[1, 3], [1, 4], [4, 9], [1, 5]]
+}
+
+// No move does any of these, so they edit the ride by hand.
+test "each way for a spent card to come back is noticed" {
+  var ride = sample_ride()
+  lift_with(edit ride, [3, 4, 5])
+  ride.play(2, 9)
+  (players, attempt) = (ride.players, ride.attempts[0])
+  expect ride.stays_spent_in(ride.after(1, :play(4)).after(3, :play(each(1, 5))))
+
+  // Seat 1 still holds its other 4, so only a count shows that the first has returned.
+  expect not ride.stays_spent_in(with_player(ride, 1, Player { hand: [1, 4, 4, 9] }))
+  expect not ride.stays_spent_in(with_player(ride, 1, Player { hand: [4, 4, 9] }))
+  expect not ride.stays_spent_in(with_player(ride, 2, Player { hand: [2, 4, 9] }))
+  expect not ride.stays_spent_in(with_player(ride, 2, Player { ..players[2], face_down: 8 }))
+  expect not ride.stays_spent_in(Ride {
+    ..ride,
+    attempts: [Attempt { ..attempt, cards: [4, 3, 5] }],
+  })
+}
+
+fn with_player(ride: Ride, seat: Seat, player: Player) -> Ride {
+  var players = copy ride.players
+  players[seat] = player
+  Ride { ..ride, players }
 }

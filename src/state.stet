@@ -76,6 +76,17 @@ pub State is saved_state.Stored {
     )
     tx.guard_rule("nobody is covered for unasked until a lift has waited a minute", is_patient)
 
+    stays_spent = rides.all_changes(before.rides, (code, stored, new_stored) => {
+      reader = private_rows.read_as(code)
+      was = (stored else return true).read(reader) else return false
+      now = (new_stored else return false).read(reader) else return false
+      was.stays_spent_in(now) and now.route == was.route
+    })
+
+    kept_stays_spent =
+      tx.keeps_rule("a spent card never returns, and the weights never change", stays_spent)
+    proved require kept_stays_spent
+
     fair_play = rides.all_changes(before.rides, (code, stored, new_stored) => {
       (gig, reader) = (gigs.get(code) else return false, private_rows.read_as(code))
       ride = (new_stored else return false).read(reader) else return false

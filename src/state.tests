@@ -14,7 +14,7 @@ fn anns_gig() -> Gig {
 fn ride_so_far() -> Ride { sample_ride().after(0, :play(9)) }
 
 // The edit starts from two of Ann's gigs. One is in its LOBBY, and the other has been DEALT.
-fn is_allowed(user_id: Str, make_edit: fn(edit State)) -> Bool {
+fn broken_rule(user_id: Str, make_edit: fn(edit State)) -> Text? {
   var before = State {}
   before.gigs.insert("LOBBY", anns_gig())
   before.gigs.insert("DEALT", Gig { ..anns_gig(), is_dealt: true })
@@ -22,7 +22,11 @@ fn is_allowed(user_id: Str, make_edit: fn(edit State)) -> Bool {
   var after = copy before, tx = saved_state.fake_tx(user_id, Moment.epoch())
   make_edit(edit after)
   saved_state.run_rules(before, after, edit tx)
-  tx.broken_rule is none
+  (tx.broken_rule?.text()).map(line => copy Str(line))
+}
+
+fn is_allowed(user_id: Str, make_edit: fn(edit State)) -> Bool {
+  broken_rule(user_id, make_edit) is none
 }
 
 fn may_edit(user_id: Str, code: Str, change: fn(edit Gig)) -> Bool {
@@ -75,6 +79,15 @@ test "nobody plays or speaks for another person" {
 test "a card isn't taken back, and there's no second deal" {
   expect not may_save("ann", each("DEALT", "LOBBY"), sample_ride())
   expect not is_allowed("ann", db => db.rides.remove("DEALT"))
+}
+
+// The rule about moves refuses these too, so this looks at which rule it was.
+test "a spent card never returns, and the weights never change" {
+  rule = "a spent card never returns, and the weights never change"
+  ride = each(sample_ride(), sample_ride(last_weight: 14).after(0, :play(9)))
+  expect broken_rule("ann", db => db.rides.put("DEALT", Private("DEALT", ride))) == rule
+  expect broken_rule("ann", db => db.rides.put("DEALT", Private("LOBBY", ride_so_far()))) == rule
+  expect broken_rule("ann", db => db.rides.remove("DEALT")) == rule
 }
 
 test "nobody is covered for unasked until a lift has waited a minute" {
