@@ -124,9 +124,13 @@ pub fn gig_under_way(db: State, user: User, code: Str) -> (Gig, Seat) {
 
 // The other people who have kept the lift waiting for too long.
 pub fn stragglers(db: State, user: User, code: Str, now: Moment) -> List<Seat> {
+  claim if succeeds and not result.is_empty() {
+    db.gigs.row(code) is some(saved) and now >= saved.waiting_since + 1m
+  }
+
   (gig, own_seat) = own_gig(db, user, code)
   awaited = sight(db, user, code).awaited()
-  if not gig.is_stalled(now) { return [] }
+  if not (gig.is_dealt and gig.is_stalled(now)) { return [] }
   awaited.filter(seat => seat != own_seat and gig.line[seat].presence == :here)
 }
 

@@ -75,6 +75,10 @@ pub fn Gig.add_roadie(edit self) {
 }
 
 pub fn Gig.remove(edit self, id: Str) {
+  claim if succeeds {
+    @line.map(fan => fan.id) == (old @line).map(fan => fan.id).filter(it => it != id)
+  }
+
   if id == @host_id {
     fail calls.invalid("The host can't leave, but can call the gig off.")
   }

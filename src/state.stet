@@ -53,7 +53,8 @@ pub State is saved_state.Stored {
     State { names, gigs, rides } = after
 
     only_own_name = names.all_changes(before.names, (id, _, _) => id == tx.user_id)
-    tx.guard_rule("nobody sets someone else's name", only_own_name)
+    kept_only_own_name = tx.keeps_rule("nobody sets someone else's name", only_own_name)
+    proved require kept_only_own_name
 
     host_decides =
       gigs.all_changes(before.gigs, (_, was, now) => rules.host_decides(was, now, tx.user_id))
@@ -64,7 +65,8 @@ pub State is saved_state.Stored {
       before.gigs,
       (_, was, now) => rules.leaves_others_in_line(was, now, tx.user_id),
     )
-    tx.guard_rule("only the host moves anyone else in the line", own_place)
+    kept_own_place = tx.keeps_rule("only the host moves anyone else in the line", own_place)
+    proved require kept_own_place
 
     deal_is_final = gigs.all_changes(before.gigs, (_, was, now) => rules.deal_is_final(was, now))
     kept_deal_is_final = tx.keeps_rule("a gig stays as it was dealt", deal_is_final)
@@ -74,7 +76,9 @@ pub State is saved_state.Stored {
       before.gigs,
       (_, was, now) => rules.waits_before_covering(was, now, tx.user_id, tx.now),
     )
-    tx.guard_rule("nobody is covered for unasked until a lift has waited a minute", is_patient)
+    kept_is_patient =
+      tx.keeps_rule("nobody is covered for unasked until a lift has waited a minute", is_patient)
+    proved require kept_is_patient
 
     stays_spent = rides.all_changes(before.rides, (code, stored, new_stored) => {
       reader = private_rows.read_as(code)

@@ -22,7 +22,7 @@ fn broken_rule(user_id: Str, make_edit: fn(edit State)) -> Text? {
   var after = copy before, tx = saved_state.fake_tx(user_id, Moment.epoch())
   make_edit(edit after)
   saved_state.run_rules(before, after, edit tx)
-  (tx.broken_rule?.text()).map(line => copy Str(line))
+  "{try tx.broken_rule}"
 }
 
 fn is_allowed(user_id: Str, make_edit: fn(edit State)) -> Bool {
