@@ -1,0 +1,64 @@
+// Each of these plays a scene in two worlds that differ only in hidden cards. Then those who
+// mustn't know make every call that the server has, and it fails if any reply to them differs.
+import server/scenarios { TestClient }
+import server/two_worlds { Worlds }
+import ./deal { Deck, Draw }
+import ./helpers { Crew, lined_up, refusal }
+import ./playing
+import ./stacked_deck { play, usual_draw }
+
+with scenarios
+
+const names = ["Ann", "Bo", "Cy", "Di", "Ed", "Flo", "Gus", "Hal", "Ida", "Jo", "Kit", "Lee"]
+
+// Deals the usual cards in one world, and `other` in the second. Only `viewer` mustn't tell which.
+fn deal_either(edit worlds: Worlds, crew: Crew, viewer: Int, other: Draw) {
+  (host, dealing) = (crew.players[0], Server.playing.deal(crew.code))
+  _ = worlds.secretly_either(
+    owner: crew.players[(viewer + 1) % crew.players.size],
+    outsiders: [crew.players[viewer]],
+    () => host.post_call(dealing),
+    () => {
+      Deck.draw.answer_next(other)
+      host.post_call(dealing)
+    },
+  )
+}
+
+// Changes every hand but the viewer's. Two carriers trade cards, so that no weight changes.
+fn other_hands(crew_size: Int, viewer: Int) -> Draw {
+  var draw = usual_draw()
+  for place in 0..draw.for_lifts.size {
+    others = [0, 1, 2].filter(at => (place + at) % crew_size != viewer)
+    draw.for_lifts[place].swap(others[0], others[1])
+  }
+
+  for seat in 0..crew_size {
+    if seat != viewer { draw.spares[seat] = [3, 5] }
+  }
+
+  draw
+}
+
+test "nobody can tell what the others were dealt, whether or not they host or are lifting" {
+  set_time_limit(5m)
+  (crew_size, viewer) = each((3, 1), (4, 0), (4, 3), (12, 2))
+  two_worlds.run(play, worlds => {
+    crew = lined_up(names[..crew_size])
+    deal_either(edit worlds, crew, viewer, other_hands(crew_size, viewer))
+    pry(crew, viewer)
+  })
+}
+
+// Looks at everything, and tries each card that would be refused. The calls that two_worlds makes
+// up seldom get as far as those refusals, since they have to name the right attempt.
+fn pry(crew: Crew, seat: Int) {
+  (player, sight) = (crew.players[seat], crew.sight(seat))
+  _ = player.send(Server.my_gigs.list())
+  _ = player.send(Server.covering.stragglers(crew.code))
+  for card in 1..=9 {
+    if sight.awaits(seat) and sight.hand.has(card) { continue }
+    expect refusal(player, Server.playing.play_card(crew.code, sight.outcomes.size, card))
+      is not none
+  }
+}
