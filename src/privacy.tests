@@ -2,8 +2,9 @@
 // mustn't know make every call that the server has, and it fails if any reply to them differs.
 import server/scenarios { TestClient }
 import server/two_worlds { Worlds }
+import ../share/game { Strength }
 import ./deal { Deck, Draw }
-import ./helpers { Crew, lined_up, refusal }
+import ./helpers { Crew, four_friends, lined_up, refusal }
 import ./playing
 import ./stacked_deck { play, usual_draw }
 
@@ -48,6 +49,48 @@ test "nobody can tell what the others were dealt, whether or not they host or ar
     deal_either(edit worlds, crew, viewer, other_hands(crew_size, viewer))
     pry(crew, viewer)
   })
+}
+
+// The game in stacked_deck.tests, down to its last card. Each move is a seat, and its card in each
+// world. Bo's always differ, and each lift turns out the same.
+const moves: List<(Int, [Strength; 2])> = [
+  (1, [1, 2]), (0, [1, 1]), (2, [1, 1]),  // dropped
+  (0, [8, 8]), (1, [3, 6]), (2, [3, 3]),  // held, with nothing to spare in the first world
+  (2, [2, 2]), (3, [1, 1]), (1, [2, 1]),  // dropped, which leaves the last life
+  (1, [6, 9]), (2, [8, 8]), (3, [4, 4]),  // held
+  (2, [7, 7]), (3, [2, 2]), (0, [5, 5]),  // held
+  (1, [9, 3]), (3, [9, 9]),  // Ann's 2 would win in the first world, and lose in the second.
+]
+
+test "a played card stays secret on a retry, on the last life and on the last lift" {
+  set_time_limit(5m)
+
+  // Each case stops at a later move, and pries after those that the one before it didn't reach.
+  (seen, move_count) = each((0, 5), (5, 9), (9, 10), (10, 16), (16, 17))
+
+  // When a lift has two cards down, the third rightly tells whether they were enough.
+  except: List<Str> = if move_count % 3 == 2 { ["POST /_calls/playing/play_card"] } else { [] }
+  two_worlds.run(play, worlds => {
+    crew = four_friends()
+    [ann, bo, cy, di] = crew.players else panic("there are four")
+    _ = worlds.secretly_either(
+      owner: bo,
+      outsiders: [ann, cy, di],
+      () => bo.post_call(crew.playing(1)),
+      () => bo.post_call(crew.playing(2)),
+    )
+
+    world = if crew.sight(1).face_down == 1 { 0 } else { 1 }
+    for at in 1..move_count {
+      (seat, cards) = moves[at]
+      crew.players[seat].send(crew.playing(cards[world]))
+      if at < seen { continue }
+      for outsider in [0, 2, 3] { pry(crew, outsider) }
+    }
+
+    expect crew.sight(0).outcomes.map(it => it.held)
+      == [false, true, false, true, true][..move_count / 3]
+  }, except: except)
 }
 
 // Looks at everything, and tries each card that would be refused. The calls that two_worlds makes
