@@ -1,10 +1,13 @@
 // Each of these plays a scene in two worlds that differ only in hidden cards. Then those who
 // mustn't know make every call that the server has, and it fails if any reply to them differs.
-import server/scenarios { TestClient }
+import server/scenarios { wait }
 import server/two_worlds { Worlds }
 import ../share/game { Strength }
+import ./covering
 import ./deal { Deck, Draw }
 import ./helpers { Crew, four_friends, lined_up, refusal }
+import ./gigs
+import ./lobby
 import ./playing
 import ./stacked_deck { play, usual_draw }
 
@@ -25,6 +28,21 @@ fn deal_either(edit worlds: Worlds, crew: Crew, viewer: Int, other: Draw) {
     },
   )
 }
+
+// Looks at everything, and tries each card that would be refused. The calls that two_worlds makes
+// up seldom get as far as those refusals, since they have to name the right attempt.
+fn pry(crew: Crew, seat: Int) {
+  (player, sight) = (crew.players[seat], crew.sight(seat))
+  _ = player.send(Server.my_gigs.list())
+  _ = player.send(Server.covering.stragglers(crew.code))
+  for card in 1..=9 {
+    if sight.awaits(seat) and sight.hand.has(card) { continue }
+    expect refusal(player, Server.playing.play_card(crew.code, sight.outcomes.size, card))
+      is not none
+  }
+}
+
+// ## People
 
 // Changes every hand but the viewer's. Two carriers trade cards, so that no weight changes.
 fn other_hands(crew_size: Int, viewer: Int) -> Draw {
@@ -93,15 +111,66 @@ test "a played card stays secret on a retry, on the last life and on the last li
   }, except: except)
 }
 
-// Looks at everything, and tries each card that would be refused. The calls that two_worlds makes
-// up seldom get as far as those refusals, since they have to name the right attempt.
-fn pry(crew: Crew, seat: Int) {
-  (player, sight) = (crew.players[seat], crew.sight(seat))
-  _ = player.send(Server.my_gigs.list())
-  _ = player.send(Server.covering.stragglers(crew.code))
-  for card in 1..=9 {
-    if sight.awaits(seat) and sight.hand.has(card) { continue }
-    expect refusal(player, Server.playing.play_card(crew.code, sight.outcomes.size, card))
-      is not none
+// ## Roadies
+
+fn two_friends_and_a_roadie() -> Crew {
+  crew = lined_up(["Ann", "Bo"])
+  crew.players[0].send(Server.lobby.add_roadie(crew.code))
+  crew.players[0].send(Server.lobby.choose_venue(crew.code, :basement))
+  crew
+}
+
+// A roadie's words are meant to hint at its hand. With these cards, the roadies in seats 1 and 2
+// say just what they would with the usual ones, and play differently.
+fn cards_with_the_same_words() -> Draw {
+  var draw = usual_draw()
+  draw.for_lifts[0] = [5, 5, 8]
+  draw
+}
+
+// Bo leaves a roadie to cover, and Ann plays these cards. She looks between the roadies' moves too.
+fn play_beside_roadies(crew: Crew, cards: [Strength]) {
+  crew.players[1].send(Server.covering.set_away(crew.code, true))
+  wait(2s)
+  for card in cards {
+    crew.players[0].send(crew.playing(card))
+    for _ in 0..6 {
+      wait(500ms)
+      _ = crew.sight(0)
+    }
   }
+
+  expect crew.sight(0).outcomes.size == cards.size
+}
+
+test "a roadie's cards stay secret, whether they're its own or it's covering" {
+  set_time_limit(5m)
+  anns_cards: List<Strength> = each([], [1], [5, 4])  // no lift yet, a drop, and two that hold
+  two_worlds.run(play, worlds => {
+    crew = two_friends_and_a_roadie()
+    deal_either(edit worlds, crew, 0, cards_with_the_same_words())
+    play_beside_roadies(crew, anns_cards)
+    pry(crew, 0)
+  })
+}
+
+// Otherwise the test above would have no played card to hide.
+test "both roadies play other cards in the second world" {
+  (draw, played) = each(
+    (usual_draw(), [[5, 6, 3], [8, 7, 4]]),
+    (cards_with_the_same_words(), [[5, 8, 3], [9, 8, 4]]),
+  )
+  play(() => {
+    crew = two_friends_and_a_roadie()
+    Deck.draw.answer_next(draw)
+    crew.deal()
+    play_beside_roadies(crew, [5, 4])
+    crew.players[0].send(Server.covering.set_away(crew.code, true))
+    wait(1m)
+    :ended(_, _, recap, _) =
+      crew.players[0].send(Server.gigs.open(crew.code)) else panic("it has ended")
+    for at, cards in played {
+      expect recap.reviews[at].efforts.map(it => Int(it.card)) == cards
+    }
+  })
 }
