@@ -1,0 +1,144 @@
+// Plays whole games on the server and on a plain model of the rules, and compares what each player
+// is shown. The proofs about a Ride can't see whether a route hands it the right seat, card or
+// word.
+import random
+import server/scenarios { kill, start }
+import ../share/game { Mood, Strength }
+import ./deal { Deck, seeded_draw }
+import ./gigs
+import ./helpers { Crew, lined_up, refusal }
+import ./lobby
+import ./playing
+import ./stacked_deck { play }
+
+with scenarios
+
+data Effort { seat: Int, card: Strength, word: Mood? }
+
+data Model {
+  weights: List<Int>,
+  hands: List<List<Strength>>,
+  down: Map<Int, Strength> = Map(),
+  words: Map<Int, Mood> = Map(),
+  attempts: List<List<Effort>> = [],
+  place: Int = 0,
+  drops: Int = 0,
+  wasted: Int = 0,
+}
+
+fn Model.is_over(self) -> Bool { @drops == 3 or @place == @weights.size }
+
+fn Model.carriers(self) -> List<Int> { [0, 1, 2].map(step => (@place + step) % @hands.size) }
+
+// Each move returns whether it's allowed.
+fn Model.say(edit self, seat: Int, word: Mood) -> Bool {
+  if @is_over() or @words.has(seat) { return false }
+  @words[seat] = word
+  true
+}
+
+fn Model.play(edit self, seat: Int, card: Strength) -> Bool {
+  if @is_over() or not @carriers().has(seat) or @down.has(seat) { return false }
+  at = @hands[seat].find(card) else return false
+  @down[seat] = @hands[seat].remove(at)
+  if @down.size == 3 { @settle() }
+  true
+}
+
+fn Model.settle(edit self) {
+  efforts = @carriers().map(seat => Effort { seat, card: @down[seat], word: @words.get(seat) })
+  total = efforts.sum(it => it.card)
+  @attempts.push(efforts)
+  if total >= @weights[@place] {
+    @wasted += total - @weights[@place]
+    @place += 1
+  } else {
+    @wasted += total
+    @drops += 1
+  }
+
+  @down.clear()
+  @words.clear()
+}
+
+fn check_screen(crew: Crew, model: Model, seat: Int) {
+  page = crew.players[seat].send(Server.gigs.open(crew.code))
+  :riding(_, sight) | :ended(_, sight, _, _) = page else panic("it has been dealt")
+  expect sight.place == model.place and sight.lives == 3 - model.drops
+  expect sight.hand == model.hands[seat] and sight.face_down == model.down.get(seat)
+  expect sight.outcomes.map(it => it.own_card)
+    == model.attempts.map(efforts => efforts.first_where(it => it.seat == seat)?.card)
+  for at, hand in model.hands {
+    figure = sight.figures[at]
+    expect figure.cards_left == hand.size and figure.has_played == model.down.has(at)
+    expect figure.mood == model.words.get(at)
+  }
+
+  expect (page is :ended(_, _, _, _)) == model.is_over()
+  :ended(_, _, recap, _) = page else return
+  expect recap.wasted == model.wasted
+  expect recap.tallies.map(it => it.unplayed) == model.hands
+  expect model.attempts == recap.reviews.map(review => {
+    review.efforts.map(it => Effort { seat: it.seat, card: it.card, word: it.mood })
+  })
+}
+
+// Anyone may speak or try any card, but most moves are a carrier's, so that the game gets on.
+fn make_a_move(crew: Crew, edit model: Model, edit rng: random.Rng) {
+  (kind, seen) = (rng.below(4), model.attempts.size)
+  seat = if kind < 2 { rng.below(model.hands.size) } else { model.carriers()[rng.below(3)] }
+  if kind == 0 {
+    word = Mood.all[rng.below(2)]
+    is_allowed = model.say(seat, word)
+    told = refusal(crew.players[seat], Server.playing.announce(crew.code, seen, word))
+    expect (told is none) == is_allowed
+  } else {
+    strongest = model.hands[seat].sorted().reversed()
+    card: Strength = if kind == 1 { 1 + rng.below(9) } else { strongest.get(rng.below(2)) else 1 }
+    is_allowed = model.play(seat, card)
+    told = refusal(crew.players[seat], Server.playing.play_card(crew.code, seen, card))
+    expect (told is none) == is_allowed
+  }
+}
+
+// Returns the model once the game has ended.
+fn compare_a_game(seed: Int, crew_size: Int) -> Model {
+  crew = lined_up(["Ann", "Bo", "Cy", "Di", "Ed", "Flo", "Gus"][..crew_size])
+  crew.players[0].send(Server.lobby.choose_venue(crew.code, :basement))
+  Deck.draw.answer_next(seeded_draw(seed))
+  crew.deal()
+
+  var rng = random.new(seed)
+  var model = Model {
+    weights: crew.sight(0).route.map(lift => lift.weight),
+    hands: List.filled_by(crew_size, seat => crew.sight(seat).hand),
+  }
+
+  while not model.is_over() {
+    make_a_move(crew, edit model, edit rng)
+    if rng.below(40) == 0 {
+      kill()
+      start([])
+    }
+
+    for seat in 0..crew_size { check_screen(crew, model, seat) }
+  }
+
+  for _ in 0..8 { make_a_move(crew, edit model, edit rng) }
+  check_screen(crew, model, 0)
+  model
+}
+
+// In the basement, these run round to the front, just fill it, or stretch it.
+type SmallCrew = Int where 3 <= it <= 7
+
+test "the server agrees with a plain model of the game" (seed: Int, crew_size: SmallCrew) {
+  set_time_limit(2m)
+  play(() => { _ = compare_a_game(seed, crew_size) })
+}
+
+test "the games that are compared include a clean win, a win after a drop, and a loss" {
+  set_time_limit(2m)
+  (seed, drops) = each((4, 0), (12, 1), (1, 3))
+  play(() => { expect compare_a_game(seed, 4).drops == drops })
+}
