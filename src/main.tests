@@ -1,6 +1,25 @@
 // Scenes run the real main on a simulated network, disk and clock.
 import server/scenarios
 import ./account { joined }  // so that stet eval has it
+import ./helpers { Crew, lined_up }
+import ./hosting
+import ./lobby
 
 // Starts the server, with no settings and no data, and runs a scene.
 pub fn play(scene: fn()) { scenarios.run(main, scene) }
+
+// The other scenes stack the deck. If the real one repeated itself, everyone would know the hands.
+test "the real server shuffles for each deal" with scenarios {
+  play(() => {
+    players = lined_up(["Ann", "Bo", "Cy"]).players
+    var hands = Set<List<Int>>()
+    for _ in 0..3 {
+      crew = Crew { code: players[0].send(Server.hosting.host()), players }
+      for player in players { player.send(Server.lobby.join(crew.code)) }
+      crew.deal()
+      for seat in 0..3 { hands.add(crew.sight(seat).hand.map(card => Int(card))) }
+    }
+
+    expect hands.size == 9
+  })
+}
