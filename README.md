@@ -11,23 +11,40 @@ It needs no settings, and the first two need Node 22.15 or later. Sign up with a
 NOTES.md has the rules. In the code, start at src/ride.stet, which is the game, and src/access.stet, which says who may see and do what. The page is in site/, and share/ has what both sides use.
 
 ## What's proved
-- A lift holds exactly when its own three cards reach its weight. The surfer then moves one place, and otherwise one life is lost. The game ends at the stage or the third drop. (src/ride.stet)
+A proof covers the calls that return, and says nothing of a panic or of how long a reply takes. Those about saved data take the store's word that it works.
+
+**The game** (src/ride.stet). That a route passes on the seat, card or word that it should is only tested.
+- A lift holds exactly when its own three cards reach its weight. The surfer then moves one place, and otherwise one life is lost. The game ends at the stage or the third drop.
 - The game accepts a card exactly when the lift is waiting for that player and they hold it. That card leaves the hand, and no move adds a card to any hand.
 - Nobody is ever asked to lift with an empty hand.
-- Whichever card someone else plays, your view of the game is the same, unless it changes whether the lift holds. The full list of cards is available exactly when the game has ended. (src/secrecy.stet) That the server sends nothing more than these is only tested.
-- The ending's totals split all the strength that was played into carried and wasted. Its figures for each lift and each player are only tested.
-- No mutation lets anyone but the host pick the venue or the surfer, deal, or call a gig off. None changes the venue, the surfer, or who stands where after the deal. (src/state.stet)
+- Until the game ends, each player may speak once for each attempt. That word is saved and shown as they said it, and nobody else's changes. The words are cleared exactly when the third card settles the attempt.
+- Settling records one attempt, with the very card and word of each of its carriers. No move loses a card, makes one up, or puts it down to another player.
+
+**Secrets** (src/deal.stet, src/secrecy.stet and src/privacy.stet).
+- Two deals look the same to you if you hold the same cards, and the three cards that were drawn for each lift have the same total. That total sets the weight, so the weights do hint at the hands (see NOTES.md). Which drawn cards go into which hand is only tested.
+- Whichever card someone else plays, your view of the game stays the same, unless it changes whether the lift holds. A word tells you only that word, though a roadie chooses its word by its hand.
+- Whether the game refuses your move, and why, depends only on your own view.
+- Until the game ends, the cards affect a gig's page, its list of stragglers and its progress on the home screen only through your own view. For someone outside the line, they never affect those. That includes refusals. The rest of the home screen's list, the mutations' replies, and that no mutation copies a card to another row, are only tested.
+
+**The ending** (src/secrecy.stet and src/recap.stet). That the server sends it on unchanged is only tested.
+- The cards are revealed exactly when the game has ended, with every attempt and every unplayed card.
+- Each attempt is shown in its turn, with its cards, words, total and waste, and each player with their own cards. The totals split all the strength that was played into carried and wasted.
+
+**Every change that's saved,** whether a mutation or a roadie makes it (src/state.stet). These are checked at run time as well. That fair requests are accepted is only tested.
+- A spent card never returns. No hand gains a card, one that's face down stays there until it goes on record, and the record is never rewritten. A dealt game is never deleted.
+- Nobody but the host picks the venue or the surfer, moves anyone else in the line, deals, or calls a gig off.
+- After the deal, the venue, the surfer, the weights and who stands where stay as they are.
+- Nobody is covered for unasked until the gig's timer has run for a minute. That the timer restarts with each attempt is only tested.
+- Nobody sets someone else's name.
 
 ## What's checked on every change
-The server saves nothing unless these hold, though they aren't proved.
-- A game is dealt once, and then changes only by one legal move at a time, made by that seat's player or roadie.
-- Only the host moves anyone else in the line.
-- Nobody is covered for unasked until a lift has waited a minute.
+The server saves nothing unless this holds, though it isn't proved.
+- A game begins with its gig's deal, and then changes only by one legal move at a time, made by that seat's player or roadie.
 
 ## What's only tested
-- No route gives away a card. The same game is played twice with one card changed, and everyone else's replies are compared.
-- Every deal can be won without a drop, and roadies play sensibly.
-- Each player speaks at most once for each attempt.
+- No route at all gives away a card. The same game is played twice with other hidden cards, and the replies are compared (src/privacy.tests and src/access.tests). That covers dealt hands in crews of 3, 4 and 12, played cards on a first try, a retry, the last life and the last lift, and a roadie that's playing or covering.
+- The routes follow the rules. Whole games of 3 to 7 people, with wrong moves and restarts, are compared with a plain model after every move (src/model.tests).
+- Each deal is shuffled and can be won without a drop, and roadies play sensibly.
 - Races, screens that are out of date, lost replies, crashes and restarts.
 - Everything on the page. Its figures are compared with a game that was worked out by hand, in src/stacked_deck.tests.
 

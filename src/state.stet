@@ -48,7 +48,7 @@ pub State is saved_state.Stored {
   keeps_members = true
 
   // If a change breaks one of these, nothing is saved. Those with `keeps_rule` are also proved for
-  // every mutation.
+  // every mutation, and for the roadies' moves.
   fn rules(before: State, after: State, edit tx: saved_state.Tx) {
     State { names, gigs, rides } = after
 
