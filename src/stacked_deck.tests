@@ -12,7 +12,9 @@ import ./main { serve }
 
 const cards: List<[Strength; 3]> = [[5, 6, 7], [9, 8, 4], [3, 7, 2], [9, 8, 3], [4, 5, 6]]
 
-pub fn usual_draw() -> Draw { Draw { for_lifts: cards + cards, spares: List.filled(12, [1, 2]) } }
+pub fn usual_draw() -> Draw {
+  Draw { for_lifts: cards + cards, spares: List.filled(12, [1, 2]) }
+}
 
 locked data StackedDeck {}
 
@@ -25,5 +27,7 @@ fn main() { serve() }
 // A scene can have other cards dealt, with `Deck.draw.answer_next`.
 // The tests that try every route make calls far faster than a player may.
 pub fn play(scene: fn()) {
-  with Deck = StackedDeck {} { scenarios.run(main, settings: ["CALLS_PER_SECOND=100000"], scene) }
+  with Deck = StackedDeck {} {
+    scenarios.run(main, settings: ["CALLS_PER_SECOND=100000"], scene)
+  }
 }
