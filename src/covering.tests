@@ -88,3 +88,19 @@ test "the page offers a roadie for just those who are late, who can then come ba
     expect bo.is_visible("A roadie is covering for you")
   })
 }
+
+test "the roadies play on while someone keeps saying that they're back" {
+  play(() => {
+    crew = four_friends()
+    for seat in 0..3 {
+      crew.players[seat].send(Server.covering.set_away(crew.code, true))
+    }
+
+    for _ in 0..20 {
+      wait(500ms)
+      crew.players[3].send(Server.covering.set_away(crew.code, false))
+    }
+
+    expect not crew.sight(3).outcomes.is_empty()
+  })
+}
