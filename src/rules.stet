@@ -28,6 +28,13 @@ pub fn waits_before_covering(was: Gig?, now: Gig?, user_id: Str, time: Moment) -
   })
 }
 
+// Only the server, which has no user, takes the roadies' turn and so may set their next one.
+pub fn keeps_roadies_turn(was: Gig?, now: Gig?, user_id: Str) -> Bool {
+  (some(before), some(after)) = (was, now) else return true
+  due = before.roadies_due else return true
+  user_id.is_empty() or (after.roadies_due is some(new_due) and new_due <= due)
+}
+
 pub fn is_first_deal(was: Gig?, gig: Gig, ride: Ride) -> Bool {
   was?.is_dealt == false and gig.is_dealt and ride.attempt_count() == 0
 }

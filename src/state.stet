@@ -80,6 +80,11 @@ pub State is saved_state.Stored {
       tx.keeps_rule("nobody is covered for unasked until a lift has waited a minute", is_patient)
     proved require kept_is_patient
 
+    is_prompt =
+      gigs.all_changes(before.gigs, (_, was, now) => rules.keeps_roadies_turn(was, now, tx.user_id))
+    kept_is_prompt = tx.keeps_rule("nobody puts off the roadies' turn", is_prompt)
+    proved require kept_is_prompt
+
     stays_spent = rides.all_changes(before.rides, (code, stored, new_stored) => {
       reader = private_rows.read_as(code)
       was = (stored else return true).read(reader) else return false

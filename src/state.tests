@@ -17,7 +17,12 @@ fn ride_so_far() -> Ride { sample_ride().after(0, :play(9)) }
 fn broken_rule(user_id: Str, make_edit: fn(edit State)) -> Text? {
   var before = State {}
   before.gigs.insert("LOBBY", anns_gig())
-  before.gigs.insert("DEALT", Gig { ..anns_gig(), is_dealt: true })
+  before.gigs.insert("DEALT", Gig {
+    ..anns_gig(),
+    is_dealt: true,
+    roadies_due: Moment.epoch() + 1s,
+  })
+
   before.rides.insert("DEALT", Private("DEALT", ride_so_far()))
   var after = copy before, tx = saved_state.fake_tx(user_id, Moment.epoch())
   make_edit(edit after)
@@ -93,4 +98,16 @@ test "a spent card never returns, and the weights never change" {
 test "nobody is covered for unasked until a lift has waited a minute" {
   expect may_edit("bo", "DEALT", gig => { gig.line[1].presence = :away })
   expect not may_edit("ann", "DEALT", gig => { gig.line[1].presence = :away })
+}
+
+test "nobody puts off the roadies' turn" {
+  (soon, later) = (Moment.epoch() + 1s, Moment.epoch() + 2s)
+  (due, is_fair) = each<(Moment?, Bool)>(
+    (some(Moment.epoch()), true),
+    (some(soon), true),
+    (some(later), false),
+    (none, false),
+  )
+  expect may_edit("bo", "DEALT", gig => { gig.roadies_due = due }) == is_fair
+  expect may_edit("", "DEALT", gig => { gig.roadies_due = due })
 }
