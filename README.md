@@ -35,6 +35,7 @@ A proof covers the calls that return, and says nothing of a panic or of how long
 - Nobody but the host picks the venue or the surfer, moves anyone else in the line, deals, or calls a gig off.
 - After the deal, the venue, the surfer, the weights and who stands where stay as they are.
 - Nobody is covered for unasked until the gig's timer has run for a minute. That the timer restarts with each attempt is only tested.
+- Once the roadies' next turn is set, no player can put it off. That it's set and taken is only tested.
 - Nobody sets someone else's name.
 
 ## What's checked on every change

@@ -98,8 +98,11 @@ pub fn Gig.move(edit self, id: Str, before_id: Str?) {
 // Roadies pause before each move, so that people can follow what they do.
 const roadie_pause = 700ms
 
+// A turn that's already set stands, or else a player could keep putting it off.
 pub fn Gig.wake_roadies(edit self, now: Moment) {
-  if @line.any(fan => fan.presence != :here) { @roadies_due = now + roadie_pause }
+  if @roadies_due is none and @line.any(fan => fan.presence != :here) {
+    @roadies_due = now + roadie_pause
+  }
 }
 
 pub fn Gig.roadie_seats(self) -> List<Seat> {
