@@ -104,3 +104,15 @@ test "the roadies play on while someone keeps saying that they're back" {
     expect not crew.sight(3).outcomes.is_empty()
   })
 }
+
+test "a bystander who comes back doesn't buy a straggler another minute" {
+  play(() => {
+    crew = four_friends()
+    wait(10m)
+    for is_away in [true, false] {
+      crew.players[3].send(Server.covering.set_away(crew.code, is_away))
+    }
+
+    expect refusal(crew.players[0], Server.covering.send_roadie(crew.code, 1)) is none
+  })
+}
