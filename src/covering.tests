@@ -3,6 +3,7 @@ import server/scenarios { wait }
 import ./account { joined }
 import ./helpers { four_friends, lined_up, refusal, shown }
 import ./stacked_deck { play }
+import ./playing
 
 with scenarios
 
@@ -114,5 +115,44 @@ test "a bystander who comes back doesn't buy a straggler another minute" {
     }
 
     expect refusal(crew.players[0], Server.covering.send_roadie(crew.code, 1)) is none
+  })
+}
+
+type Friend = Int where 1 <= it <= 3
+type Step = pause | leave(Friend) | come_back(Friend) | speak(Friend) | play(Friend)
+type Steps = List<Step> where it.size <= 30
+
+// Ann's phone is dead, so the first lift waits for her whatever Bo, Cy and Di do.
+test "the minute only starts again when someone comes back who still has to play" (steps: Steps) {
+  set_time_limit(2m)
+  play(() => {
+    crew = four_friends()
+    var away = Set<Int>(), to_play = Set.of([1, 2]), waited = 0s
+    for step in steps {
+      match step {
+        :pause => {
+          wait(35s)
+          waited += 35s
+        }
+        :leave(seat) => {
+          crew.players[seat].send(Server.covering.set_away(crew.code, true))
+          away.add(seat)
+        }
+        :come_back(seat) => {
+          crew.players[seat].send(Server.covering.set_away(crew.code, false))
+          if away.has(seat) and to_play.has(seat) { waited = 0s }
+          away.swap_remove(seat)
+        }
+        :speak(seat) =>
+          _ = refusal(crew.players[seat], Server.playing.announce(crew.code, 0, :fresh))
+        :play(seat) => {
+          if refusal(crew.players[seat], crew.playing(1)) is none { to_play.swap_remove(seat) }
+        }
+      }
+
+      late = [0, 1, 2].filter(seat => seat == 0 or (to_play.has(seat) and not away.has(seat)))
+      expect crew.players[3].send(Server.covering.stragglers(crew.code))
+        == if waited >= 1m { late } else { [] }
+    }
   })
 }
