@@ -50,7 +50,7 @@ the back wall to the stage.
   and plays after the people who are there with it.
 - After the deal nobody can leave, but anyone can have a roadie cover for them, and come back later.
   Once a lift has waited a minute, any of the crew can send a roadie to whoever is holding it up.
-  That minute starts again when someone comes back.
+  That minute starts again when someone comes back who still has to play in that lift.
 - At the end, the first of the crew to call for an encore hosts it. It's a new gig with the same
   venue, surfer and roadies, which the others can join with one press.
 - The home screen lists a player's newest 50 gigs. Older ones still open by their links.

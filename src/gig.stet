@@ -17,7 +17,7 @@ pub data Gig {
   surfer: Surfer = :pixie,
   barred_ids: List<Text> = [],  // The people whom the host has removed.
   is_dealt: Bool = false,
-  waiting_since: Moment,        // When this attempt began, or someone last came back to it.
+  waiting_since: Moment,        // When this attempt began, or someone last came back to play in it.
   roadies_due: Moment? = none,  // When the roadies will next look for a move.
   encore_code: Text? = none,
 } where line.size <= max_crew
@@ -114,7 +114,6 @@ pub fn Gig.is_stalled(self, now: Moment) -> Bool { now >= @waiting_since + 1m }
 
 pub fn Gig.with_presence(self, seat: Seat, presence: Presence, now: Moment) -> Gig {
   var changed = copy self
-  if @line[seat].presence == :away and presence == :here { changed.waiting_since = now }
   changed.line[seat].presence = presence
   changed.wake_roadies(now)
   changed
