@@ -3,6 +3,8 @@ import server/scenarios { wait }
 import ./account { joined, sign_up_by_form }
 import ./helpers { lined_up }
 import ./main { play }
+import ./lobby
+import ./gigs
 
 with scenarios, test_tabs
 
@@ -70,5 +72,17 @@ test "a friend leaves, the host removes another, and then calls it off" {
     wait(1s)
     expect ann.address() == "/"
     expect cy.is_visible("There's no gig with that code. It may have been called off.")
+  })
+}
+
+test "a stranger who slips in as the host presses Deal isn't dealt in" {
+  play(() => {
+    (crew, mal) = (lined_up(["Ann", "Bo", "Cy"]), joined("Mal"))
+    ann = crew.tab(0)
+    ann.set_network(:late_request(3s))
+    ann.click("Deal the cards")
+    mal.send(Server.lobby.join(crew.code))
+    wait(10s)
+    expect mal.send(Server.gigs.open(crew.code)) is :lobby(_)
   })
 }
