@@ -1,7 +1,7 @@
 import test_tabs { BrowserTab, css, open_tab }
 import server/scenarios { wait }
 import ./account { joined, sign_up_by_form }
-import ./helpers { lined_up }
+import ./helpers { lined_up, refusal }
 import ./main { play }
 import ./lobby
 import ./gigs
@@ -84,5 +84,36 @@ test "a stranger who slips in as the host presses Deal isn't dealt in" {
     mal.send(Server.lobby.join(crew.code))
     wait(10s)
     expect mal.send(Server.gigs.open(crew.code)) is :lobby(_)
+  })
+}
+
+type Change = join | leave | rejoin | add_roadie | move | remove | venue | surfer
+type Changes = List<Change> where it.size <= 3
+
+// The host's own changes come from another device. One that's refused just changes nothing.
+test "a late deal goes ahead exactly when the gig is as the host saw it" (changes: Changes) {
+  set_time_limit(2m)
+  play(() => {
+    (crew, mal) = (lined_up(["Ann", "Bo", "Cy", "Di", "Ed"]), joined("Mal"))
+    (ann, bo, code) = (crew.players[0], crew.players[1], crew.code)
+    (tab, seen) = (crew.tab(0), crew.bill())
+    tab.set_network(:late_request(3s))
+    tab.click("Deal the cards")
+    for change in changes {
+      _ = match change {
+        :join => refusal(mal, Server.lobby.join(code))
+        :leave => refusal(bo, Server.lobby.leave(code))
+        :rejoin => refusal(bo, Server.lobby.join(code))
+        :add_roadie => refusal(ann, Server.lobby.add_roadie(code))
+        :move => refusal(ann, Server.lobby.move(code, seen.line[0].id, none))
+        :remove => refusal(ann, Server.lobby.remove(code, seen.line[2].id))
+        :venue => refusal(ann, Server.lobby.choose_venue(code, :arena))
+        :surfer => refusal(ann, Server.lobby.choose_surfer(code, :dex))
+      }
+    }
+
+    is_as_seen = crew.bill() == seen
+    wait(10s)
+    expect (ann.send(Server.gigs.open(code)) is :riding(_, _)) == is_as_seen
   })
 }
