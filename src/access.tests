@@ -3,7 +3,7 @@ import server/request_search
 import server/scenarios { TestClient, anonymous, wait }
 import server/two_worlds
 import ./account { joined }
-import ./helpers { four_friends }
+import ./helpers { Crew, four_friends }
 import ./lobby
 import ./playing
 import ./stacked_deck { play }
@@ -30,12 +30,12 @@ fn set_up_users(name: Str) -> Customer {
   friend.send(Server.lobby.leave(ready_gig(user, friend)))
   _ = ready_gig(user, friend)
   code = ready_gig(user, friend)
-  user.send(Server.playing.deal(code))
+  Crew { code, players: [user, friend] }.deal()
   user.send(Server.playing.announce(code, 0, :fresh))
   user.send(Server.playing.play_card(code, 0, 5))
 
   abandoned = ready_gig(user, friend)
-  user.send(Server.playing.deal(abandoned))
+  Crew { code: abandoned, players: [user, friend] }.deal()
   for player in [user, friend] { player.send(Server.covering.set_away(abandoned, true)) }
 
   wait(1m)

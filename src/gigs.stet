@@ -25,8 +25,8 @@ pub type GigPage =
 
 export query open(user: User, db: State, code: Text) -> GigPage {
   gig = access.invited_gig(db, code)
-  seat = gig.seat_of(user.id) else return :invitation(invitation_to(gig, user))
-  bill = bill_for(code, gig, seat)
+  if gig.seat_of(user.id) is none { return :invitation(invitation_to(gig, user)) }
+  bill = bill_for(code, gig, user)
   if not gig.is_dealt { return :lobby(bill) }
   sight = access.sight(db, user, code)
   cards = access.revealed(db, user, code) else return :riding(bill, sight)
@@ -41,13 +41,13 @@ fn invitation_to(gig: Gig, user: User) -> Invitation {
   }
 }
 
-fn bill_for(code: Str, gig: Gig, seat: Seat) -> Bill {
+pub fn bill_for(code: Str, gig: Gig, user: User) -> Bill {
   line = gig.line.map(fan => Member {
     id: fan.id,
     name: fan.name,
     presence: fan.presence,
     is_host: fan.id == gig.host_id,
-    is_you: fan.id == gig.line[seat].id,
+    is_you: fan.id == user.id,
   })
 
   Bill { code, host: gig.host_name(), venue: gig.venue, surfer: gig.surfer, line }

@@ -1,5 +1,5 @@
 // What the scenes share.
-import calls { ExportCall }
+import calls { ExportCall, Seen }
 import test_tabs { BrowserTab, css }
 import server/scenarios { TestClient, wait }
 import ../share/game { Strength }
@@ -41,7 +41,10 @@ pub fn four_friends() -> Crew {
   crew
 }
 
-pub fn Crew.deal(self) { @players[0].send(Server.playing.deal(@code)) }
+// The call that deals to the gig as it is now.
+pub fn Crew.dealing(self) -> ExportCall<()> { Server.playing.deal(Seen.of(@bill())) }
+
+pub fn Crew.deal(self) { @players[0].send(@dealing()) }
 
 pub fn Crew.sight(self, seat: Int) -> Sight {
   :riding(_, sight) = @players[seat].send(Server.gigs.open(@code)) else panic("it isn't under way")

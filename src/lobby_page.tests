@@ -84,6 +84,25 @@ test "a stranger who slips in as the host presses Deal isn't dealt in" {
     mal.send(Server.lobby.join(crew.code))
     wait(10s)
     expect mal.send(Server.gigs.open(crew.code)) is :lobby(_)
+    expect ann.is_visible("The gig has just changed. Take another look, and deal again.")
+
+    ann.set_network(:ok)
+    ann.click("Deal the cards")
+    expect crew.sight(0).figures.size == 4
+  })
+}
+
+test "the cards aren't dealt in the old order while the host's move is on its way" {
+  play(() => {
+    crew = lined_up(["Ann", "Bo", "Cy"])
+    ann = crew.tab(0)
+    ann.press_in("Move Ann", "space")
+    ann.press("down")
+    ann.set_network(:late_request(3s), only: "/_calls/lobby/move")
+    ann.press("space")
+    ann.click("Deal the cards")
+    wait(10s)
+    expect crew.sight(0).seat == 1
   })
 }
 

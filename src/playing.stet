@@ -1,30 +1,37 @@
 // Dealing, and the two moves that a player can make.
-import calls
+import calls { Seen }
 import server/backend { After, Tx, User }
 import server/jobs
 import server/private_rows { Private }
 import ../share/game { CrewSize, Mood, Strength }
 import ./access
 import ./deal { Deck, Draw }
+import ./gigs { Bill }
 import ./state { database, State }
 
-export mutation deal(_user: User, code: Text) -> After<Dealing, ()> {
-  After(Dealing { code, draw: Deck.draw() })
+// A deal can't be undone, so it's only for the line, venue and surfer that the host has seen.
+export mutation deal(_user: User, seen: Seen<Bill>) -> After<Dealing, ()> {
+  After(Dealing { seen, draw: Deck.draw() })
 }
 
-data Dealing { code: Text, draw: Draw }
+data Dealing { seen: Seen<Bill>, draw: Draw }
 
 Dealing is backend.Change {
   fn save(self, user: User, edit db: State, edit tx: Tx) {
-    var gig = access.gig_to_set_up(db, user, @code)
+    code = @seen.value.code
+    var gig = access.gig_to_set_up(db, user, code)
+    @seen.check_unchanged(
+      gigs.bill_for(code, gig, user),
+      "The gig has just changed. Take another look, and deal again.",
+    )
     crew_size = CrewSize.of(gig.line.size)
       else fail calls.invalid("It takes three to carry a surfer. Invite a friend, or add a roadie.")
 
-    db.rides.insert(@code, Private(@code, @draw.deal(crew_size, gig.venue, gig.surfer)))
+    db.rides.insert(code, Private(code, @draw.deal(crew_size, gig.venue, gig.surfer)))
     gig.is_dealt = true
     gig.waiting_since = tx.now
     gig.wake_roadies(tx.now)
-    db.gigs.put(@code, gig)
+    db.gigs.put(code, gig)
   }
 }
 

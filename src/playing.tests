@@ -10,12 +10,13 @@ with scenarios
 test "only the host deals, to three or more, and only once" {
   play(() => {
     crew = lined_up(["Ann", "Bo"])
-    (ann, dealing) = (crew.players[0], Server.playing.deal(crew.code))
+    ann = crew.players[0]
     expect refusal(ann, Server.playing.play_card(crew.code, 0, 1))
       == "The cards haven't been dealt yet."
-    expect refusal(ann, dealing)
+    expect refusal(ann, crew.dealing())
       == "It takes three to carry a surfer. Invite a friend, or add a roadie."
     joined("Cy").send(Server.lobby.join(crew.code))
+    dealing = crew.dealing()
     expect refusal(crew.players[1], dealing) == "Only the host can do that."
     ann.send(dealing)
     expect refusal(ann, dealing) == "The cards have already been dealt."

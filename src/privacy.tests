@@ -17,7 +17,7 @@ const names = ["Ann", "Bo", "Cy", "Di", "Ed", "Flo", "Gus", "Hal", "Ida", "Jo", 
 
 // Deals the usual cards in one world, and `other` in the second. Only `viewer` mustn't tell which.
 fn deal_either(edit worlds: Worlds, crew: Crew, viewer: Int, other: Draw) {
-  (host, dealing) = (crew.players[0], Server.playing.deal(crew.code))
+  (host, dealing) = (crew.players[0], crew.dealing())
   _ = worlds.secretly_either(
     owner: crew.players[(viewer + 1) % crew.players.size],
     outsiders: [crew.players[viewer]],

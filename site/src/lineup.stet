@@ -38,7 +38,7 @@ pub view Lineup(bill: Bill, is_host: Bool) {
 }
 
 // A move shows at once, and goes back if the server refuses it.
-fn with_pending_moves(line: [Member]) -> List<Member> {
+pub fn with_pending_moves(line: [Member]) -> List<Member> {
   var moved: List<Member> = line
   for call in Server.lobby.move.pending {
     from = moved.find_where(it => it.id == call.args.fan_id) else continue

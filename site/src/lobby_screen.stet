@@ -1,5 +1,6 @@
 // A gig before the deal, where the host lines everyone up.
 import browser { window }
+import calls { Seen }
 import icons { Icon }
 import router
 import widgets/dialog
@@ -8,7 +9,7 @@ import ../../share/game { Surfer, Venue, min_crew }
 import ../../src/gigs { Bill }
 import ../../src/lobby
 import ../../src/playing
-import ./lineup { Lineup }
+import ./lineup { Lineup, with_pending_moves }
 import ./scene { Scene }
 
 pub view Lobby(bill: Bill) {
@@ -31,11 +32,7 @@ pub view Lobby(bill: Bill) {
     </hgroup>
     if @is_host {
       <button class="ghost" on.click={await call_off(bill.code)}>"Call it off"</button>
-      <button
-        class="primary"
-        disabled={@missing > 0}
-        on.click={await Server.playing.deal(bill.code)}
-      >
+      <button class="primary" disabled={@missing > 0} on.click={await deal(bill)}>
         "Deal the cards"
       </button>
     } else {
@@ -50,6 +47,10 @@ pub view Lobby(bill: Bill) {
       <Choices bill={bill} is_host={@is_host}/>
     </div>
   </div>
+}
+
+fn deal(bill: Bill) {
+  await Server.playing.deal(Seen.of(Bill { ..bill, line: with_pending_moves(bill.line) }))
 }
 
 fn call_off(code: Text) {
