@@ -36,7 +36,9 @@ fn set_up_users(name: Str) -> Customer {
 
   abandoned = ready_gig(user, friend)
   Crew { code: abandoned, players: [user, friend] }.deal()
-  for player in [user, friend] { player.send(Server.covering.set_away(abandoned, true)) }
+  user.send(Server.covering.set_away(abandoned, true))
+  wait(1m)
+  user.send(Server.covering.send_roadie(abandoned, 1))
 
   wait(1m)
   _ = user.send(Server.hosting.encore(abandoned))
