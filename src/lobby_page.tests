@@ -136,3 +136,12 @@ test "a late deal goes ahead exactly when the gig is as the host saw it" (change
     expect (ann.send(Server.gigs.open(code)) is :riding(_, _)) == is_as_seen
   })
 }
+
+test "a code that's only a space doesn't break the page" {
+  play(() => {
+    bo = joined("Bo").open_tab("/")
+    bo.type("Gig code", " ")
+    bo.click("Find the gig")
+    expect bo.is_visible("Enter the code's letters and numbers.")
+  })
+}
