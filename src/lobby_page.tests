@@ -145,3 +145,22 @@ test "a code that's only a space doesn't break the page" {
     expect bo.is_visible("Enter the code's letters and numbers.")
   })
 }
+
+// Most of these mean something in an address.
+const keys = [" ", ".", "/", "%", "?", "#", "\\", "b", "7", "é", "\u{a0}"]
+
+test "whichever two keys are typed as a code, the player is told why it finds no gig" {
+  typed = "{keys[each(0..keys.size)]}{keys[each(0..keys.size)]}"
+  play(() => {
+    bo = joined("Bo").open_tab("/")
+    bo.type("Gig code", typed)
+    bo.click("Find the gig")
+    expect bo.is_visible(
+      if bo.address() == "/" {
+        "Enter the code's letters and numbers."
+      } else {
+        "There's no gig with that code. It may have been called off."
+      }
+    )
+  })
+}
