@@ -46,6 +46,7 @@ the back wall to the stage.
 
 ## Other rules
 - A crew has 3 to 12 members, counting roadies. Someone whom the host removes can't rejoin that gig.
+- A code can be typed in either case, and all but its letters and numbers is ignored.
 - A deal is refused if the line, venue or surfer isn't what the host's screen showed.
 - A roadie knows only what a person in its place would. It speaks only while it's under the surfer,
   and plays after the people who are there with it.

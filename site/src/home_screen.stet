@@ -1,4 +1,5 @@
 // The first screen, where a player hosts a gig, joins one, or goes back to one.
+import calls
 import router
 import ../../src/account
 import ../../src/hosting
@@ -27,7 +28,7 @@ view HomeScreen() at "/" in Layout {
     </div>
     <div class="card stack">
       <hgroup><h2>"Got a code?"</h2><p>"It's on your host's screen."</p></hgroup>
-      <form class="row" on.submit={go_to_gig(form)}>
+      <form class="row" on.submit={find_gig(form)}>
         <div>
           <input
             name="code"
@@ -47,4 +48,15 @@ view HomeScreen() at "/" in Layout {
   <PastGigs listings={@listings}/>
 }
 
-fn go_to_gig(code: Text) { router.push("/gigs/{code.replace(" ", "").upper_ascii()}") }
+fn go_to_gig(code: Text) { router.push("/gigs/{code}") }
+
+// People add spaces, dashes and full stops, and some of those can't go in an address.
+fn find_gig(code: Text) {
+  var cleaned = ""
+  for character in code.upper_ascii().chars {
+    if character is 'A'..='Z' | '0'..='9' { cleaned.push_char(character) }
+  }
+
+  if cleaned.is_empty() { fail calls.invalid("Enter the code's letters and numbers.", field: "code") }
+  go_to_gig(cleaned)
+}
