@@ -42,7 +42,7 @@ h1 { font-size: clamp(1.6rem, 4vw, 2.3rem); font-style: italic; overflow-wrap: a
 @media (width > 52rem) { .panels { grid-template-columns: minmax(0, 3fr) minmax(0, 2fr) } }
 
 .lineup li { align-items: center }
-.lineup strong { margin-inline: 0.3rem }
+.lineup strong { margin-inline: 0.3rem; overflow-wrap: anywhere }
 .invitation { max-width: 28rem; margin: 12vh auto 0 }
 
 .held { color: var(--held) }

@@ -1,4 +1,5 @@
 hgroup { outline: none }
+header button { max-width: 100%; white-space: normal }
 .waste { color: var(--spotlight) }
 
 ol { margin: 0; padding: 0; list-style: none }
