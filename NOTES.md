@@ -30,6 +30,7 @@ the back wall to the stage.
   lift held. That goes for the host too. Nobody sees another's hand until then either.
 - All that a player can say is "fresh" or "tired".
 - Nobody plays or speaks for another person, except a roadie who is covering for them.
+- Nobody puts another person in a line, renames them, or turns them into a roadie.
 - No player can put off the roadies' turn.
 - Only the host orders the line, picks the venue and the surfer, and deals.
 - Once the cards are dealt, the line and the weights stay as they are, and there's no second deal.

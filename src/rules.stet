@@ -1,6 +1,6 @@
 // The tests behind `State.rules`. Each compares a row as it `was` with how it is `now`, where none
 // means that it doesn't exist.
-import ./gig { Gig }
+import ./gig { Fan, Gig }
 import ./ride { Ride }
 
 pub fn host_decides(was: Gig?, now: Gig?, user_id: Str) -> Bool {
@@ -15,6 +15,20 @@ pub fn leaves_others_in_line(was: Gig?, now: Gig?, user_id: Str) -> Bool {
     or ids(before).filter(id => id != user_id) == ids(after).filter(id => id != user_id)
 }
 
+pub fn leaves_others_themselves(was: Gig?, now: Gig?, user_id: Str) -> Bool {
+  after = now else return true
+  before = was else return after.line.all(fan => fan.id == user_id or fan.presence == :roadie)
+  after.line.all(fan => {
+    is_new_roadie = fan.presence == :roadie and before.line.all(it => it.id != fan.id)
+    fan.id == user_id or is_new_roadie or before.line.any(it => is_same_fan(it, fan))
+  })
+}
+
+// A person who is turned into a roadie would have their hand played for them.
+fn is_same_fan(a: Fan, b: Fan) -> Bool {
+  a.id == b.id and a.name == b.name and (a.presence == :roadie) == (b.presence == :roadie)
+}
+
 pub fn deal_is_final(was: Gig?, now: Gig?) -> Bool {
   before = was else return true
   if not before.is_dealt { return true }
@@ -23,6 +37,9 @@ pub fn deal_is_final(was: Gig?, now: Gig?) -> Bool {
 
 pub fn waits_before_covering(was: Gig?, now: Gig?, user_id: Str, time: Moment) -> Bool {
   (some(before), some(after)) = (was, now) else return true
+
+  // Backdating the timer would cut the minute short.
+  if after.waiting_since != before.waiting_since and after.waiting_since != time { return false }
   (before.is_dealt and before.is_stalled(time)) or after.line.all(fan => {
     fan.presence != :away or fan.id == user_id or before.line.has(fan)
   })

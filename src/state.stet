@@ -68,6 +68,16 @@ pub State is saved_state.Stored {
     kept_own_place = tx.keeps_rule("only the host moves anyone else in the line", own_place)
     proved require kept_own_place
 
+    same_people = gigs.all_changes(
+      before.gigs,
+      (_, was, now) => rules.leaves_others_themselves(was, now, tx.user_id),
+    )
+    kept_same_people = tx.keeps_rule(
+      "nobody else puts a person in line, renames them or makes them a roadie",
+      same_people,
+    )
+    proved require kept_same_people
+
     deal_is_final = gigs.all_changes(before.gigs, (_, was, now) => rules.deal_is_final(was, now))
     kept_deal_is_final = tx.keeps_rule("a gig stays as it was dealt", deal_is_final)
     proved require kept_deal_is_final

@@ -53,7 +53,7 @@ test "nobody sets someone else's name" {
 
 test "only the host sets a gig up, and deals" {
   (user_id, is_host) = each(("ann", true), ("bo", false))
-  new_gig = anns_gig()
+  new_gig = Gig(Fan { id: "ann", name: "Ann" }, Moment.epoch())
   expect is_allowed(user_id, db => db.gigs.put("NEW", new_gig)) == is_host
   expect is_allowed(user_id, db => db.gigs.remove("LOBBY")) == is_host
   expect may_edit(user_id, "LOBBY", gig => { gig.venue = :arena }) == is_host
@@ -66,6 +66,20 @@ test "only the host moves anyone else in the line" {
   expect not may_edit("bo", "LOBBY", gig => gig.line.swap(2, 3))
   expect may_edit("di", "LOBBY", gig => gig.line.truncate(3))
   expect not may_edit("bo", "LOBBY", gig => gig.line.truncate(3))
+}
+
+test "nobody else puts a person in line, renames them or makes them a roadie" {
+  ed = Fan { id: "ed", name: "Ed" }
+  expect may_edit("ed", "LOBBY", gig => gig.line.push(ed))
+  expect not may_edit("ann", "LOBBY", gig => gig.line.push(ed))
+  expect may_edit("ann", "LOBBY", gig => gig.line.push(Fan { ..ed, presence: :roadie }))
+
+  with_others = anns_gig()
+  expect not is_allowed("ann", db => db.gigs.put("NEW", with_others))
+
+  (user_id, code) = (each("ann", "cy"), each("LOBBY", "DEALT"))
+  expect not may_edit(user_id, code, gig => { gig.line[1].name = "Bozo" })
+  expect not may_edit(user_id, code, gig => { gig.line[1].presence = :roadie })
 }
 
 test "a gig stays as it was dealt" {
@@ -98,6 +112,7 @@ test "a spent card never returns, and the weights never change" {
 test "nobody is covered for unasked until a lift has waited a minute" {
   expect may_edit("bo", "DEALT", gig => { gig.line[1].presence = :away })
   expect not may_edit("ann", "DEALT", gig => { gig.line[1].presence = :away })
+  expect not may_edit("ann", "DEALT", gig => { gig.waiting_since -= 1m })
 }
 
 test "nobody puts off the roadies' turn" {
