@@ -50,6 +50,7 @@ pub view Lobby(bill: Bill) {
 }
 
 fn deal(bill: Bill) {
+  // allow(unchecked-edit): the host watches the line fill up, so each arrival is expected.
   await Server.playing.deal(Seen.of(Bill { ..bill, line: with_pending_moves(bill.line) }))
 }
 
