@@ -14,8 +14,10 @@ NOTES.md has the rules. In the code, start at src/ride.stet, which is the game, 
 A proof covers the calls that return, and says nothing of a panic or of how long a reply takes. Those about saved data take the store's word that it works.
 
 **The game** (src/ride.stet). That a route passes on the seat, card or word that it should is only tested.
+- Each lift is carried by three neighbors, one place further along the line than the last.
 - A lift holds exactly when its own three cards reach its weight. The surfer then moves one place, and otherwise one life is lost. The game ends at the stage or the third drop.
 - The game accepts a card exactly when the lift is waiting for that player and they hold it. That card leaves the hand, and no move adds a card to any hand.
+- A player's view has their real cards, the weights, the surfer's place, the lives, and whether each attempt held.
 - Nobody is ever asked to lift with an empty hand.
 - Until the game ends, each player may speak once for each attempt. That word is saved and shown as they said it, and nobody else's changes. The words are cleared exactly when the third card settles the attempt.
 - Settling records one attempt, with the very card and word of each of its carriers. No move loses a card, makes one up, or puts it down to another player.

@@ -20,6 +20,9 @@ pub data Lift { weight: Int, carriers: [Seat; 3] }
   where carriers[0] != carriers[1] and carriers[1] != carriers[2] and carriers[0] != carriers[2]
 
 pub fn Lift.has(self, seat: Int) -> Bool {
+  // Many claims rely on this, as the code does, so they'd share a mistake in it.
+  claim result == @carriers.any(carrier => carrier == seat)
+
   @carriers[0] == seat or @carriers[1] == seat or @carriers[2] == seat
 }
 

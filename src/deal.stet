@@ -33,6 +33,11 @@ pub ShuffledDeck is Deck {
 pub fn Draw.deal(self, crew_size: CrewSize, venue: Venue, surfer: Surfer) -> Ride {
   claim result.place == 0 and result.lives == 3
 
+  // The surfer lies across three neighbors, and each lift is one place further along the line.
+  claim every place, lift in result.route {
+    every at, carrier in lift.carriers { carrier == (place + at) % crew_size }
+  }
+
   route = List.filled_by(venue.lift_count(crew_size), place => Lift {
     weight: max(4, @for_lifts[place].sum() - surfer.slack),
     carriers: [

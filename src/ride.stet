@@ -226,6 +226,15 @@ pub type Move = play(Strength) | announce(Mood)
 pub fn Ride.after(self, seat: Seat, move: Move) -> Ride fails Refusal {
   claim if succeeds { @stays_spent_in(result) and result.route == @route }
 
+  // It makes just the move that it's given.
+  claim if succeeds {
+    match move {
+      :play(card) => is_outcome(self, seat, card, result)
+        and is_permutation(result.players[seat].hand + [card], @players[seat].hand)
+      :announce(mood) => result.players[seat].mood == mood
+    }
+  }
+
   var next = copy self
   match move {
     :play(card) => next.play(seat, card)

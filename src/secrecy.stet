@@ -5,6 +5,14 @@ pub fn Ride.sight(self, seat: Seat) -> Sight {
   // Everyone hears each word, from the seat that said it.
   claim result.figures.map(figure => figure.mood) == @players.map(player => player.mood)
 
+  // A player is told the truth about their own cards, the game, and whether each lift held.
+  claim result.hand == @players[seat].hand and result.face_down == @players[seat].face_down
+  claim result.route == @route and result.place == @place and result.lives == @lives
+  claim result.outcomes.size == @attempts.size
+  claim every at, attempt in @attempts {
+    result.outcomes[at].held == (attempt.cards.sum() >= attempt.lift.weight)
+  }
+
   Sight {
     seat,
     hand: @players[seat].hand,
