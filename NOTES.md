@@ -6,7 +6,24 @@ the back wall to the stage.
 ## Open questions
 - **May the posted weights hint at the hands?** They do. So that every deal can be won, a weight is
   the total of one card from each of its carriers, less the surfer's slack. Usually that says little,
-  but Pixie's heaviest lift, 23, shows that all three were dealt a 9. A deal tells nothing more.
+  but Pixie's heaviest lift, 23, shows that all three were dealt a 9, as in about one club game
+  in 70. A deal tells nothing more. Weights that were drawn separately would leave some unwinnable.
+- **May a roadie's word give its card away?** It can. A roadie follows a fixed plan, so one that says
+  "fresh" under a weight of 20 or more is all but sure to play a 9. With four roadies in the club, it
+  was certain at least once in 5% of Pixie's games, 25% of Dex's and 34% of Big Lou's. A vaguer
+  roadie would hide more, and help less.
+- **Should stepping away be limited?** It isn't. The crew see each switch, so a player could spell
+  out a card with it. And a carrier who keeps coming back gets a new minute each time, so can stall
+  the game for good. Allowing one return for each attempt would curb both.
+- **Should an outage count toward that minute?** It does, so after a long one the first player back
+  can send roadies to the others at once. The minute could start again with the server instead.
+- **Should gigs be limited, or expire?** They're kept for good. One account can host 100,000 in a
+  day, which takes about 50 MB of memory, and anyone can sign up. Once memory is 75% full, the store
+  refuses everyone's new data. A site that's open to the public needs a quota or an expiry.
+- **Should nicknames that look alike be refused?** They aren't. A person can be called "You", share a
+  roadie's name, or copy a friend's with a letter from another alphabet.
+- **What about those who miss an encore?** Once it's dealt or full, their button still offers it, and
+  then says why they can't join. They can host a new gig, but it could start a second encore instead.
 - **What if there are only three friends?** Taken literally, the game would be a single lift. So a
   venue has 6, 9 or 12 places, and if the crew is smaller, each player runs round to the front once
   the surfer has passed them. A crew that fills the venue stands still, and a larger one stretches it.
@@ -26,8 +43,9 @@ the back wall to the stage.
 - The game ends at the stage or at the third drop, and nothing is played or said after that.
 - Only the three under the surfer play, each one card from their own hand. It can't be taken back.
 - A spent card never returns, and nobody is ever asked to lift with an empty hand.
-- Until the game ends, nobody learns anything about the card that another played but whether the
-  lift held. That goes for the host too. Nobody sees another's hand until then either.
+- Until the game ends, nobody is told anything about the card that another played but whether the
+  lift held, though a word can hint at it. That goes for the host too. Nobody sees another's hand
+  until then either.
 - All that a player can say is "fresh" or "tired".
 - Nobody plays or speaks for another person, except a roadie who is covering for them.
 - Nobody puts another person in a line, renames them, or turns them into a roadie.
@@ -47,6 +65,7 @@ the back wall to the stage.
 
 ## Other rules
 - A crew has 3 to 12 members, counting roadies. Someone whom the host removes can't rejoin that gig.
+- Whoever joins goes to the stage end of the line, even if they had a place before they left.
 - A code can be typed in either case, and all but its letters and numbers is ignored.
 - A deal is refused if the line, venue or surfer isn't what the host's screen showed.
 - A roadie knows only what a person in its place would. It speaks only while it's under the surfer,

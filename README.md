@@ -24,7 +24,7 @@ A proof covers the calls that return, and says nothing of a panic or of how long
 
 **Secrets** (src/deal.stet, src/secrecy.stet and src/privacy.stet).
 - Two deals look the same to you if you hold the same cards, and the three cards that were drawn for each lift have the same total. That total sets the weight, so the weights do hint at the hands (see NOTES.md). Which drawn cards go into which hand is only tested.
-- Whichever card someone else plays, your view of the game stays the same, unless it changes whether the lift holds. A word tells you only that word, though a roadie chooses its word by its hand.
+- Whichever card someone else plays, your view of the game stays the same, unless it changes whether the lift holds. A word tells you only that word, though a roadie chooses its word by its hand, and that can give its card away (see NOTES.md).
 - Whether the game refuses your move, and why, depends only on your own view.
 - Until the game ends, the cards affect a gig's page, its list of stragglers and its progress on the home screen only through your own view. For someone outside the line, they never affect those. That includes refusals. The rest of the home screen's list, the mutations' replies, and that no mutation copies a card to another row, are only tested.
 
@@ -48,8 +48,9 @@ The server saves nothing unless this holds, though it isn't proved.
 - No route at all gives away a card. The same game is played twice with other hidden cards, and the replies are compared (src/privacy.tests and src/access.tests). That covers dealt hands in crews of 3, 4 and 12, played cards on a first try, a retry, the last life and the last lift, and a roadie that's playing or covering.
 - The routes follow the rules. Whole games of 3 to 7 people, with wrong moves and restarts, are compared with a plain model after every move (src/model.tests).
 - Each deal is shuffled and can be won without a drop, and roadies play sensibly.
+- A deal goes ahead only if the line, venue and surfer are as the host saw them.
 - Races, screens that are out of date, lost replies, crashes and restarts.
-- Everything on the page. Its figures are compared with a game that was worked out by hand, in src/stacked_deck.tests.
+- Everything on the page. Its figures are compared with a game that was worked out by hand, in src/stacked_deck.tests, and the signed-in screens are measured on a phone, in src/phone.tests.
 
 ## Ready-made parts
 The page uses Stet's look, extra/sortable for the line, extra/data_table for the scoreboard and past gigs, and the dialog, toasts, relative time, avatars and icons. The ending's lifts are a list and not a data table, since each is a drawing and their order is the story. It leaves out widgets/shortcuts, since a move can't be undone and a stray key shouldn't make one, and tooltips, since most players are on phones.
