@@ -57,6 +57,9 @@ fn find_gig(code: Text) {
     if character is 'A'..='Z' | '0'..='9' { cleaned.push_char(character) }
   }
 
-  if cleaned.is_empty() { fail calls.invalid("Enter the code's letters and numbers.", field: "code") }
+  if cleaned.is_empty() {
+    fail calls.invalid("Enter the code's letters and numbers.", field: "code")
+  }
+
   go_to_gig(cleaned)
 }
