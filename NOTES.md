@@ -1,22 +1,12 @@
 # Notes
 
 A *gig* is one game, its *crew* are the people in its line, and the *ride* is the surfer's trip from
-the back wall to the stage.
+the back wall to the stage. An *attempt* is one try at a lift.
 
 ## Open questions
-- **May the posted weights hint at the hands?** They do. So that every deal can be won, a weight is
-  the total of one card from each of its carriers, less the surfer's slack. Usually that says little,
-  but Pixie's heaviest lift, 23, shows that all three were dealt a 9, as in about one club game
-  in 70. A deal tells nothing more. Weights that were drawn separately would leave some unwinnable.
-- **May a roadie's word give its card away?** It can. A roadie follows a fixed plan, so one that says
-  "fresh" under a weight of 20 or more is all but sure to play a 9. With four roadies in the club, it
-  was certain at least once in 5% of Pixie's games, 25% of Dex's and 34% of Big Lou's. A vaguer
-  roadie would hide more, and help less.
 - **Should stepping away be limited?** It isn't. The crew see each switch, so a player could spell
   out a card with it. And a carrier who keeps coming back gets a new minute each time, so can stall
   the game for good. Allowing one return for each attempt would curb both.
-- **Should an outage count toward that minute?** It does, so after a long one the first player back
-  can send roadies to the others at once. The minute could start again with the server instead.
 - **Should gigs be limited, or expire?** They're kept for good. One account can host 100,000 in a
   day, which takes about 50 MB of memory, and anyone can sign up. Once memory is 75% full, the store
   refuses everyone's new data. A site that's open to the public needs a quota or an expiry.
@@ -24,17 +14,6 @@ the back wall to the stage.
   roadie's name, or copy a friend's with a letter from another alphabet.
 - **What about those who miss an encore?** Once it's dealt or full, their button still offers it, and
   then says why they can't join. They can host a new gig, but it could start a second encore instead.
-- **What if there are only three friends?** Taken literally, the game would be a single lift. So a
-  venue has 6, 9 or 12 places, and if the crew is smaller, each player runs round to the front once
-  the surfer has passed them. A crew that fills the venue stands still, and a larger one stretches it.
-- **What happens after a drop?** The surfer stays put. The same three try the same weight again,
-  without the cards that they've just spent.
-- **Can a player run out of cards?** No. Each is dealt a card for every lift that they're under,
-  and two spares, since a third drop ends the game.
-- **How often may someone say that they're fresh or tired?** Once for each try at a lift. Otherwise
-  they could spell out a card by switching back and forth.
-- **What counts as wasted effort?** All the strength above the weight in a lift that held, and all
-  the strength in one that didn't. Cards that were never played are shown, but aren't waste.
 
 ## Rules that always hold
 - A lift holds exactly when its three cards add up to at least its posted weight. Nothing left over
@@ -43,10 +22,10 @@ the back wall to the stage.
 - The game ends at the stage or at the third drop, and nothing is played or said after that.
 - Only the three under the surfer play, each one card from their own hand. It can't be taken back.
 - A spent card never returns, and nobody is ever asked to lift with an empty hand.
-- Until the game ends, nobody is told anything about the card that another played but whether the
-  lift held, though a word can hint at it. That goes for the host too. Nobody sees another's hand
-  until then either.
-- All that a player can say is "fresh" or "tired".
+- Until the game ends, nobody is told anything of another's cards, held or played, beyond the posted
+  weights, how many each holds, who has played, the words said, and whether each lift held. That
+  goes for the host too.
+- All that a player can say is "fresh" or "tired", and each has one word for each attempt.
 - Nobody plays or speaks for another person, except a roadie who is covering for them.
 - Nobody puts another person in a line, renames them, or turns them into a roadie.
 - No player can put off the roadies' turn.
@@ -68,11 +47,22 @@ the back wall to the stage.
 - Whoever joins goes to the stage end of the line, even if they had a place before they left.
 - A code can be typed in either case, and all but its letters and numbers is ignored.
 - A deal is refused if the line, venue or surfer isn't what the host's screen showed.
+- A venue has 6, 9 or 12 places. In a smaller crew, each player runs round to the front once the
+  surfer has passed them. A crew that fills the venue stands still, and a larger one stretches it.
+- Nobody runs out of cards. Each is dealt one for every lift that they're under, and two spares.
+- So that every deal can be won, a weight is the total of one card from each of its carriers, less
+  the surfer's slack, and at least 4.
+- The weights may hint at the hands, and a roadie's word may give its card away. Working that out is
+  part of the game.
+- After a drop, the same three try the same weight again, without the cards that they've just spent.
+- Waste is all the strength above the weight in a lift that held, and all the strength in a drop.
+  Cards that were never played are shown, but aren't waste.
 - A roadie knows only what a person in its place would. It speaks only while it's under the surfer,
   and plays after the people who are there with it.
 - After the deal nobody can leave, but anyone can have a roadie cover for them, and come back later.
   Once a lift has waited a minute, any of the crew can send a roadie to whoever is holding it up.
   That minute starts again when someone comes back who still has to play in that lift.
+- An outage counts toward the minute.
 - At the end, the first of the crew to call for an encore hosts it. It's a new gig with the same
   venue, surfer and roadies, which the others can join with one press.
 - The home screen lists a player's newest 50 gigs. Older ones still open by their links.
