@@ -1,5 +1,5 @@
 import test_tabs
-import server/scenarios { wait }
+import server/scenarios { kill, start, stored_rows, wait }
 import ./account { joined }
 import ./helpers { four_friends, lined_up, refusal, shown }
 import ./stacked_deck { play }
@@ -8,6 +8,7 @@ import ./playing
 with scenarios
 
 const too_soon = "A roadie can only cover for someone who has held up a lift for a minute."
+const already_back = "You've already come back once during this lift."
 
 test "after a minute, any of the crew can send a roadie, even to the host" {
   play(() => {
@@ -154,5 +155,77 @@ test "the minute only starts again when someone comes back who still has to play
       expect crew.players[3].send(Server.covering.stragglers(crew.code))
         == if waited >= 1m { late } else { [] }
     }
+  })
+}
+
+// ## One return for each attempt
+
+test "a carrier can't stall a lift by stepping away and coming back" {
+  (anns_card, cys_card, holds) = each((8, 8, true), (1, 1, false))
+  play(() => {
+    crew = four_friends()
+    [ann, bo, cy, di] = crew.players else panic("there are four")
+    wait(45s)
+    bo.send(crew.stepping_away())
+    bo.send(crew.coming_back())
+    wait(45s)
+    bo.send(crew.stepping_away())
+    expect refusal(bo, crew.coming_back()) == already_back
+
+    wait(14s)
+    expect di.send(Server.covering.stragglers(crew.code)) == []
+    wait(1s)
+    expect di.send(Server.covering.stragglers(crew.code)) == [0, 2]
+
+    ann.send(crew.playing(anns_card))
+    cy.send(crew.playing(cys_card))
+    wait(5s)
+    expect crew.sight(1).outcomes.map(it => it.held) == [holds]
+    bo.send(crew.coming_back())
+    bo.send(crew.playing(1))
+  })
+}
+
+test "a bystander has one return too, and a restart doesn't give them another" with test_tabs {
+  play(() => {
+    crew = four_friends()
+    di = crew.players[3]
+    for _ in 0..2 { di.send(crew.coming_back()) }  // She hasn't left, so these aren't returns.
+    di.send(crew.stepping_away())
+    di.send(crew.coming_back())
+    di.send(crew.stepping_away())
+    kill()
+    start([])
+    expect refusal(di, crew.coming_back()) == already_back
+
+    tab = crew.tab(3)
+    notice = "You can come back as soon as this lift holds or drops."
+    expect tab.is_visible(notice) and not tab.is_visible("Take my place back")
+    crew.lift([1, 1, 1])
+    wait(2s)
+    expect not tab.is_visible(notice)
+    tab.click("Take my place back")
+    expect tab.is_visible("Your hand")
+  })
+}
+
+test "someone who is sent a second roadie can't come back or play, and trying changes nothing" {
+  play(() => {
+    crew = four_friends()
+    (bo, di) = (crew.players[1], crew.players[3])
+    wait(1m)
+    di.send(Server.covering.send_roadie(crew.code, 1))
+    bo.send(crew.coming_back())
+    wait(1m)
+    di.send(Server.covering.send_roadie(crew.code, 1))
+
+    saved = stored_rows("gigs") + stored_rows("rides")
+    expect refusal(bo, crew.coming_back()) == already_back
+    for card in 1..=9 {
+      expect refusal(bo, crew.playing(card))
+        == "A roadie is covering for you. Take your place back first."
+    }
+
+    expect saved.size == 2 and stored_rows("gigs") + stored_rows("rides") == saved
   })
 }

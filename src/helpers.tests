@@ -5,6 +5,7 @@ import server/scenarios { TestClient, wait }
 import ../share/game { Strength }
 import ../share/sight { Sight }
 import ./account { joined }
+import ./covering
 import ./gigs { Bill }
 import ./lobby
 import ./playing
@@ -61,6 +62,10 @@ pub fn Crew.lift(self, cards: [Strength; 3]) {
   sight = @sight(0)
   for at, seat in sight.route[sight.place].carriers { @players[seat].send(@playing(cards[at])) }
 }
+
+pub fn Crew.stepping_away(self) -> ExportCall<()> { Server.covering.set_away(@code, true) }
+
+pub fn Crew.coming_back(self) -> ExportCall<()> { Server.covering.set_away(@code, false) }
 
 pub fn Crew.tab(self, seat: Int) -> BrowserTab { @players[seat].open_tab("/gigs/{@code}") }
 
