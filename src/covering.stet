@@ -7,10 +7,13 @@ import ./state { State }
 export mutation set_away(user: User, edit db: State, edit tx: Tx, code: Text, is_away: Bool) {
   (gig, seat) = access.gig_under_way(db, user, code)
   var changed = gig.with_presence(seat, if is_away { :away } else { :here }, tx.now)
+  if gig.line[seat].presence == :away and not is_away {
+    changed.returned_seats.push(seat)
 
-  // Someone who comes back with a card to play gets a whole minute to choose it.
-  is_back = gig.line[seat].presence == :away and not is_away
-  if is_back and access.sight(db, user, code).awaits(seat) { changed.waiting_since = tx.now }
+    // Someone who comes back with a card to play gets a whole minute to choose it.
+    if access.sight(db, user, code).awaits(seat) { changed.waiting_since = tx.now }
+  }
+
   db.gigs.put(code, changed)
 }
 

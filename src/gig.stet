@@ -20,6 +20,7 @@ pub data Gig {
   waiting_since: Moment,        // When this attempt began, or someone last came back to play in it.
   roadies_due: Moment? = none,  // When the roadies will next look for a move.
   encore_code: Text? = none,
+  returned_seats: List<Seat> = [],  // Those who have come back during this attempt.
 } where line.size <= max_crew
 
 pub fn Gig.new(take host: Fan, now: Moment) -> Gig {
@@ -107,6 +108,11 @@ pub fn Gig.wake_roadies(edit self, now: Moment) {
 
 pub fn Gig.roadie_seats(self) -> List<Seat> {
   @line.filter(fan => fan.presence != :here).filter_map(fan => @seat_of(fan.id))
+}
+
+pub fn Gig.begin_attempt(edit self, now: Moment) {
+  @waiting_since = now
+  @returned_seats.clear()
 }
 
 // Whether the crew have waited long enough to send a roadie to someone who hasn't played.

@@ -29,7 +29,7 @@ Dealing is backend.Change {
 
     db.rides.insert(code, Private(code, @draw.deal(crew_size, gig.venue, gig.surfer)))
     gig.is_dealt = true
-    gig.waiting_since = tx.now
+    gig.begin_attempt(tx.now)
     gig.wake_roadies(tx.now)
     db.gigs.put(code, gig)
   }
@@ -60,7 +60,7 @@ export mutation announce(
 fn save_move(edit db: State, now: Moment, code: Str, moved: access.Moved) {
   db.rides.put(code, moved.ride)
   _ = db.gigs.update(code, gig => {
-    if moved.settles_lift { gig.waiting_since = now }
+    if moved.settles_lift { gig.begin_attempt(now) }
     gig.wake_roadies(now)
   })
 }

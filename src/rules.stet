@@ -45,6 +45,28 @@ pub fn waits_before_covering(was: Gig?, now: Gig?, user_id: Str, time: Moment) -
   })
 }
 
+// For a change within one attempt. Its record of returns has just those who have come back, and
+// nobody who is on it comes back again.
+pub fn returns_once(was: Gig?, now: Gig?) -> Bool {
+  (some(before), some(after)) = (was, now) else return true
+  not before.is_dealt or every seat in 0..before.line.size {
+    (had_returned, returns) = (before.returned_seats.has(seat), comes_back(before, after, seat))
+    not (had_returned and returns) and after.returned_seats.has(seat) == (had_returned or returns)
+  }
+}
+
+// For a change within one attempt. However its minute is restarted, that costs the user their return.
+pub fn restarts_minute_once(was: Gig?, now: Gig?, user_id: Str) -> Bool {
+  (some(before), some(after)) = (was, now) else return true
+  if not before.is_dealt or after.waiting_since == before.waiting_since { return true }
+  seat = before.seat_of(user_id) else return false
+  after.returned_seats.has(seat) and not before.returned_seats.has(seat)
+}
+
+fn comes_back(before: Gig, after: Gig, seat: Int) -> Bool {
+  before.line[seat].presence == :away and after.line.get(seat)?.presence == :here
+}
+
 // Only the server, which has no user, takes the roadies' turn and so may set their next one.
 pub fn keeps_roadies_turn(was: Gig?, now: Gig?, user_id: Str) -> Bool {
   (some(before), some(after)) = (was, now) else return true

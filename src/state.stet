@@ -38,6 +38,13 @@ pub fn State.name_of(self, user_id: Str) -> Text {
 
 pub fn State.fan(self, user_id: Str) -> Fan { Fan { id: user_id, name: @name_of(user_id) } }
 
+// How many of a gig's attempts are finished. It has no ride until it's dealt.
+fn State.attempt_count(self, code: Str, reader: private_rows.Reader) -> Int {
+  stored = @rides.get(code) else return 0
+  ride = stored.read(reader) else panic("a ride's owner is its code")
+  ride.attempt_count()
+}
+
 pub const database = saved_state.Database<State>.new()
 
 pub const store_options: saved_state.Options = saved_state.Options {
@@ -89,6 +96,16 @@ pub State is saved_state.Stored {
     kept_is_patient =
       tx.keeps_rule("nobody is covered for unasked until a lift has waited a minute", is_patient)
     proved require kept_is_patient
+
+    one_return = gigs.all_changes(before.gigs, (code, was, now) => {
+      reader = private_rows.read_as(code)
+      after.attempt_count(code, reader) > before.attempt_count(code, reader)
+        or (rules.returns_once(was, now) and rules.restarts_minute_once(was, now, tx.user_id))
+    })
+
+    kept_one_return =
+      tx.keeps_rule("nobody comes back or restarts the minute twice in one attempt", one_return)
+    proved require kept_one_return
 
     is_prompt =
       gigs.all_changes(before.gigs, (_, was, now) => rules.keeps_roadies_turn(was, now, tx.user_id))

@@ -126,3 +126,51 @@ test "nobody puts off the roadies' turn" {
   expect may_edit("bo", "DEALT", gig => { gig.roadies_due = due }) == is_fair
   expect may_edit("", "DEALT", gig => { gig.roadies_due = due })
 }
+
+// Bo is away from a gig that was dealt a minute ago. Returns whether he may save `change`, along
+// with `ride`.
+fn away_bo_may(returned_seats: List<Seat>, ride: Ride, change: fn(edit Gig)) -> Bool {
+  var gig = Gig { ..anns_gig(), is_dealt: true, returned_seats }, before = State {}
+  gig.line[1].presence = :away
+  before.gigs.insert("DEALT", gig)
+  before.rides.insert("DEALT", Private("DEALT", waiting_for_bo()))
+
+  var after = copy before, tx = saved_state.fake_tx("bo", Moment.epoch() + 1m)
+  change(edit gig)
+  after.gigs.put("DEALT", gig)
+  after.rides.put("DEALT", Private("DEALT", ride))
+  saved_state.run_rules(before, after, edit tx)
+  tx.broken_rule is none
+}
+
+fn waiting_for_bo() -> Ride { ride_so_far().after(2, :play(2)) }
+
+test "nobody comes back twice in one attempt, or without it going on record" {
+  (was, now, is_fair) = each<(List<Seat>, List<Seat>, Bool)>(
+    ([], [1], true),
+    ([3], [3, 1], true),
+    ([1], [1], false),
+    ([], [], false),
+    ([3], [1], false),
+    ([], [1, 3], false),
+  )
+  expect is_fair == away_bo_may(was, waiting_for_bo(), gig => {
+    gig.line[1].presence = :here
+    gig.returned_seats = now
+  })
+}
+
+test "only a first return or a new attempt restarts the minute" {
+  now = Moment.epoch() + 1m
+  expect away_bo_may([], waiting_for_bo(), gig => {
+    gig.line[1].presence = :here
+    gig.returned_seats.push(1)
+    gig.waiting_since = now
+  })
+
+  returned_seats: List<Seat> = each([], [1])
+  (move, settles) = each((Move.play(4), true), (Move.announce(:tired), false))
+  expect settles
+    == away_bo_may(returned_seats, waiting_for_bo().after(1, move), gig => gig.begin_attempt(now))
+  expect not away_bo_may(returned_seats, waiting_for_bo(), gig => { gig.waiting_since = now })
+}
