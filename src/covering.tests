@@ -1,6 +1,9 @@
+import random
+import tasks
 import test_tabs
 import server/scenarios { kill, start, stored_rows, wait }
 import ./account { joined }
+import ./gigs
 import ./helpers { four_friends, lined_up, refusal, shown }
 import ./stacked_deck { play }
 import ./playing
@@ -128,7 +131,7 @@ test "the minute only starts again when someone comes back who still has to play
   set_time_limit(2m)
   play(() => {
     crew = four_friends()
-    var away = Set<Int>(), to_play = Set.of([1, 2]), waited = 0s
+    var away = Set<Int>(), returned = Set<Int>(), to_play = Set.of([1, 2]), waited = 0s
     for step in steps {
       match step {
         :pause => {
@@ -140,9 +143,13 @@ test "the minute only starts again when someone comes back who still has to play
           away.add(seat)
         }
         :come_back(seat) => {
-          crew.players[seat].send(Server.covering.set_away(crew.code, false))
-          if away.has(seat) and to_play.has(seat) { waited = 0s }
-          away.swap_remove(seat)
+          told = refusal(crew.players[seat], crew.coming_back())
+          expect told == if away.has(seat) and returned.has(seat) { already_back } else { none }
+          if away.has(seat) and not returned.has(seat) {
+            if to_play.has(seat) { waited = 0s }
+            away.swap_remove(seat)
+            returned.add(seat)
+          }
         }
         :speak(seat) =>
           _ = refusal(crew.players[seat], Server.playing.announce(crew.code, 0, :fresh))
@@ -227,5 +234,47 @@ test "someone who is sent a second roadie can't come back or play, and trying ch
     }
 
     expect saved.size == 2 and stored_rows("gigs") + stored_rows("rides") == saved
+  })
+}
+
+test "three who come back at the same moment each use up their return" {
+  play(() => {
+    crew = four_friends()
+    simulate(only: [], () => {
+      told = tasks.map_index(3, at => {
+        List.filled_by(2, _ => {
+          crew.players[at + 1].send(crew.stepping_away())
+          refusal(crew.players[at + 1], crew.coming_back())
+        })
+      })
+
+      expect told.all(it => it[0] is none and it[1] == already_back)
+    })
+  })
+}
+
+// People come and go, are sent roadies and play, and the roadies settle some of the attempts.
+test "all game long, a return is refused exactly when it's the second in its attempt" (seed: Int) {
+  set_time_limit(2m)
+  play(() => {
+    crew = four_friends()
+    var rng = random.new(seed), returns = Set<(Int, Int)>()
+    while crew.players[0].send(Server.gigs.open(crew.code)) is :riding(bill, sight) {
+      seat = rng.below(4)
+      (player, attempt) = (crew.players[seat], sight.outcomes.size)
+      match rng.below(8) {
+        0 => _ = refusal(player, crew.playing(crew.sight(seat).hand.max() else 1))
+        1 => _ = refusal(player, Server.covering.send_roadie(crew.code, rng.below(4)))
+        2 | 3 => player.send(crew.stepping_away())
+        else => {
+          is_away = bill.line[seat].presence == :away
+          expect refusal(player, crew.coming_back())
+            == if is_away and returns.has((seat, attempt)) { already_back } else { none }
+          if is_away { returns.add((seat, attempt)) }
+        }
+      }
+
+      wait(30s)  // The roadies do all that they can in this time.
+    }
   })
 }
