@@ -4,9 +4,6 @@ A *gig* is one game, its *crew* are the people in its line, and the *ride* is th
 the back wall to the stage. An *attempt* is one try at a lift.
 
 ## Open questions
-- **Should stepping away be limited?** It isn't. The crew see each switch, so a player could spell
-  out a card with it. And a carrier who keeps coming back gets a new minute each time, so can stall
-  the game for good. Allowing one return for each attempt would curb both.
 - **Should gigs be limited, or expire?** They're kept for good. One account can host 100,000 in a
   day, which takes about 50 MB of memory, and anyone can sign up. Once memory is 75% full, the store
   refuses everyone's new data. A site that's open to the public needs a quota or an expiry.
@@ -28,6 +25,7 @@ the back wall to the stage. An *attempt* is one try at a lift.
 - All that a player can say is "fresh" or "tired", and each has one word for each attempt.
 - Nobody plays or speaks for another person, except a roadie who is covering for them.
 - Nobody puts another person in a line, renames them, or turns them into a roadie.
+- Nobody comes back twice in one attempt, so nobody restarts its minute twice.
 - No player can put off the roadies' turn.
 - Only the host orders the line, picks the venue and the surfer, and deals.
 - Once the cards are dealt, the line and the weights stay as they are, and there's no second deal.
@@ -62,6 +60,10 @@ the back wall to the stage. An *attempt* is one try at a lift.
 - After the deal nobody can leave, but anyone can have a roadie cover for them, and come back later.
   Once a lift has waited a minute, any of the crew can send a roadie to whoever is holding it up.
   That minute starts again when someone comes back who still has to play in that lift.
+- Stepping away is always allowed. Each person may come back once in each attempt, a retry included,
+  whether or not they're carrying, and whether they stepped away or were sent a roadie. After that,
+  their screen says when they can, in place of the button. Saying that you're back when you're
+  already here isn't a return.
 - An outage counts toward the minute.
 - At the end, the first of the crew to call for an encore hosts it. It's a new gig with the same
   venue, surfer and roadies, which the others can join with one press.

@@ -36,7 +36,8 @@ A proof covers the calls that return, and says nothing of a panic or of how long
 - A spent card never returns. No hand gains a card, one that's face down stays there until it goes on record, and the record is never rewritten. A dealt game is never deleted.
 - Nobody but the host picks the venue or the surfer, moves anyone else in the line, deals, or calls a gig off.
 - After the deal, the venue, the surfer, the weights and who stands where stay as they are.
-- Nobody is covered for unasked until the gig's timer has run for a minute. The timer is never backdated. When it restarts, and that a roadie can then be sent to just those who are holding up the lift, are only tested.
+- Nobody is covered for unasked until the gig's timer has run for a minute. The timer is never backdated. That it restarts whenever it should, and that a roadie can then be sent to just those who are holding up the lift, are only tested.
+- Nobody comes back twice in one attempt, and during an attempt, a player can only restart the timer with their one return. That each new attempt allows a return again, and that a bystander's leaves the timer alone, are only tested.
 - Once the roadies' next turn is set, no player can put it off. That it's set and taken is only tested.
 - Nobody sets another person's name, puts them in a line, or turns them into a roadie.
 

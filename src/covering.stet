@@ -1,4 +1,5 @@
 // A roadie can cover for someone who is away, so that a dead phone doesn't strand the whole crew.
+import calls
 import server/backend { Now, Tx, User }
 import ../share/game { Seat }
 import ./access
@@ -8,6 +9,10 @@ export mutation set_away(user: User, edit db: State, edit tx: Tx, code: Text, is
   (gig, seat) = access.gig_under_way(db, user, code)
   var changed = gig.with_presence(seat, if is_away { :away } else { :here }, tx.now)
   if gig.line[seat].presence == :away and not is_away {
+    if not gig.may_return(seat) {
+      fail calls.invalid("You've already come back once during this lift.")
+    }
+
     changed.returned_seats.push(seat)
 
     // Someone who comes back with a card to play gets a whole minute to choose it.

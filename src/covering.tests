@@ -259,7 +259,7 @@ test "all game long, a return is refused exactly when it's the second in its att
   play(() => {
     crew = four_friends()
     var rng = random.new(seed), returns = Set<(Int, Int)>()
-    while crew.players[0].send(Server.gigs.open(crew.code)) is :riding(bill, sight) {
+    while crew.players[0].send(Server.gigs.open(crew.code)) is :riding(bill, sight, _) {
       seat = rng.below(4)
       (player, attempt) = (crew.players[seat], sight.outcomes.size)
       match rng.below(8) {

@@ -115,6 +115,9 @@ pub fn Gig.begin_attempt(edit self, now: Moment) {
   @returned_seats.clear()
 }
 
+// With more than one return in an attempt, a player could stall it, or spell out a card.
+pub fn Gig.may_return(self, seat: Seat) -> Bool { not @returned_seats.has(seat) }
+
 // Whether the crew have waited long enough to send a roadie to someone who hasn't played.
 pub fn Gig.is_stalled(self, now: Moment) -> Bool { now >= @waiting_since + 1m }
 

@@ -20,7 +20,7 @@ pub data Invitation { host: Text, crew_size: Int, refusal: Text? }
 pub type GigPage =
   | invitation(Invitation)
   | lobby(Bill)
-  | riding(Bill, Sight)
+  | riding(bill: Bill, sight: Sight, may_return: Bool)
   | ended(bill: Bill, sight: Sight, recap: Recap, encore_host: Text?)
 
 export query open(user: User, db: State, code: Text) -> GigPage {
@@ -29,7 +29,8 @@ export query open(user: User, db: State, code: Text) -> GigPage {
   bill = bill_for(code, gig, user)
   if not gig.is_dealt { return :lobby(bill) }
   sight = access.sight(db, user, code)
-  cards = access.revealed(db, user, code) else return :riding(bill, sight)
+  cards =
+    access.revealed(db, user, code) else return :riding(bill, sight, gig.may_return(sight.seat))
   :ended(bill, sight, Recap(cards), access.encore_host(db, gig))
 }
 

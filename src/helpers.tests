@@ -48,7 +48,8 @@ pub fn Crew.dealing(self) -> ExportCall<()> { Server.playing.deal(Seen.of(@bill(
 pub fn Crew.deal(self) { @players[0].send(@dealing()) }
 
 pub fn Crew.sight(self, seat: Int) -> Sight {
-  :riding(_, sight) = @players[seat].send(Server.gigs.open(@code)) else panic("it isn't under way")
+  :riding(_, sight, _) =
+    @players[seat].send(Server.gigs.open(@code)) else panic("it isn't under way")
   sight
 }
 

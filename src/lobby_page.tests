@@ -133,7 +133,7 @@ test "a late deal goes ahead exactly when the gig is as the host saw it" (change
 
     is_as_seen = crew.bill() == seen
     wait(10s)
-    expect (ann.send(Server.gigs.open(code)) is :riding(_, _)) == is_as_seen
+    expect (ann.send(Server.gigs.open(code)) is :riding(_, _, _)) == is_as_seen
   })
 }
 

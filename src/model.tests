@@ -63,7 +63,7 @@ fn Model.settle(edit self) {
 
 fn check_screen(crew: Crew, model: Model, seat: Int) {
   page = crew.players[seat].send(Server.gigs.open(crew.code))
-  :riding(_, sight) | :ended(_, sight, _, _) = page else panic("it has been dealt")
+  :riding(_, sight, _) | :ended(_, sight, _, _) = page else panic("it has been dealt")
   expect sight.place == model.place and sight.lives == 3 - model.drops
   expect sight.hand == model.hands[seat] and sight.face_down == model.down.get(seat)
   expect sight.outcomes.map(it => it.own_card)

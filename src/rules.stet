@@ -55,7 +55,8 @@ pub fn returns_once(was: Gig?, now: Gig?) -> Bool {
   }
 }
 
-// For a change within one attempt. However its minute is restarted, that costs the user their return.
+// For a change within one attempt. However its minute is restarted, that costs the user their
+// return.
 pub fn restarts_minute_once(was: Gig?, now: Gig?, user_id: Str) -> Bool {
   (some(before), some(after)) = (was, now) else return true
   if not before.is_dealt or after.waiting_since == before.waiting_since { return true }

@@ -3,14 +3,18 @@ import ../../src/covering
 import ../../src/gigs { Bill }
 
 // This takes the place of the hand.
-pub view Covered(code: Str) {
+pub view Covered(code: Str, may_return: Bool) {
   <hgroup>
     <h2>"A roadie is covering for you"</h2>
     <p>"It plays from your hand until you're back."</p>
   </hgroup>
-  <button class="primary" on.click={await Server.covering.set_away(code, false)}>
-    "Take my place back"
-  </button>
+  if may_return {
+    <button class="primary" on.click={await Server.covering.set_away(code, false)}>
+      "Take my place back"
+    </button>
+  } else {
+    <p class="alert">"You can come back as soon as this lift holds or drops."</p>
+  }
 }
 
 pub view StepAway(code: Str) {

@@ -15,7 +15,7 @@ view GigScreen(code: Text) at "/gigs/{code}" in Layout {
   // A hidden tab doesn't follow changes, but its title should still say when it's the player's
   // lift.
   task watch_while_hidden {
-    run while not tab.visible and @shown is :lobby(_) | :riding(_, _)
+    run while not tab.visible and @shown is :lobby(_) | :riding(_, _, _)
 
     loop {
       await sleep(5s)
@@ -26,7 +26,11 @@ view GigScreen(code: Text) at "/gigs/{code}" in Layout {
   match @shown {
     :invitation(invitation) => <Invited code={code} invitation={invitation}/>
     :lobby(bill) => <Lobby bill={bill}/>
-    :riding(bill, sight) => <RideScreen bill={bill} sight={sight}/>
+    :riding(bill, sight, may_return) => <RideScreen
+      bill={bill}
+      sight={sight}
+      may_return={may_return}
+    />
     :ended(bill, sight, recap, encore_host) => <Ending
       bill={bill}
       sight={sight}

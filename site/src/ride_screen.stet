@@ -9,7 +9,7 @@ import ./pieces { MoodBadge, StrengthCard, listed, name_at }
 import ./ride_notes { History, PostedWeights, TheLine }
 import ./scene { Scene }
 
-pub view RideScreen(bill: Bill, sight: Sight) {
+pub view RideScreen(bill: Bill, sight: Sight, may_return: Bool) {
   live is_here = bill.line[sight.seat].presence == :here
 
   <title>
@@ -37,7 +37,7 @@ pub view RideScreen(bill: Bill, sight: Sight) {
         // The key drops a card that was picked for an earlier attempt.
         <Hand key={sight.outcomes.size} bill={bill} sight={sight}/>
       } else {
-        <Covered code={bill.code}/>
+        <Covered code={bill.code} may_return={may_return}/>
       }
       <Stragglers bill={bill}/>
     </div>
