@@ -1,12 +1,13 @@
 import tasks
 import test_tabs
-import server/scenarios { anonymous, wait }
+import server/scenarios { TestClient, anonymous, checkpoint, wait }
 import ./account { joined }
 import ./ending_page { lost_game }
 import ./helpers { Crew, four_friends, lined_up, refusal, shown }
 import ./stacked_deck { play }
 import ./lobby
 import ./covering
+import ./my_gigs
 
 with scenarios
 
@@ -65,5 +66,58 @@ test "only the crew can call for an encore, and only at the end" {
     calling = Server.hosting.encore(crew.code)
     expect refusal(crew.players[0], calling) == "This game hasn't ended yet."
     expect refusal(joined("Mal"), calling) == "You aren't in this gig's line."
+  })
+}
+
+// ## A hundred gigs in a day
+
+const too_many = "You've hosted 100 gigs in the last day. Try again later."
+
+fn host_many(client: TestClient, count: Size) -> List<Text> {
+  List.filled_by(count, _ => client.send(Server.hosting.host()))
+}
+
+fn wait_until(moment: Moment) { wait(Duration.from_ms(moment.ms() - checkpoint().at)) }
+
+test "someone who hosts 100 gigs can't start another, until one is called off or a day old" {
+  set_time_limit(2m)
+  play(() => {
+    (ed, anns) = (joined("Ed"), lined_up(["Ann"]))
+    wait(3h)
+    first = ed.send(Server.hosting.host())
+    noon = copy ed.send(Server.my_gigs.list())[0].created
+    wait(1h)
+    codes = host_many(ed, 99)
+    expect refusal(ed, Server.hosting.host()) == too_many
+    ed.send(Server.lobby.join(anns.code))
+
+    ed.send(Server.lobby.call_off(codes[0]))
+    simulate(only: [], () => {
+      told = tasks.map_index(2, _ => refusal(ed, Server.hosting.host()))
+      expect told.count(it => it is none) == 1 and told.count(it => it == too_many) == 1
+    })
+
+    wait_until(noon + 24h - 1m)
+    expect refusal(ed, Server.hosting.host()) == too_many
+    wait_until(noon + 24h)
+    expect refusal(ed, Server.hosting.host()) is none
+    expect refusal(ed, Server.hosting.host()) == too_many
+    ed.send(Server.lobby.add_roadie(first))  // It hasn't expired.
+  })
+}
+
+test "someone who hosts 100 gigs can't call for an encore, but can join one" with test_tabs {
+  play(() => {
+    crew = lost_game()
+    _ = host_many(crew.players[1], 100)
+    (ann, bo) = (crew.tab(0), crew.tab(1))
+    bo.click("Play an encore")
+    expect bo.is_visible(too_many)
+
+    wait(2s)
+    ann.click("Play an encore")
+    wait(2s)
+    bo.click("Join Ann's encore")
+    expect shown(bo, ".lineup strong") == "Ann | Bo"
   })
 }
