@@ -10,7 +10,11 @@ import ./rules
 pub type Nickname = Text
   where not it.is_blank() and it.char_count() <= 16, "Enter a nickname of up to 16 characters."
 
-pub data GigIndexes { player: store.Index<(Text, Moment)>, roadies_due: store.Due }
+pub data GigIndexes {
+  player: store.Index<(Text, Moment)>,
+  host: store.Index<(Text, Moment)>,
+  roadies_due: store.Due,
+}
 
 pub GigIndexes is store.Indexes<Text, Gig> {
   fn add_keys(edit self, _code: Text, gig: Gig) {
@@ -18,6 +22,7 @@ pub GigIndexes is store.Indexes<Text, Gig> {
       if fan.presence != :roadie { @player.add((fan.id, gig.created)) }
     }
 
+    @host.add((gig.host_id, gig.created))
     @roadies_due.add(gig.roadies_due)
   }
 }
@@ -37,6 +42,11 @@ pub fn State.name_of(self, user_id: Str) -> Text {
 }
 
 pub fn State.fan(self, user_id: Str) -> Fan { Fan { id: user_id, name: @name_of(user_id) } }
+
+// How many of the gigs that someone hosts were started less than 24 hours ago.
+pub fn State.hosted_in_last_day(self, host_id: Str, now: Moment) -> Int {
+  @gigs.all_by(it => it.host).under(host_id).after((host_id, now - 24h)).count()
+}
 
 // How many of a gig's attempts are finished. It has no ride until it's dealt.
 fn State.attempt_count(self, code: Str, reader: private_rows.Reader) -> Int {
@@ -67,6 +77,18 @@ pub State is saved_state.Stored {
       gigs.all_changes(before.gigs, (_, was, now) => rules.host_decides(was, now, tx.user_id))
     kept_host_decides = tx.keeps_rule("only the host sets a gig up, and deals", host_decides)
     proved require kept_host_decides
+
+    within_limit = gigs.all_changes(before.gigs, (_, was, now) => {
+      gig = now else return true
+
+      // Backdating a gig would take it out of the count.
+      if was is some(old_gig) { return gig.created == old_gig.created }
+      gig.created == tx.now and before.hosted_in_last_day(gig.host_id, tx.now) < 100
+    })
+
+    kept_within_limit =
+      tx.keeps_rule("nobody starts a gig who hosts 100 from the last day", within_limit)
+    proved require kept_within_limit
 
     own_place = gigs.all_changes(
       before.gigs,

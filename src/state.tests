@@ -174,3 +174,45 @@ test "only a first return or a new attempt restarts the minute" {
     == away_bo_may(returned_seats, waiting_for_bo().after(1, move), gig => gig.begin_attempt(now))
   expect not away_bo_may(returned_seats, waiting_for_bo(), gig => { gig.waiting_since = now })
 }
+
+fn gig_of(host_id: Str, created: Moment) -> Gig { Gig(Fan { id: host_id, name: host_id }, created) }
+
+test "no gig is backdated" {
+  expect not is_allowed("ann", db => db.gigs.put("NEW", gig_of("ann", Moment.epoch() - 24h)))
+  expect not may_edit("ann", each("LOBBY", "DEALT"), gig => { gig.created -= 24h })
+}
+
+// These ids sort next to each other, and each begins with the one before.
+type Host = an | ann | anna
+
+// A gig is from the future if the server's clock has been put back.
+table Age    | time: Duration | is_recent: Bool {
+  future     | -48h           | true
+  brand_new  | 0s             | true
+  just_under | 24h - 1ms      | true
+  one_day    | 24h            | false
+  just_over  | 24h + 1ms      | false
+}
+
+type FewGigs = List<(Host, Age)> where it.size <= 12
+
+test "a gig may be started exactly when its host has under 100 from the last day" (
+  others: FewGigs,
+) {
+  (now, at_least) = (Moment.epoch() + 1000h, each(98, 99, 100))
+  gigs = List.filled(at_least, (Host.ann, Age.just_under)) + others
+  var before = State {}
+  for at, (host, age) in gigs {
+    var gig = gig_of(host.name, now - age.time)
+    gig.admit(Fan { id: "ann", name: "ann" })  // Being in its line doesn't count.
+    before.gigs.insert("{at}", gig)
+  }
+
+  recent = gigs.count(((host, age)) => host == :ann and age.is_recent)
+  expect before.hosted_in_last_day("ann", now) == recent
+
+  var after = copy before, tx = saved_state.fake_tx("ann", now)
+  after.gigs.insert("NEW", gig_of("ann", now))
+  saved_state.run_rules(before, after, edit tx)
+  expect (tx.broken_rule is none) == (recent < 100)
+}
