@@ -4,9 +4,6 @@ A *gig* is one game, its *crew* are the people in its line, and the *ride* is th
 the back wall to the stage. An *attempt* is one try at a lift.
 
 ## Open questions
-- **Should gigs be limited, or expire?** They're kept for good. One account can host 100,000 in a
-  day, which takes about 50 MB of memory, and anyone can sign up. Once memory is 75% full, the store
-  refuses everyone's new data. A site that's open to the public needs a quota or an expiry.
 - **Should nicknames that look alike be refused?** They aren't. A person can be called "You", share a
   roadie's name, or copy a friend's with a letter from another alphabet.
 - **What about those who miss an encore?** Once it's dealt or full, their button still offers it, and
@@ -27,6 +24,7 @@ the back wall to the stage. An *attempt* is one try at a lift.
 - Nobody puts another person in a line, renames them, or turns them into a roadie.
 - Nobody comes back twice in one attempt, so nobody restarts its minute twice.
 - No player can put off the roadies' turn.
+- No gig is started by someone who already hosts 100 from the last 24 hours.
 - Only the host orders the line, picks the venue and the surfer, and deals.
 - Once the cards are dealt, the line and the weights stay as they are, and there's no second deal.
 
@@ -67,4 +65,7 @@ the back wall to the stage. An *attempt* is one try at a lift.
 - An outage counts toward the minute.
 - At the end, the first of the crew to call for an encore hosts it. It's a new gig with the same
   venue, surfer and roadies, which the others can join with one press.
+- A gig counts toward its host's 100 until it's 24 hours old, from when it was hosted and not when it
+  was dealt. Encores count, and gigs that were called off don't. Joining and playing aren't limited,
+  and no gig expires.
 - The home screen lists a player's newest 50 gigs. Older ones still open by their links.

@@ -35,6 +35,7 @@ A proof covers the calls that return, and says nothing of a panic or of how long
 **Every change that's saved,** whether a mutation or a roadie makes it (src/state.stet). These are checked at run time as well. That fair requests are accepted is only tested.
 - A spent card never returns. No hand gains a card, one that's face down stays there until it goes on record, and the record is never rewritten. A dealt game is never deleted.
 - Nobody but the host picks the venue or the surfer, moves anyone else in the line, deals, or calls a gig off.
+- Nobody starts a gig or an encore once 100 of theirs have been counted from the last 24 hours, and no gig is backdated. Counting them is only tested.
 - After the deal, the venue, the surfer, the weights and who stands where stay as they are.
 - Nobody is covered for unasked until the gig's timer has run for a minute. The timer is never backdated. That it restarts whenever it should, and that a roadie can then be sent to just those who are holding up the lift, are only tested.
 - Nobody comes back twice in one attempt, and during an attempt, a player can only restart the timer with their one return. That each new attempt allows a return again, and that a bystander's leaves the timer alone, are only tested.
@@ -58,6 +59,8 @@ The page uses Stet's look, extra/sortable for the line, extra/data_table for the
 
 ## Putting it online
 Stet's pages are experimental, and `stet doc KNOWN.pages` lists their known bugs.
+
+Gigs never expire. Someone who hosts 100 from the last 24 hours can't start another. That limits each account, and anyone can still sign up, so many accounts could still fill the server's memory.
 
 For a hosting service, run `stet release --verify --target x86_64-linux-gnu` and then `stet deploy docker`, which adds a Dockerfile and out/backup. Ship everything in out/, and give it these settings. `stet doc DEPLOY BACKUPS` has the rest.
 - HOST=0.0.0.0 serves other machines, and PORT is 8080 by default. HOSTS lists the names that people call it by, separated by commas, such as notes.example.com or a router's nas.lan or nas.fritz.box. The server refuses any other, apart from an address or a local name such as localhost.

@@ -31,7 +31,14 @@ NewGig is backend.Change {
   }
 }
 
+// Gigs are kept for good, so with no limit, one account could soon fill the server.
+const max_gigs_per_day = 100
+
 fn add_gig(edit db: State, code: Str, take gig: Gig) {
+  if db.hosted_in_last_day(gig.host_id, gig.created) >= max_gigs_per_day {
+    fail calls.invalid("You've hosted {max_gigs_per_day} gigs in the last day. Try again later.")
+  }
+
   if db.gigs.has(code) {
     fail calls.invalid("That gig drew a code that's in use. Try again.")
   }

@@ -1,6 +1,6 @@
 import tasks
 import test_tabs
-import server/scenarios { TestClient, anonymous, checkpoint, wait }
+import server/scenarios { TestClient, anonymous, checkpoint, kill, start, wait }
 import ./account { joined }
 import ./ending_page { lost_game }
 import ./helpers { Crew, four_friends, lined_up, refusal, shown }
@@ -119,5 +119,18 @@ test "someone who hosts 100 gigs can't call for an encore, but can join one" wit
     wait(2s)
     bo.click("Join Ann's encore")
     expect shown(bo, ".lineup strong") == "Ann | Bo"
+  })
+}
+
+test "an encore counts, as does a gig that has ended, even after a restart" {
+  play(() => {
+    crew = lost_game()
+    (ann, calling) = (crew.players[0], Server.hosting.encore(crew.code))
+    _ = host_many(ann, 98)
+    code = ann.send(calling)
+    kill()
+    start([])
+    expect refusal(ann, Server.hosting.host()) == too_many
+    expect ann.send(calling) == code
   })
 }
