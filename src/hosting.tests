@@ -134,3 +134,36 @@ test "an encore counts, as does a gig that has ended, even after a restart" {
     expect ann.send(calling) == code
   })
 }
+
+// ## An encore that can't be joined
+
+test "an ending says why its encore is closed, and offers it again if a place opens"
+    with test_tabs {
+  play(() => {
+    crew = lost_game()
+    (ann, bo, cy) = (crew.players[0], crew.tab(1), crew.tab(2))
+    next = Crew { ..crew, code: ann.send(Server.hosting.encore(crew.code)) }
+    _ = crew.players[1].send(Server.hosting.encore(crew.code))
+    for _ in 0..10 { ann.send(Server.lobby.add_roadie(next.code)) }
+    wait(2s)
+    expect cy.is_visible("The line is full.") and not cy.is_visible("Join Ann's encore")
+    expect bo.is_visible("Join Ann's encore")
+
+    ann.send(Server.lobby.remove(next.code, "roadie-Amp"))
+    wait(2s)
+    expect cy.is_visible("Join Ann's encore") and not cy.is_visible("The line is full.")
+
+    next.deal()
+    wait(2s)
+    expect cy.is_visible("The cards have been dealt, so it's too late to join.")
+    expect not cy.is_visible("Join Ann's encore")
+
+    // His own gig is an ordinary one, which doesn't take the encore's place.
+    cy.click("Host a new gig")
+    expect shown(cy, ".lineup strong") == "Cy"
+    expect shown(cy, "[aria-pressed=true] strong") == "Club | Pixie"
+    wait(2s)
+    bo.click("Join Ann's encore")
+    expect bo.address() == "/gigs/{next.code}"
+  })
+}
