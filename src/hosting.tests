@@ -8,6 +8,7 @@ import ./stacked_deck { play }
 import ./lobby
 import ./covering
 import ./my_gigs
+import ./gigs
 
 with scenarios
 
@@ -166,4 +167,49 @@ test "an ending says why its encore is closed, and offers it again if a place op
     bo.click("Join Ann's encore")
     expect bo.address() == "/gigs/{next.code}"
   })
+}
+
+type Event = join | leave | remove | fill | make_room | deal | call_off
+type Events = List<Event> where it.size <= 6
+
+// It's Cy who joins, leaves or is removed. An event that's refused just changes nothing.
+fn check_offer_after(events: [Event]) {
+  crew = lost_game()
+  (ann, cy, tab) = (crew.players[0], crew.players[2], crew.tab(2))
+  :ended(bill, _, _, _) = cy.send(Server.gigs.open(crew.code)) else panic("it has ended")
+  code = ann.send(Server.hosting.encore(crew.code))
+  for _ in 0..3 { ann.send(Server.lobby.add_roadie(code)) }
+  for event in events {
+    match event {
+      :join => _ = refusal(cy, Server.lobby.join(code))
+      :leave => _ = refusal(cy, Server.lobby.leave(code))
+      :remove => _ = refusal(ann, Server.lobby.remove(code, bill.line[2].id))
+      :fill => for _ in 0..9 { _ = refusal(ann, Server.lobby.add_roadie(code)) }
+      :make_room => _ = refusal(ann, Server.lobby.remove(code, "roadie-Amp"))
+      :deal => if ann.send(Server.my_gigs.list()).any(it => it.progress == :lining_up) {
+        Crew { ..crew, code }.deal()
+      }
+      :call_off => _ = refusal(ann, Server.lobby.call_off(code))
+    }
+  }
+
+  wait(2s)
+  (offer, screen) = (shown(tab, "main > header button"), tab.screen())
+  joined_code = cy.send(Server.hosting.encore(crew.code)) catch error {
+    expect offer == "Host a new gig" and screen.contains(error.message)
+    return
+  }
+
+  expect offer == if joined_code == code { "Join Ann's encore" } else { "Play an encore" }
+}
+
+test "an ending offers an encore exactly when that would work, or else says why" (events: Events)
+    with test_tabs {
+  set_time_limit(2m)
+  play(() => check_offer_after(events))
+}
+
+test "an encore is closed to someone who was removed, but not to one who left or is in it"
+    with test_tabs {
+  play(() => check_offer_after([:join, each(:remove, :leave, :fill, :deal)]))
 }
