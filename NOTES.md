@@ -6,8 +6,6 @@ the back wall to the stage. An *attempt* is one try at a lift.
 ## Open questions
 - **Should nicknames that look alike be refused?** They aren't. A person can be called "You", share a
   roadie's name, or copy a friend's with a letter from another alphabet.
-- **What about those who miss an encore?** Once it's dealt or full, their button still offers it, and
-  then says why they can't join. They can host a new gig, but it could start a second encore instead.
 
 ## Rules that always hold
 - A lift holds exactly when its three cards add up to at least its posted weight. Nothing left over
@@ -65,6 +63,9 @@ the back wall to the stage. An *attempt* is one try at a lift.
 - An outage counts toward the minute.
 - At the end, the first of the crew to call for an encore hosts it. It's a new gig with the same
   venue, surfer and roadies, which the others can join with one press.
+- If the encore is dealt or full, or the viewer was removed from it, their ending gives that reason in
+  place of the button, and offers to host an ordinary new gig. If a place opens, the button comes
+  back without a reload. Anyone who's already in the encore is led to it.
 - A gig counts toward its host's 100 until it's 24 hours old, from when it was hosted and not when it
   was dealt. Encores count, and gigs that were called off don't. Joining and playing aren't limited,
   and no gig expires.

@@ -51,6 +51,7 @@ The server saves nothing unless this holds, though it isn't proved.
 - The routes follow the rules. Whole games of 3 to 7 people, with wrong moves and restarts, are compared with a plain model after every move (src/model.tests).
 - Each deal is shuffled and can be won without a drop, and roadies play sensibly.
 - A deal goes ahead only if the line, venue and surfer are as the host saw them.
+- An ending offers its encore exactly when joining would work, and otherwise says why.
 - Races, screens that are out of date, lost replies, crashes and restarts.
 - Everything on the page. Its figures are compared with a game that was worked out by hand, in src/stacked_deck.tests, and the signed-in screens are measured on a phone, in src/phone.tests.
 

@@ -73,8 +73,8 @@ pub fn ended_gig(db: State, user: User, code: Str) -> Gig {
   invited_gig(db, code)
 }
 
-// Who is hosting this gig's encore, if anyone is.
-pub fn encore_host(db: State, gig: Gig) -> Text? { db.gigs.get(try gig.encore_code)?.host_name() }
+// A gig's whole crew are invited to its encore, if it has one.
+pub fn encore_of(db: State, gig: Gig) -> Gig? { db.gigs.get(try gig.encore_code) }
 
 // A ride after a move, ready to be saved.
 pub data Moved { ride: Private<Ride>, settles_lift: Bool }

@@ -48,8 +48,9 @@ pub fn Gig.host_name(self) -> Text {
   @line[@seat_of(@host_id) else panic("a host can't leave the line")].name
 }
 
-// Returns why someone can't get in line, or none if they can.
+// Returns why someone can't get in line, or none if they can or are in it already.
 pub fn Gig.why_closed_to(self, id: Str) -> Text? {
+  if @seat_of(id) is not none { return none }
   if @barred_ids.has(id) { return "The host has taken you out of this line." }
   if @is_dealt {
     return "The cards have been dealt, so it's too late to join."

@@ -17,11 +17,14 @@ pub data Bill { code: Text, host: Text, venue: Venue, surfer: Surfer, line: List
 // All that someone outside the line is told. `refusal` says why they can't join.
 pub data Invitation { host: Text, crew_size: Int, refusal: Text? }
 
+// What an ending says of its encore. `refusal` says why the viewer can't join.
+pub data EncoreOffer { host: Text, refusal: Text? }
+
 pub type GigPage =
   | invitation(Invitation)
   | lobby(Bill)
   | riding(bill: Bill, sight: Sight, may_return: Bool)
-  | ended(bill: Bill, sight: Sight, recap: Recap, encore_host: Text?)
+  | ended(bill: Bill, sight: Sight, recap: Recap, encore: EncoreOffer?)
 
 export query open(user: User, db: State, code: Text) -> GigPage {
   gig = access.invited_gig(db, code)
@@ -31,7 +34,12 @@ export query open(user: User, db: State, code: Text) -> GigPage {
   sight = access.sight(db, user, code)
   cards =
     access.revealed(db, user, code) else return :riding(bill, sight, gig.may_return(sight.seat))
-  :ended(bill, sight, Recap(cards), access.encore_host(db, gig))
+  :ended(bill, sight, Recap(cards), encore_offer(db, gig, user))
+}
+
+fn encore_offer(db: State, gig: Gig, user: User) -> EncoreOffer? {
+  encore = try access.encore_of(db, gig)
+  EncoreOffer { host: encore.host_name(), refusal: encore.why_closed_to(user.id) }
 }
 
 fn invitation_to(gig: Gig, user: User) -> Invitation {

@@ -5,6 +5,7 @@ import ./covering
 import ./helpers { lined_up }
 import ./hosting
 import ./stacked_deck { play }
+import ./lobby
 
 with scenarios, test_tabs
 
@@ -29,9 +30,14 @@ test "every screen fits a phone, with the widest nicknames" {
 
     for player in crew.players { player.send(Server.covering.set_away(crew.code, true)) }
     wait(1m)
-    _ = crew.players[1].send(Server.hosting.encore(crew.code))
+    encore = crew.players[1].send(Server.hosting.encore(crew.code))
     wait(1s)
     check_fit(tab, "ending", edit too_wide)
+
+    for _ in 0..11 { crew.players[1].send(Server.lobby.add_roadie(encore)) }
+    wait(2s)
+    expect tab.is_visible("The line is full.")
+    check_fit(tab, "ending, with a closed encore", edit too_wide)
 
     for address in ["/", "/account"] {
       tab.visit(address)

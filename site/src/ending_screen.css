@@ -1,5 +1,6 @@
 hgroup { outline: none }
 header button { max-width: 100%; white-space: normal }
+.closed-encore { overflow-wrap: anywhere }
 .waste { color: var(--spotlight) }
 
 ol { margin: 0; padding: 0; list-style: none }

@@ -1,18 +1,23 @@
 // The ending, where the crew find out what everyone played.
 import router
 import ../../share/sight { Sight }
-import ../../src/gigs { Bill }
+import ../../src/gigs { Bill, EncoreOffer }
 import ../../src/hosting
 import ../../src/recap { Recap, Review }
 import ./pieces { MoodBadge, StrengthCard, name_at }
 import ./scene { Scene }
 import ./scoreboard { Scoreboard }
 
-pub view Ending(bill: Bill, sight: Sight, recap: Recap, encore_host: Text?) {
+pub view Ending(bill: Bill, sight: Sight, recap: Recap, encore: EncoreOffer?) {
   live longest_bar = recap.reviews.map(review => max(review.total, review.weight)).max() else 1
 
   fn go_to_encore() {
     code = await Server.hosting.encore(bill.code)
+    router.push("/gigs/{code}")
+  }
+
+  fn host_new_gig() {
+    code = await Server.hosting.host()
     router.push("/gigs/{code}")
   }
 
@@ -32,9 +37,17 @@ pub view Ending(bill: Bill, sight: Sight, recap: Recap, encore_host: Text?) {
         </p>
       }
     </hgroup>
-    <button class="primary" on.click={await go_to_encore()}>
-      if encore_host is some(host) { "Join {host}'s encore" } else { "Play an encore" }
-    </button>
+    if encore is some(offer) and offer.refusal is some(reason) {
+      <div class="closed-encore" role="status">
+        <strong>"You can't join {offer.host}'s encore."</strong>
+        <p class="muted">{reason}</p>
+      </div>
+      <button class="primary" on.click={await host_new_gig()}>"Host a new gig"</button>
+    } else {
+      <button class="primary" on.click={await go_to_encore()}>
+        if encore is some(offer) { "Join {offer.host}'s encore" } else { "Play an encore" }
+      </button>
+    }
   </header>
   <Scene bill={bill} sight={sight}/>
   <dl class="stats">

@@ -31,11 +31,11 @@ view GigScreen(code: Text) at "/gigs/{code}" in Layout {
       sight={sight}
       may_return={may_return}
     />
-    :ended(bill, sight, recap, encore_host) => <Ending
+    :ended(bill, sight, recap, encore) => <Ending
       bill={bill}
       sight={sight}
       recap={recap}
-      encore_host={encore_host}
+      encore={encore}
     />
   }
 }
