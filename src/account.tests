@@ -47,6 +47,26 @@ test "nobody can sign up under a nickname that's taken" with test_tabs {
   })
 }
 
+const games_name = "The game uses that name. Pick another."
+
+test "nobody can sign up as You or as a roadie" with test_tabs {
+  name = each("You", " yOU ", "Amp", "riff")
+  play(() => {
+    tab = open_tab("/")
+    sign_up_by_form(tab, name)
+    expect tab.is_visible(games_name)
+
+    tab.click("I already have an account")
+    sign_in_by_form(tab, name, "a-password")
+    expect tab.is_visible("Those details don't match an account.")
+  })
+}
+
+test "a nickname may begin with one of the game's, or look like it" {
+  name = each("Young", "Ampere", "Y0u", "Y ou", "\u{410}mp")  // The last has a Cyrillic A.
+  play(() => { expect joined(name).send(Server.account.my_name()) == name })
+}
+
 test "a visitor can read the rules" with test_tabs {
   play(() => {
     tab = open_tab("/")
