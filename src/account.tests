@@ -1,5 +1,7 @@
 import test_tabs { BrowserTab, css, open_tab }
-import server/scenarios { TestClient, anonymous, as_user }
+import server/scenarios { TestClient, anonymous, as_user, stored_rows }
+import ./helpers { lined_up, refusal }
+import ./lobby
 import ./main { play }
 
 with scenarios
@@ -59,6 +61,43 @@ test "nobody can sign up as You or as a roadie" with test_tabs {
     tab.click("I already have an account")
     sign_in_by_form(tab, name, "a-password")
     expect tab.is_visible("Those details don't match an account.")
+  })
+}
+
+table Gap  | text: Str {
+  no_gap   | ""
+  space    | " "
+  spaces   | "                "  // enough to make any nickname too long
+  tab      | "\t"
+  no_break | "\u{a0}"
+  wide     | "\u{3000}"
+}
+
+// The names come from a full line, so this covers any roadie that's added later.
+test "each name that the game gives is refused, whatever its capitals and spaces" (
+  capitals: [Bool; 16],
+  before: Gap,
+  after: Gap,
+) {
+  set_time_limit(2m)
+  play(() => {
+    crew = lined_up(["Ann"])
+    while refusal(crew.players[0], Server.lobby.add_roadie(crew.code)) is none {}
+    names = crew.bill().line.map(member => if member.is_you { "You" } else { member.name })
+    expect names.size == 12
+
+    for name in names {
+      var typed = ""
+      for at in 0..name.size {
+        letter = name[at..at + 1]
+        typed.add(if capitals[at] { letter.upper_ascii() } else { letter.lower_ascii() })
+      }
+
+      signing_up = Server.account.sign_up("{before.text}{typed}{after.text}", "a-password")
+      expect refusal(anonymous(), signing_up) == games_name
+    }
+
+    expect stored_rows("names").size == 1
   })
 }
 
