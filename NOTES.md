@@ -4,8 +4,7 @@ A *gig* is one game, its *crew* are the people in its line, and the *ride* is th
 the back wall to the stage. An *attempt* is one try at a lift.
 
 ## Open questions
-- **Should nicknames that look alike be refused?** They aren't. A person can be called "You", share a
-  roadie's name, or copy a friend's with a letter from another alphabet.
+None.
 
 ## Rules that always hold
 - A lift holds exactly when its three cards add up to at least its posted weight. Nothing left over
@@ -37,6 +36,8 @@ the back wall to the stage. An *attempt* is one try at a lift.
 - Nobody is in charge of the site.
 
 ## Other rules
+- Signing up refuses "You" and every roadie's name, in any mix of capitals and with any spaces around
+  it. An account that already has such a name keeps it, even beside the roadie of that name.
 - A crew has 3 to 12 members, counting roadies. Someone whom the host removes can't rejoin that gig.
 - Whoever joins goes to the stage end of the line, even if they had a place before they left.
 - A code can be typed in either case, and all but its letters and numbers is ignored.

@@ -8,6 +8,8 @@ A cooperative game of hidden effort. Friends line up between the back wall and t
 
 It needs no settings, and the first two need Node 22.15 or later. Sign up with a nickname, host a gig, and share its link or its code. There's no email, so a lost password can't be reset.
 
+A new nickname can't be "You" or a roadie's name. Other look-alikes are allowed, such as "Y0u", or a friend's name with a letter from another alphabet.
+
 NOTES.md has the rules. In the code, start at src/ride.stet, which is the game, and src/access.stet, which says who may see and do what. The page is in site/, and share/ has what both sides use.
 
 ## What's proved
@@ -52,6 +54,7 @@ The server saves nothing unless this holds, though it isn't proved.
 - Each deal is shuffled and can be won without a drop, and roadies play sensibly.
 - A deal goes ahead only if the line, venue and surfer are as the host saw them.
 - An ending offers its encore exactly when joining would work, and otherwise says why.
+- Signing up refuses "You" and every roadie's name.
 - Races, screens that are out of date, lost replies, crashes and restarts.
 - Everything on the page. Its figures are compared with a game that was worked out by hand, in src/stacked_deck.tests, and the signed-in screens are measured on a phone, in src/phone.tests.
 

@@ -49,6 +49,14 @@ test "nobody can sign up under a nickname that's taken" with test_tabs {
   })
 }
 
+test "a nickname can't be blank or over 16 characters" with test_tabs {
+  play(() => {
+    tab = open_tab("/")
+    sign_up_by_form(tab, each(" ", "Seventeen letters"))
+    expect tab.is_visible("Enter a nickname of up to 16 characters.")
+  })
+}
+
 const games_name = "The game uses that name. Pick another."
 
 test "nobody can sign up as You or as a roadie" with test_tabs {

@@ -66,7 +66,7 @@ pub fn Gig.admit(edit self, take fan: Fan) {
   @line.push(fan)
 }
 
-const roadie_names: List<Text> = [
+pub const roadie_names: List<Text> = [
   "Amp", "Fuzz", "Gaffer", "Reverb", "Snare", "Tweeter", "Wah", "Capo", "Jack", "Treble", "Riff",
 ]
 

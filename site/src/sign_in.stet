@@ -32,7 +32,7 @@ pub view SignInForm() {
 }
 
 view SignUpForm() {
-  action sign_up(name: account.Nickname, password: Text) {
+  action sign_up(name: Text, password: Text) {
     skip if running
 
     await Server.account.sign_up(name, password) catch error {
