@@ -61,6 +61,7 @@ None.
   whether or not they're carrying, and whether they stepped away or were sent a roadie. After that,
   their screen says when they can, in place of the button. Saying that you're back when you're
   already here isn't a return.
+- In a gig that was saved before returns were counted, those already made don't count.
 - An outage counts toward the minute.
 - At the end, the first of the crew to call for an encore hosts it. It's a new gig with the same
   venue, surfer and roadies, which the others can join with one press.

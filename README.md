@@ -55,6 +55,7 @@ The server saves nothing unless this holds, though it isn't proved.
 - A deal goes ahead only if the line, venue and surfer are as the host saw them.
 - An ending offers its encore exactly when joining would work, and otherwise says why.
 - Signing up refuses "You" and every roadie's name.
+- Gigs and accounts that an older build saved still work (src/old_data.tests).
 - Races, screens that are out of date, lost replies, crashes and restarts.
 - Everything on the page. Its figures are compared with a game that was worked out by hand, in src/stacked_deck.tests, and the signed-in screens are measured on a phone, in src/phone.tests.
 
