@@ -25,7 +25,7 @@ A proof covers the calls that return, and says nothing of a panic or of how long
 - Settling records one attempt, with the very card and word of each of its carriers. No move loses a card, makes one up, or puts it down to another player.
 
 **Secrets** (src/deal.stet, src/secrecy.stet and src/privacy.stet).
-- Two deals look the same to you if you hold the same cards, and the three cards that were drawn for each lift have the same total. That total sets the weight, so the weights do hint at the hands (see NOTES.md). Which drawn cards go into which hand is only tested.
+- Two deals look the same to you if you hold the same cards and they post the same weights. A weight is set by the total of the three cards that were drawn for its lift, so the weights do hint at the hands (see NOTES.md). Which drawn cards go into which hand is only tested.
 - Whichever card someone else plays, your view of the game stays the same, unless it changes whether the lift holds. A word tells you only that word, though a roadie chooses its word by its hand, and that can give its card away (see NOTES.md).
 - Whether the game refuses your move, and why, depends only on your own view.
 - Until the game ends, the cards affect a gig's page, its list of stragglers and its progress on the home screen only through your own view. For someone outside the line, they never affect those. That includes refusals. The rest of the home screen's list, the mutations' replies, and that no mutation copies a card to another row, are only tested.

@@ -67,9 +67,9 @@ fn Draw.hand_for(self, seat: Int, route: [Lift]) -> List<Strength> {
   hand.sorted()
 }
 
-// A deal tells a player their own cards, and what each lift's three add up to, since that sets its
-// weight. It tells them nothing else of anyone's hand, nor which lift a card of theirs was meant
-// for.
+// A deal tells a player their own cards, and the weights, which depend only on what each lift's
+// three add up to. It tells them nothing else of anyone's hand, nor which lift a card of theirs was
+// meant for.
 pub proof fn a_deal_stays_secret(
   one: Draw,
   other: Draw,
@@ -81,6 +81,8 @@ pub proof fn a_deal_stays_secret(
   require viewer < crew_size
   require every place in 0..venue.lift_count(crew_size) {
     one.for_lifts[place].sum() == other.for_lifts[place].sum()
+      or one.deal(crew_size, venue, surfer).route[place].weight
+        == other.deal(crew_size, venue, surfer).route[place].weight
   }
 
   claim if one.deal(crew_size, venue, surfer) returns a
