@@ -8,7 +8,7 @@ import ./state { State }
 export mutation set_away(user: User, edit db: State, edit tx: Tx, code: Text, is_away: Bool) {
   (gig, seat) = access.gig_under_way(db, user, code)
   var changed = gig.with_presence(seat, if is_away { :away } else { :here }, tx.now)
-  if gig.line[seat].presence == :away and not is_away {
+  if gig.line[seat].presence != :here and not is_away {
     if not gig.may_return(seat) {
       fail calls.invalid("You've already come back once during this lift.")
     }

@@ -65,7 +65,7 @@ pub fn restarts_minute_once(was: Gig?, now: Gig?, user_id: Str) -> Bool {
 }
 
 fn comes_back(before: Gig, after: Gig, seat: Int) -> Bool {
-  before.line[seat].presence == :away and after.line.get(seat)?.presence == :here
+  before.line[seat].presence != :here and after.line.get(seat)?.presence == :here
 }
 
 // Only the server, which has no user, takes the roadies' turn and so may set their next one.
