@@ -44,3 +44,8 @@ pub table Surfer | label: Str | difficulty: Str | slack: Size {
   dex            | "Dex"      | "Tight"         | 2
   big_lou        | "Big Lou"  | "Brutal"        | 1
 }
+
+pub const max_bottles_per_drop = 3
+
+// How many bottles of water the crowd throws after a drop.
+pub type BottlesPerDrop = Int where 0 <= it <= max_bottles_per_drop

@@ -1,7 +1,7 @@
 // A gig is one game: who hosts it, and who stands in its line. Its crew may know all of this. The
 // cards are in its Ride.
 import calls
-import ../share/game { Seat, Surfer, Venue, max_crew }
+import ../share/game { BottlesPerDrop, Seat, Surfer, Venue, max_crew }
 
 // A roadie plays for a person who is away.
 pub type Presence = here | away | roadie
@@ -21,15 +21,16 @@ pub data Gig {
   roadies_due: Moment? = none,  // When the roadies will next look for a move.
   encore_code: Text? = none,
   returned_seats: List<Seat> = [],  // Those who have come back during this attempt.
+  bottles_per_drop: BottlesPerDrop = 0,  // The default is for gigs from before there was water.
 } where line.size <= max_crew
 
 pub fn Gig.new(take host: Fan, now: Moment) -> Gig {
-  Gig { host_id: host.id, created: now, line: [host], waiting_since: now }
+  Gig { host_id: host.id, created: now, line: [host], waiting_since: now, bottles_per_drop: 2 }
 }
 
 // The roadies stay on for an encore, but each person chooses for themselves.
 pub fn Gig.encore(self, take host: Fan, now: Moment) -> Gig {
-  var next = Gig { ..Gig(host, now), venue: @venue, surfer: @surfer }
+  var next = Gig { ..Gig(host, now), venue: @venue, surfer: @surfer, bottles_per_drop: @bottles_per_drop }
   next.line.extend(@line.filter(fan => fan.presence == :roadie))
   next
 }

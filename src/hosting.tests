@@ -30,7 +30,7 @@ test "one player calls for an encore, and another follows them there" with test_
     ann.click("Join Cy's encore")
     expect ann.address() == cy.address() and ann.is_visible("Cy's gig")
     expect shown(ann, ".lineup strong") == "Cy | Ann"
-    expect shown(ann, "[aria-pressed=true] strong") == "Basement | Pixie"
+    expect shown(ann, "[aria-pressed=true] strong") == "Basement | Pixie | 2 bottles"
   })
 }
 
@@ -45,19 +45,22 @@ test "if everyone calls for an encore at once, they all end up in the same one" 
   })
 }
 
-test "an encore keeps the surfer and roadies, and can be replaced if it's called off" {
+test "an encore keeps the surfer, water and roadies, and can be replaced if it's called off" {
   play(() => {
     crew = lined_up(["Ann"])
     ann = crew.players[0]
     for _ in 0..2 { ann.send(Server.lobby.add_roadie(crew.code)) }
     ann.send(Server.lobby.choose_surfer(crew.code, :dex))
+    ann.send(Server.lobby.choose_water(crew.code, 0))
     crew.deal()
     ann.send(Server.covering.set_away(crew.code, true))
     wait(1m)
     ann.send(Server.lobby.call_off(ann.send(Server.hosting.encore(crew.code))))
     next = Crew { ..crew, code: ann.send(Server.hosting.encore(crew.code)) }
     expect next.bill().line.map(member => member.presence) == [:here, :roadie, :roadie]
-    expect next.bill().surfer == :dex
+    expect next.bill().surfer == :dex and next.bill().bottles_per_drop == 0
+    ann.send(Server.lobby.choose_water(next.code, 3))
+    expect next.bill().bottles_per_drop == 3
   })
 }
 
@@ -162,7 +165,7 @@ test "an ending says why its encore is closed, and offers it again if a place op
     // His own gig is an ordinary one, which doesn't take the encore's place.
     cy.click("Host a new gig")
     expect shown(cy, ".lineup strong") == "Cy"
-    expect shown(cy, "[aria-pressed=true] strong") == "Club | Pixie"
+    expect shown(cy, "[aria-pressed=true] strong") == "Club | Pixie | 2 bottles"
     wait(2s)
     bo.click("Join Ann's encore")
     expect bo.address() == "/gigs/{next.code}"

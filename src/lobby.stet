@@ -1,7 +1,7 @@
 // What happens at a gig before the cards are dealt.
 import calls
 import server/backend { User }
-import ../share/game { Surfer, Venue }
+import ../share/game { BottlesPerDrop, Surfer, Venue }
 import ./access
 import ./gig { Gig }
 import ./state { State }
@@ -32,6 +32,10 @@ export mutation choose_venue(user: User, edit db: State, code: Text, venue: Venu
 
 export mutation choose_surfer(user: User, edit db: State, code: Text, surfer: Surfer) {
   set_up(edit db, user, code, it => { it.surfer = surfer })
+}
+
+export mutation choose_water(user: User, edit db: State, code: Text, bottles: BottlesPerDrop) {
+  set_up(edit db, user, code, it => { it.bottles_per_drop = bottles })
 }
 
 export mutation add_roadie(user: User, edit db: State, code: Text) {

@@ -35,6 +35,7 @@ test "only the host sets a gig up, and the host can't leave it" {
     for call in [
       Server.lobby.choose_venue(code, :arena),
       Server.lobby.choose_surfer(code, :dex),
+      Server.lobby.choose_water(code, 0),
       Server.lobby.add_roadie(code),
       Server.lobby.move(code, cy_id, none),
       Server.lobby.remove(code, cy_id),
@@ -46,6 +47,21 @@ test "only the host sets a gig up, and the host can't leave it" {
 
     expect refusal(crew.players[0], Server.lobby.leave(code))
       == "The host can't leave, but can call the gig off."
+  })
+}
+
+test "a new gig has 2 bottles for each drop, and its host may pick from 0 to 3" {
+  bottles = each(-1..=4)
+  play(() => {
+    crew = lined_up(["Ann"])
+    expect crew.bill().bottles_per_drop == 2
+
+    // The page's types wouldn't let it send every one of these.
+    var call = crew.players[0].new_call(Server.lobby.choose_water(crew.code, 2))
+    call.body = call.body.replace(`"bottles":2`, `"bottles":` + "{bottles}")
+    is_allowed = 0 <= bottles <= 3
+    expect call.send().status() == if is_allowed { 200 } else { 400 }
+    expect crew.bill().bottles_per_drop == if is_allowed { bottles } else { 2 }
   })
 }
 

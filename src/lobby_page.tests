@@ -38,20 +38,23 @@ test "one friend follows the host's link and signs up, and another types the cod
   })
 }
 
-test "everyone sees the host's order, venue and surfer" {
+test "everyone sees the host's order, venue, surfer and water" {
   play(() => {
     crew = lined_up(["Ann", "Bo"])
     (ann, bo) = (crew.tab(0), crew.tab(1))
     ann.click("Add a roadie")
     ann.click("Arena 10 lifts")
     ann.click("Big Lou Brutal")
+    expect bo.texts(css(".water [aria-pressed=true]")) == ["2 bottles for each drop"]
+    ann.click("1 bottle for each drop")
     ann.press_in("Move Ann", "space")
     ann.press("down")
     ann.press("space")
     wait(1s)
     expect line(ann) == ["Bo", "Ann", "Amp"] and line(bo) == line(ann)
-    expect bo.texts(css("[aria-pressed=true]")) == ["Arena 10 lifts", "Big Lou Brutal"]
-    expect bo.is_disabled("Club 7 lifts")
+    expect bo.texts(css("[aria-pressed=true]"))
+      == ["Arena 10 lifts", "Big Lou Brutal", "1 bottle for each drop"]
+    expect bo.is_disabled("Club 7 lifts") and bo.is_disabled("3 bottles for each drop")
   })
 }
 
@@ -106,7 +109,7 @@ test "the cards aren't dealt in the old order while the host's move is on its wa
   })
 }
 
-type Change = join | leave | rejoin | add_roadie | move | remove | venue | surfer
+type Change = join | leave | rejoin | add_roadie | move | remove | venue | surfer | water
 type Changes = List<Change> where it.size <= 3
 
 // The host's own changes come from another device. One that's refused just changes nothing.
@@ -128,6 +131,7 @@ test "a late deal goes ahead exactly when the gig is as the host saw it" (change
         :remove => refusal(ann, Server.lobby.remove(code, seen.line[2].id))
         :venue => refusal(ann, Server.lobby.choose_venue(code, :arena))
         :surfer => refusal(ann, Server.lobby.choose_surfer(code, :dex))
+        :water => refusal(ann, Server.lobby.choose_water(code, 0))
       }
     }
 

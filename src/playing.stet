@@ -9,7 +9,7 @@ import ./deal { Deck, Draw }
 import ./gigs { Bill }
 import ./state { database, State }
 
-// A deal can't be undone, so it's only for the line, venue and surfer that the host has seen.
+// A deal can't be undone, so it's only for the line and the choices that the host has seen.
 export mutation deal(_user: User, seen: Seen<Bill>) -> After<Dealing, ()> {
   After(Dealing { seen, draw: Deck.draw() })
 }

@@ -41,6 +41,7 @@ test "the line can't change after the deal" {
     for call in [
       Server.lobby.choose_venue(code, :arena),
       Server.lobby.choose_surfer(code, :dex),
+      Server.lobby.choose_water(code, 0),
       Server.lobby.add_roadie(code),
       Server.lobby.move(code, bo_id, none),
       Server.lobby.remove(code, bo_id),

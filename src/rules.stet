@@ -91,6 +91,7 @@ pub fn is_own_move(gig: Gig, was: Ride, now: Ride, user_id: Str) -> Bool {
 fn has_same_setup(a: Gig, b: Gig) -> Bool {
   a.venue == b.venue
     and a.surfer == b.surfer
+    and a.bottles_per_drop == b.bottles_per_drop
     and a.barred_ids == b.barred_ids
     and a.is_dealt == b.is_dealt
 }

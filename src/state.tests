@@ -57,6 +57,7 @@ test "only the host sets a gig up, and deals" {
   expect is_allowed(user_id, db => db.gigs.put("NEW", new_gig)) == is_host
   expect is_allowed(user_id, db => db.gigs.remove("LOBBY")) == is_host
   expect may_edit(user_id, "LOBBY", gig => { gig.venue = :arena }) == is_host
+  expect may_edit(user_id, "LOBBY", gig => { gig.bottles_per_drop = 3 }) == is_host
   expect may_edit(user_id, "LOBBY", gig => { gig.is_dealt = true }) == is_host
   expect not may_edit(user_id, "LOBBY", gig => { gig.host_id = "bo" })
 }
@@ -85,6 +86,7 @@ test "nobody else puts a person in line, renames them or makes them a roadie" {
 test "a gig stays as it was dealt" {
   expect not may_edit("ann", "DEALT", gig => gig.line.swap(2, 3))
   expect not may_edit("ann", "DEALT", gig => { gig.surfer = :dex })
+  expect not may_edit("ann", "DEALT", gig => { gig.bottles_per_drop = 3 })
   expect not may_edit("ann", "DEALT", gig => { gig.is_dealt = false })
   expect not is_allowed("ann", db => db.gigs.remove("DEALT"))
 }

@@ -5,7 +5,7 @@ import icons { Icon }
 import router
 import widgets/dialog
 import widgets/toasts
-import ../../share/game { Surfer, Venue, min_crew }
+import ../../share/game { Surfer, Venue, max_bottles_per_drop, min_crew }
 import ../../src/gigs { Bill }
 import ../../src/lobby
 import ../../src/playing
@@ -102,6 +102,18 @@ view Choices(bill: Bill, is_host: Bool) {
           aria-pressed={surfer == bill.surfer}
           disabled={not is_host}
           on.click={await Server.lobby.choose_surfer(bill.code, surfer)}
+        />
+      }
+    </div>
+    <h2>"Water"</h2>
+    <div class="choices water">
+      for bottles in 0..=max_bottles_per_drop {
+        <Choice
+          label={bottles.with_noun("bottle", "bottles")}
+          detail="for each drop"
+          aria-pressed={bottles == bill.bottles_per_drop}
+          disabled={not is_host}
+          on.click={await Server.lobby.choose_water(bill.code, bottles)}
         />
       }
     </div>

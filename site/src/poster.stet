@@ -15,7 +15,7 @@ fn poster_bill() -> Bill {
     is_you: false,
   })
 
-  Bill { code: "", host: "Mia", venue: :club, surfer: :pixie, line }
+  Bill { code: "", host: "Mia", venue: :club, surfer: :pixie, bottles_per_drop: 0, line }
 }
 
 fn poster_sight() -> Sight {
