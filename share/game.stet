@@ -49,3 +49,6 @@ pub const max_bottles_per_drop = 3
 
 // How many bottles of water the crowd throws after a drop.
 pub type BottlesPerDrop = Int where 0 <= it <= max_bottles_per_drop
+
+// The card that a drink gives.
+pub type DrawnCard = Int where 4 <= it <= 9

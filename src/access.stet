@@ -113,6 +113,8 @@ table explain(refusal: Refusal) -> Str {
   :already_played => "You've already played a card for this lift."
   :no_such_card   => "That card isn't in your hand."
   :already_spoken => "You can only speak once for each lift."
+  :already_drunk  => "You've already had a bottle during this lift."
+  :no_water       => "The crew has no water."
 }
 
 // ## Covering for someone

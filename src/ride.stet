@@ -3,8 +3,8 @@
 part secrecy
 
 import server/store
-import ../share/game { Lift, Mood, Seat, Strength, starting_lives }
-import ../share/sight { Figure, Outcome, Sight }
+import ../share/game { BottlesPerDrop, DrawnCard, Lift, Mood, Seat, Strength, starting_lives }
+import ../share/sight { Figure, Outcome, Sight, Sip }
 
 pub data Player { hand: List<Strength>, face_down: Strength? = none, mood: Mood? = none }
 
@@ -29,7 +29,23 @@ pub fn Attempt.card_of(self, seat: Int) -> Strength? {
   @cards[try @lift.carriers.find_where(carrier => carrier == seat)]
 }
 
-pub type Refusal = game_over | not_carrying | already_played | no_such_card | already_spoken
+// All the water that the crowd might throw, with the card that's sealed in each bottle, in the
+// order that they're opened. A roadie's turn can't use random numbers, so these are drawn with the
+// deal.
+pub data Crate { per_drop: BottlesPerDrop = 0, cards: List<DrawnCard> = [] }
+  where cards.size >= per_drop * (starting_lives - 1)
+
+// A bottle that has been opened. Attempts count from 0.
+pub data Drink { attempt: Size, seat: Seat, card: Strength }
+
+pub type Refusal =
+  | game_over
+  | not_carrying
+  | already_played
+  | no_such_card
+  | already_spoken
+  | already_drunk
+  | no_water
 
 pub type Ride {
   pub readonly route: List<Lift>,
@@ -37,6 +53,8 @@ pub type Ride {
   pub readonly lives: Size = starting_lives,
   players: List<Player>,  // by seat
   attempts: List<Attempt> = [],
+  crate: Crate = Crate {},
+  drinks: List<Drink> = [],
 } where place <= route.size, route.all(lift => lift.carriers.all(seat => seat < players.size))
   // The surfer has moved once for each lift that held, and each drop has cost one life.
   claim @place == @attempts.count(attempt => attempt.held())
@@ -50,11 +68,20 @@ pub type Ride {
   claim every seat in 0..@players.size {
     @players[seat].card_count() >= lifts_for(seat, @route[@place..]) + @lives - 1
   }
-  // No card is ever lost, made up, or put down to the wrong player.
+  // The crew never drink more than the drops have brought, and nobody drinks twice in one attempt.
+  claim @drinks.size <= @crate.per_drop * min(3 - @lives, 2)
+  // allow(slow-guard): a ride has at most six drinks.
+  claim every at, drink in @drinks {
+    every earlier in @drinks[..at] {
+      earlier.attempt != drink.attempt or earlier.seat != drink.seat
+    }
+  }
+  // No card is ever lost, put down to the wrong player, or made up except by that player's drink.
   claim every pub method {
     every seat in 0..@players.size {
       every strength: Strength {
-        @copies_of(seat, strength) == (old self).copies_of(seat, strength)
+        @copies_of(seat, strength) - @copies_drawn(seat, strength)
+          == (old self).copies_of(seat, strength) - (old self).copies_drawn(seat, strength)
       }
     }
   }
@@ -68,19 +95,28 @@ spec fn Ride.copies_of(self, seat: Int, strength: Strength) -> Int {
     + @attempts.count(attempt => attempt.card_of(seat) == strength)
 }
 
+spec fn Ride.copies_drawn(self, seat: Int, strength: Strength) -> Int {
+  @drinks.count(drink => drink.seat == seat and drink.card == strength)
+}
+
 fn Player.card_count(self) -> Int {
   @hand.size + (if @face_down is none { 0 } else { 1 })
 }
 
 pub fn lifts_for(seat: Int, route: [Lift]) -> Int { route.count(lift => lift.has(seat)) }
 
-pub fn Ride.new(take route: List<Lift>, hands: [List<Strength>]) -> Ride {
+pub fn Ride.new(
+  take route: List<Lift>,
+  hands: [List<Strength>],
+  take crate: Crate = Crate {},
+) -> Ride {
   proved require every seat in 0..hands.size { hands[seat].size >= lifts_for(seat, route) + 2 }
   claim result.route == route and result.attempts.is_empty()
+  claim result.crate == crate and result.drinks.is_empty()
   claim result.players.map(player => player.hand) == hands
   claim every player in result.players { player.face_down is none and player.mood is none }
 
-  Ride { route, players: hands.map(hand => Player { hand }) }
+  Ride { route, players: hands.map(hand => Player { hand }), crate }
 }
 
 pub fn Ride.is_over(self) -> Bool {
@@ -107,6 +143,7 @@ pub fn Ride.play(edit self, seat: Seat, card: Strength) fails Refusal {
   claim succeeds == (old @awaits(seat) and old @players[seat].hand.has(card))
   claim if fails { identical(self, old self) }
   claim @route == old @route and @players.size == old @players.size
+  claim @crate == old @crate and @drinks == old @drinks
 
   // The card leaves its hand, and no hand gains one.
   claim if succeeds {
@@ -221,7 +258,60 @@ pub fn Ride.announce(edit self, seat: Seat, mood: Mood) fails Refusal {
   @players[seat].mood = mood
 }
 
-pub type Move = play(Strength) | announce(Mood)
+pub fn Ride.bottles_per_drop(self) -> BottlesPerDrop { @crate.per_drop }
+
+pub fn Ride.bottles_left(self) -> Int {
+  // Those drunk and those left add up to what the drops brought. The third drop brings none.
+  spec drops = @attempts.size - @attempts.count(attempt => attempt.held())
+  claim result >= 0
+  claim @drinks.size + result == @crate.per_drop * (if drops == 3 { 2 } else { drops })
+
+  @crate.per_drop * (starting_lives - max(@lives, 1)) - @drinks.size
+}
+
+// Opens the next bottle, and adds its card to the hand.
+pub fn Ride.drink(edit self, seat: Seat) fails Refusal {
+  spec is_first = every had in old @drinks { had.attempt != old @attempts.size or had.seat != seat }
+  claim succeeds == (old @awaits(seat) and is_first and old @bottles_left() > 0)
+  claim if fails { identical(self, old self) } else { is_drink(old self, seat, self) }
+
+  if @is_over() { fail Refusal.game_over }
+  if not @route[@place].has(seat) { fail Refusal.not_carrying }
+  if @players[seat].face_down is not none { fail Refusal.already_played }
+  if @has_drunk(seat) { fail Refusal.already_drunk }
+  if @bottles_left() == 0 { fail Refusal.no_water }
+  card: Strength = @crate.cards[@drinks.size]
+  @players[seat].pick_up(card)
+  @drinks.push(Drink { attempt: @attempts.size, seat, card })
+}
+
+// The drinker gains the next bottle's card, that goes on record, and nothing else changes.
+spec fn is_drink(before: Ride, seat: Seat, after: Ride) -> Bool {
+  card: Strength = before.crate.cards[before.drinks.size]
+  after.drinks == before.drinks + [Drink { attempt: before.attempts.size, seat, card }]
+    and is_permutation(after.players[seat].hand, before.players[seat].hand + [card])
+    and after.route == before.route
+    and after.attempts == before.attempts
+    and after.crate == before.crate
+    and after.players.size == before.players.size
+    and every at, was in before.players {
+      now = after.players[at]
+      now.face_down == was.face_down
+        and now.mood == was.mood
+        and (at == seat or now.hand == was.hand)
+    }
+}
+
+fn Ride.has_drunk(self, seat: Seat) -> Bool {
+  @drinks.any(drink => drink.attempt == @attempts.size and drink.seat == seat)
+}
+
+// A hand stays in order.
+fn Player.pick_up(edit self, card: Strength) {
+  @hand.insert(@hand.find_where(held => held > card) else @hand.size, card)
+}
+
+pub type Move = play(Strength) | announce(Mood) | drink
 
 pub fn Ride.after(self, seat: Seat, move: Move) -> Ride fails Refusal {
   claim if succeeds { @stays_spent_in(result) and result.route == @route }
@@ -232,6 +322,7 @@ pub fn Ride.after(self, seat: Seat, move: Move) -> Ride fails Refusal {
       :play(card) => is_outcome(self, seat, card, result)
         and is_permutation(result.players[seat].hand + [card], @players[seat].hand)
       :announce(mood) => result.players[seat].mood == mood
+      :drink => is_drink(self, seat, result)
     }
   }
 
@@ -239,6 +330,7 @@ pub fn Ride.after(self, seat: Seat, move: Move) -> Ride fails Refusal {
   match move {
     :play(card) => next.play(seat, card)
     :announce(mood) => next.announce(seat, mood)
+    :drink => next.drink(seat)
   }
 
   next
@@ -248,25 +340,32 @@ pub fn Ride.after(self, seat: Seat, move: Move) -> Ride fails Refusal {
 pub fn Ride.leads_to(self, next: Ride, seat: Seat) -> Bool {
   cards = @players[seat].hand.map(card => Move.play(card))
   moods = Mood.all.map(mood => Move.announce(mood))
-  (cards + moods).any(move => (@after(seat, move) == next) catch _ { false })
+  (cards + moods + [Move.drink]).any(move => (@after(seat, move) == next) catch _ { false })
 }
 
-// Whether all that's spent in this ride is still spent in `next`. It doesn't use `play`, so that it
-// can't share a mistake with it.
+// Whether all that's spent in this ride, card or bottle, is still spent in `next`, where a hand has
+// gained only what its player has drawn since. It doesn't use `play` or `drink`, so that it can't
+// share a mistake with them.
 pub fn Ride.stays_spent_in(self, next: Ride) -> Bool {
   next.players.size == @players.size
     and next.attempts.size >= @attempts.size
     and next.attempts[..@attempts.size] == @attempts
+    and next.crate == @crate
+    and next.drinks.size >= @drinks.size
+    and next.drinks[..@drinks.size] == @drinks
     and every seat, player in @players {
       later = next.players[seat]
-      has_no_new_card(player.hand, later.hand)
+      gains_only_drinks(seat, player.hand, later.hand, next.drinks[@drinks.size..])
         and (player.face_down is none
           or player.face_down == next.card_in_attempt(seat, @attempts.size))
     }
 }
 
-fn has_no_new_card(was: [Strength], now: [Strength]) -> Bool {
-  now.all(card => now.count(it => it == card) <= was.count(it => it == card))
+fn gains_only_drinks(seat: Int, was: [Strength], now: [Strength], drinks: [Drink]) -> Bool {
+  now.all(card => {
+    drawn = drinks.count(drink => drink.seat == seat and drink.card == card)
+    now.count(it => it == card) - drawn <= was.count(it => it == card)
+  })
 }
 
 // The card that `seat` played in an attempt, which is either on record or the one that's under way.

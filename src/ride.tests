@@ -1,10 +1,12 @@
-// Four players and two lifts. Seats 0 to 2 lift 12, and then seats 1 to 3 lift 15.
-pub fn sample_ride(last_weight: Int = 15) -> Ride {
+// Four players and two lifts. Seats 0 to 2 lift 12, and then seats 1 to 3 lift 15. The first two
+// bottles hold a 4 and an 8.
+pub fn sample_ride(last_weight: Int = 15, bottles_per_drop: BottlesPerDrop = 0) -> Ride {
   route: List<Lift> = [
     Lift { weight: 12, carriers: [0, 1, 2] },
     Lift { weight: last_weight, carriers: [1, 2, 3] },
   ]
-  Ride(route, [[1, 3, 9], [1, 4, 4, 9], [2, 4, 5, 9], [1, 5, 6]])
+  crate = Crate { per_drop: bottles_per_drop, cards: [4, 8, 5, 9, 6, 7] }
+  Ride(route, [[1, 3, 9], [1, 4, 4, 9], [2, 4, 5, 9], [1, 5, 6]], crate: crate)
 }
 
 // Has the three under the surfer play these cards.
@@ -121,4 +123,66 @@ fn with_player(ride: Ride, seat: Seat, player: Player) -> Ride {
   var players = copy ride.players
   players[seat] = player
   Ride { ..ride, players }
+}
+
+// ## Water
+
+// Seats 0 to 2 are left with 3 9, 1 4 9 and 4 5 9.
+pub fn dropped_ride(bottles_per_drop: BottlesPerDrop) -> Ride {
+  var ride = sample_ride(bottles_per_drop: bottles_per_drop)
+  lift_with(edit ride, [1, 4, 2])
+  ride
+}
+
+test "each drop but the last brings its bottles, which keep" {
+  per_drop = each(0..=3)
+  var ride = sample_ride(last_weight: 24, bottles_per_drop: per_drop), left = List<Int>()
+  expect ride.bottles_left() == 0
+  lifts: List<[Strength; 3]> = [[1, 4, 2], [3, 4, 5], [1, 4, 1], [9, 9, 5]]
+  for cards in lifts {
+    lift_with(edit ride, cards)
+    left.push(ride.bottles_left())
+  }
+
+  expect ride.lives == 0 and left == [per_drop, per_drop, 2 * per_drop, 2 * per_drop]
+}
+
+test "a drink adds one card in its place, and only the drinker sees which" {
+  var ride = dropped_ride(2)
+  ride.drink(1)
+  ride.drink(0)
+  expect ride.players.map(it => it.hand) == [[3, 8, 9], [1, 4, 4, 9], [4, 5, 9], [1, 5, 6]]
+  expect ride.attempts[0].cards == [1, 4, 2] and ride.bottles_left() == 0
+  expect ride.sight(0).sips
+    == [Sip { attempt: 1, seat: 1, own_card: none }, Sip { attempt: 1, seat: 0, own_card: 8 }]
+}
+
+test "a drink is refused as a card would be, then as a second, and then for want of water" {
+  var ride = dropped_ride(1)
+  ride.drink(1)
+  ride.play(0, 9)
+  expect ride.drink(3) fails :not_carrying
+  expect ride.drink(0) fails :already_played
+  expect ride.drink(1) fails :already_drunk
+  expect ride.drink(2) fails :no_water
+  ride.play(1, 4)
+  expect ride.drink(1) fails :already_played
+  ride.play(2, 4)
+  expect ride.drink(1) fails :no_water
+  lift_with(edit ride, [9, 9, 6])
+  expect ride.drink(1) fails :game_over
+}
+
+// No move does any of these either.
+test "a drink that's undone, or that gives more than its own card, is noticed" {
+  ride = dropped_ride(2)
+  drunk = ride.after(1, :drink)
+  expect ride.stays_spent_in(drunk) and ride.stays_spent_in(drunk.after(1, :play(each(1, 4))))
+
+  // Seat 1 has drawn a 4, and the one that it spent mustn't come back with it.
+  expect not ride.stays_spent_in(with_player(drunk, 1, Player { hand: [1, 4, 4, 4, 9] }))
+  expect not ride.stays_spent_in(with_player(drunk, 1, Player { hand: [1, 4, 9, 9] }))
+  expect not ride.stays_spent_in(with_player(drunk, 0, Player { hand: [3, 4, 9] }))
+  expect not drunk.stays_spent_in(Ride { ..drunk, drinks: [] })
+  expect not ride.stays_spent_in(dropped_ride(3))
 }

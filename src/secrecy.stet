@@ -13,6 +13,16 @@ pub fn Ride.sight(self, seat: Seat) -> Sight {
     result.outcomes[at].held == (attempt.cards.sum() >= attempt.lift.weight)
   }
 
+  // Everyone is told of the bottles, and of each drink. Only the drinker is told its card.
+  claim result.bottles_per_drop == @crate.per_drop and result.bottles_left == @bottles_left()
+  claim result.sips.size == @drinks.size
+  claim every at, drink in @drinks {
+    sip = result.sips[at]
+    sip.attempt == drink.attempt
+      and sip.seat == drink.seat
+      and sip.own_card == if drink.seat == seat { some(drink.card) } else { none }
+  }
+
   Sight {
     seat,
     hand: @players[seat].hand,
@@ -22,6 +32,9 @@ pub fn Ride.sight(self, seat: Seat) -> Sight {
     lives: @lives,
     figures: @players.map(player => player.figure()),
     outcomes: @attempts.map(attempt => attempt.seen_by(seat)),
+    bottles_per_drop: @crate.per_drop,
+    bottles_left: @bottles_left(),
+    sips: @drinks.map(drink => drink.seen_by(seat)),
   }
 }
 
@@ -31,6 +44,10 @@ fn Player.figure(self) -> Figure {
 
 fn Attempt.seen_by(self, seat: Seat) -> Outcome {
   Outcome { lift: @lift, held: @held(), own_card: @card_of(seat) }
+}
+
+fn Drink.seen_by(self, seat: Seat) -> Sip {
+  Sip { attempt: @attempt, seat: @seat, own_card: if @seat == seat { @card } else { none } }
 }
 
 // Every card that was played, and those that are left in each hand.
