@@ -34,6 +34,12 @@ fn set_up_users(name: Str) -> Customer {
   user.send(Server.playing.announce(code, 0, :fresh))
   user.send(Server.playing.play_card(code, 0, 5))
 
+  thirsty = Crew { code: ready_gig(user, friend), players: [user, friend] }
+  thirsty.deal()
+  for player in thirsty.players { player.send(thirsty.playing(1)) }
+  wait(5s)
+  user.send(thirsty.drinking())
+
   abandoned = ready_gig(user, friend)
   Crew { code: abandoned, players: [user, friend] }.deal()
   user.send(Server.covering.set_away(abandoned, true))

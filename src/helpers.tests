@@ -2,7 +2,7 @@
 import calls { ExportCall, Seen }
 import test_tabs { BrowserTab, css }
 import server/scenarios { TestClient, wait }
-import ../share/game { Strength }
+import ../share/game { BottlesPerDrop, Strength }
 import ../share/sight { Sight }
 import ./account { joined }
 import ./covering
@@ -35,9 +35,10 @@ pub fn refusal<T: Owned>(client: TestClient, call: ExportCall<T>) -> Text? {
 }
 
 // With a StackedDeck, this is the game that's set out in stacked_deck.tests.
-pub fn four_friends() -> Crew {
+pub fn four_friends(bottles_per_drop: BottlesPerDrop = 2) -> Crew {
   crew = lined_up(["Ann", "Bo", "Cy", "Di"])
   crew.players[0].send(Server.lobby.choose_venue(crew.code, :basement))
+  crew.players[0].send(Server.lobby.choose_water(crew.code, bottles_per_drop))
   crew.deal()
   crew
 }
@@ -56,6 +57,10 @@ pub fn Crew.sight(self, seat: Int) -> Sight {
 // The call that plays a card on the lift that's being tried.
 pub fn Crew.playing(self, card: Strength) -> ExportCall<()> {
   Server.playing.play_card(@code, @sight(0).outcomes.size, card)
+}
+
+pub fn Crew.drinking(self) -> ExportCall<()> {
+  Server.playing.drink(@code, @sight(0).outcomes.size)
 }
 
 // Has the three under the surfer play these cards.

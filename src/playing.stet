@@ -1,4 +1,4 @@
-// Dealing, and the two moves that a player can make.
+// Dealing, and the three moves that a player can make.
 import calls { Seen }
 import server/backend { After, Tx, User }
 import server/jobs
@@ -27,7 +27,7 @@ Dealing is backend.Change {
     crew_size = CrewSize.of(gig.line.size)
       else fail calls.invalid("It takes three to carry a surfer. Invite a friend, or add a roadie.")
 
-    db.rides.insert(code, Private(code, @draw.deal(crew_size, gig.venue, gig.surfer)))
+    db.rides.insert(code, Private(code, @draw.deal(crew_size, gig.venue, gig.surfer, gig.bottles_per_drop)))
     gig.is_dealt = true
     gig.begin_attempt(tx.now)
     gig.wake_roadies(tx.now)
@@ -55,6 +55,10 @@ export mutation announce(
   mood: Mood,
 ) {
   save_move(edit db, tx.now, code, access.own_move(db, user, code, attempts_seen, :announce(mood)))
+}
+
+export mutation drink(user: User, edit db: State, edit tx: Tx, code: Text, attempts_seen: Int) {
+  save_move(edit db, tx.now, code, access.own_move(db, user, code, attempts_seen, :drink))
 }
 
 fn save_move(edit db: State, now: Moment, code: Str, moved: access.Moved) {

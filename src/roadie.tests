@@ -20,7 +20,7 @@ fn roadies_win(take dealt: Ride, may_speak: Bool) -> Bool {
 // How many of 200 games a crew of roadies wins.
 fn wins(crew_size: CrewSize, venue: Venue, surfer: Surfer, may_speak: Bool = true) -> Int {
   List
-    .filled_by(200, seed => seeded_draw(seed).deal(crew_size, venue, surfer))
+    .filled_by(200, seed => seeded_draw(seed).deal(crew_size, venue, surfer, 0))
     .count(dealt => roadies_win(dealt, may_speak))
 }
 
@@ -43,7 +43,7 @@ test "a roadie says whether the card that it can spare is strong or weak" {
 }
 
 test "roadies can finish any game" (seed: Int, crew_size: CrewSize, venue: Venue, surfer: Surfer) {
-  _ = roadies_win(seeded_draw(seed).deal(crew_size, venue, surfer), true)
+  _ = roadies_win(seeded_draw(seed).deal(crew_size, venue, surfer, 0), true)
 }
 
 test "each surfer is as hard as the lobby says, and speaking up helps" {

@@ -76,7 +76,7 @@ pub fn keeps_roadies_turn(was: Gig?, now: Gig?, user_id: Str) -> Bool {
 }
 
 pub fn is_first_deal(was: Gig?, gig: Gig, ride: Ride) -> Bool {
-  was?.is_dealt == false and gig.is_dealt and ride.attempt_count() == 0
+  was?.is_dealt == false and gig.is_dealt and ride.attempt_count() == 0 and ride.bottles_per_drop() == gig.bottles_per_drop
 }
 
 // The server makes the roadies' moves, for no user.

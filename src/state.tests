@@ -2,7 +2,7 @@
 // one were weakened.
 import ../share/game { Seat }
 import ./gig { Fan }
-import ./ride { Move, sample_ride }
+import ./ride { Move, dropped_ride, sample_ride }
 
 fn anns_gig() -> Gig {
   var gig = Gig(Fan { id: "ann", name: "Ann" }, Moment.epoch())
@@ -95,6 +95,36 @@ test "nobody plays or speaks for another person" {
   move = each(Move.play(4), Move.announce(:tired))
   expect may_move("bo", 1, move)
   expect not may_move(each("ann", "mal", ""), 1, move)
+}
+
+// Returns the rule that's broken by saving `now` over `was`. Cy is away.
+fn rule_broken_by(user_id: Str, was: Ride, now: Ride) -> Text? {
+  var gig = Gig { ..anns_gig(), is_dealt: true }, before = State {}
+  gig.line[2].presence = :away
+  before.gigs.insert("DEALT", gig)
+  before.rides.insert("DEALT", Private("DEALT", was))
+
+  var after = copy before, tx = saved_state.fake_tx(user_id, Moment.epoch())
+  after.rides.put("DEALT", Private("DEALT", now))
+  saved_state.run_rules(before, after, edit tx)
+  "{try tx.broken_rule}"
+}
+
+test "nobody drinks for another person, or undoes a drink" {
+  (was, drunk) = (dropped_ride(2), dropped_ride(2).after(1, :drink))
+  expect rule_broken_by("bo", was, drunk) is none
+  expect rule_broken_by(each("ann", "mal", ""), was, drunk) is not none
+  expect rule_broken_by("bo", was, drunk.after(0, :drink)) is not none
+  expect rule_broken_by("bo", drunk, was)
+    == "a spent card never returns, and the weights never change"
+}
+
+test "a game is dealt with its gig's number of bottles" {
+  bottles = each(0..=3)
+  expect (bottles == 2) == is_allowed("ann", db => {
+    _ = db.gigs.update("LOBBY", gig => { gig.is_dealt = true })
+    db.rides.insert("LOBBY", Private("LOBBY", sample_ride(bottles_per_drop: bottles)))
+  })
 }
 
 test "a card isn't taken back, and there's no second deal" {
