@@ -79,8 +79,7 @@ pub fn encore_of(db: State, gig: Gig) -> Gig? { db.gigs.get(try gig.encore_code)
 // A ride after a move, ready to be saved.
 pub data Moved { ride: Private<Ride>, settles_lift: Bool }
 
-fn Moved.new(code: Str, ride: Ride, seat: Seat, move: Move) -> Moved {
-  next = ride.after(seat, move)
+fn Moved.new(code: Str, ride: Ride, take next: Ride) -> Moved {
   Moved { settles_lift: next.attempt_count() > ride.attempt_count(), ride: Private(code, next) }
 }
 
@@ -96,7 +95,7 @@ pub fn own_move(db: State, user: User, code: Str, attempts_seen: Int, move: Move
     fail calls.invalid("That lift is already over. Take another look.")
   }
 
-  Moved(code, ride, seat, move) catch refusal { fail calls.invalid(explain(refusal)) }
+  Moved(code, ride, ride.after(seat, move)) catch refusal { fail calls.invalid(explain(refusal)) }
 }
 
 // Returns none if the roadies have nothing to do.
@@ -104,7 +103,16 @@ pub fn roadie_move(db: State, code: Str) -> Moved? {
   (gig, ride) = (try db.gigs.get(code), try open_ride(db, code))
   sights = gig.roadie_seats().map(it => ride.sight(it))
   (seat, move) = try roadie.next_move(sights)
-  Moved(code, ride, seat, move) catch _ { panic("a roadie only makes legal moves") }
+  next = roadie_turn(ride, seat, move) catch _ { panic("a roadie only makes legal moves") }
+  Moved(code, ride, next)
+}
+
+// A roadie that drinks plays in the same turn. With a pause between the two, someone could come
+// back and find that it had taken the first pick of the water.
+fn roadie_turn(ride: Ride, seat: Seat, move: Move) -> Ride fails Refusal {
+  next = ride.after(seat, move)
+  if move is not :drink { return next }
+  next.after(seat, :play(roadie.card(next.sight(seat)) else panic("it has just drawn a card")))
 }
 
 table explain(refusal: Refusal) -> Str {

@@ -343,6 +343,12 @@ pub fn Ride.leads_to(self, next: Ride, seat: Seat) -> Bool {
   (cards + moods + [Move.drink]).any(move => (@after(seat, move) == next) catch _ { false })
 }
 
+// Whether `seat` turns this ride into `next` by drinking and then playing a card.
+pub fn Ride.leads_by_drink_and_play_to(self, next: Ride, seat: Seat) -> Bool {
+  drunk = @after(seat, :drink) catch _ { return false }
+  drunk.players[seat].hand.any(card => (drunk.after(seat, :play(card)) == next) catch _ { false })
+}
+
 // Whether all that's spent in this ride, card or bottle, is still spent in `next`, where a hand has
 // gained only what its player has drawn since. It doesn't use `play` or `drink`, so that it can't
 // share a mistake with them.

@@ -7,7 +7,8 @@ import ../share/sight { Sight }
 import ./ride { Move }
 
 // Returns the next move for any of the seats that roadies are playing. They speak first and play
-// last, so that they and the people beside them can hear each other.
+// last, so that they and the people beside them can hear each other. A drink takes the place of
+// the play, and its card is then chosen from the new hand.
 pub fn next_move(sights: [Sight]) -> (Seat, Move)? {
   carrying = sights.filter(sight => sight.awaits(sight.seat))
   for sight in carrying {
@@ -18,7 +19,12 @@ pub fn next_move(sights: [Sight]) -> (Seat, Move)? {
 
   first = try carrying.first()
   if first.awaited().size > carrying.size { return none }
+  if wants_water(first) { return (first.seat, :drink) }
   (first.seat, :play(try card(first)))
+}
+
+fn wants_water(sight: Sight) -> Bool {
+  sight.may_drink() and sight.figures[sight.seat].mood != :fresh
 }
 
 fn margin(sight: Sight, strength: Strength) -> Int {

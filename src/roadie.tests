@@ -1,4 +1,4 @@
-import ../share/game { CrewSize, Lift, Surfer, Venue }
+import ../share/game { BottlesPerDrop, CrewSize, Lift, Surfer, Venue }
 import ./deal { seeded_draw }
 import ./ride { Ride }
 
@@ -10,6 +10,7 @@ fn roadies_win(take dealt: Ride, may_speak: Bool) -> Bool {
     }
 
     for seat in carriers {
+      if wants_water(dealt.sight(seat)) { dealt.drink(seat) }
       dealt.play(seat, card(dealt.sight(seat)) else panic("it has a card"))
     }
   }
@@ -18,9 +19,15 @@ fn roadies_win(take dealt: Ride, may_speak: Bool) -> Bool {
 }
 
 // How many of 200 games a crew of roadies wins.
-fn wins(crew_size: CrewSize, venue: Venue, surfer: Surfer, may_speak: Bool = true) -> Int {
+fn wins(
+  crew_size: CrewSize,
+  venue: Venue,
+  surfer: Surfer,
+  may_speak: Bool = true,
+  bottles: BottlesPerDrop = 0,
+) -> Int {
   List
-    .filled_by(200, seed => seeded_draw(seed).deal(crew_size, venue, surfer, 0))
+    .filled_by(200, seed => seeded_draw(seed).deal(crew_size, venue, surfer, bottles))
     .count(dealt => roadies_win(dealt, may_speak))
 }
 
@@ -42,8 +49,14 @@ test "a roadie says whether the card that it can spare is strong or weak" {
   expect mood(dealt.sight(2)) is none
 }
 
-test "roadies can finish any game" (seed: Int, crew_size: CrewSize, venue: Venue, surfer: Surfer) {
-  _ = roadies_win(seeded_draw(seed).deal(crew_size, venue, surfer, 0), true)
+test "roadies can finish any game" (
+  seed: Int,
+  crew_size: CrewSize,
+  venue: Venue,
+  surfer: Surfer,
+  bottles: BottlesPerDrop,
+) {
+  _ = roadies_win(seeded_draw(seed).deal(crew_size, venue, surfer, bottles), true)
 }
 
 test "each surfer is as hard as the lobby says, and speaking up helps" {
@@ -51,4 +64,9 @@ test "each surfer is as hard as the lobby says, and speaking up helps" {
   expect 70 < wins(4, :club, :dex) < 140
   expect 10 < wins(4, :club, :big_lou) < 70
   expect wins(4, :club, :dex) > wins(4, :club, :dex, may_speak: false)
+}
+
+test "water is a way back, and more of it helps more" {
+  won = [0, 1, 2, 3].map(bottles => wins(4, :club, :big_lou, bottles: bottles))
+  expect won[0] < won[1] < won[2] < won[3]
 }

@@ -119,6 +119,15 @@ test "nobody drinks for another person, or undoes a drink" {
     == "a spent card never returns, and the weights never change"
 }
 
+test "only a seat's roadie drinks and plays in one change" {
+  (was, drunk) = (dropped_ride(2), dropped_ride(2).after(2, :drink))
+  expect rule_broken_by("", was, drunk.after(2, :play(each(4, 9)))) is none
+  expect rule_broken_by("cy", was, drunk.after(2, :play(4))) is not none
+  expect rule_broken_by("", was, drunk.after(2, :announce(:fresh))) is not none
+  expect rule_broken_by("", was, drunk.after(1, :play(4))) is not none
+  expect rule_broken_by("", was, was.after(1, :drink).after(1, :play(4))) is not none
+}
+
 test "a game is dealt with its gig's number of bottles" {
   bottles = each(0..=3)
   expect (bottles == 2) == is_allowed("ann", db => {

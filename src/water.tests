@@ -3,9 +3,10 @@ import tasks
 import server/scenarios { kill, start, stored_rows, wait }
 import ./account { joined }
 import ./covering
+import ./deal { Deck }
 import ./helpers { Crew, four_friends, lined_up, refusal }
 import ./playing
-import ./stacked_deck { play }
+import ./stacked_deck { first_bottle_holding, play }
 
 with scenarios
 
@@ -121,5 +122,68 @@ test "with no bottles for each drop, a drop brings none" {
     crew = four_friends(bottles_per_drop: 0)
     crew.lift([2, 3, 8])
     expect crew.sight(0).bottles_left == 0 and refused_drink(crew, 0) == no_water
+  })
+}
+
+// ## Roadies
+
+fn drinkers(crew: Crew) -> List<Int> { crew.sight(0).sips.map(sip => Int(sip.seat)) }
+
+test "a roadie waits for the people, and then drinks unless it has said that it's fresh" {
+  play(() => {
+    crew = four_friends()
+    crew.lift([1, 1, 1])
+    for seat in 1..=2 { crew.players[seat].send(crew.stepping_away()) }
+    wait(30s)
+    expect crew.sight(0).figures.map(it => it.mood) == [none, some(:tired), some(:fresh), none]
+    expect drinkers(crew) == []
+    expect refused_drink(crew, 1) == "A roadie is covering for you. Take your place back first."
+
+    // Nobody ever finds that it has drunk and has yet to play, so nobody can come back just then.
+    crew.players[0].send(crew.playing(8))
+    for _ in 0..20 {
+      wait(100ms)
+      sight = crew.sight(0)
+      expect sight.sips.is_empty() or sight.outcomes.size == 2 or sight.figures[1].has_played
+    }
+
+    expect crew.sight(0).outcomes.size == 2 and drinkers(crew) == [1]
+    expect crew.sight(0).bottles_left == 1
+  })
+}
+
+// Bo holds 2 3 6 9, and saves his best two for heavier lifts.
+test "a roadie chooses its card after it drinks" {
+  (drawn, played) = each((4, 4), (5, 5), (9, 6))
+  play(() => {
+    Deck.draw.answer_next(first_bottle_holding(drawn))
+    crew = four_friends()
+    crew.lift([1, 1, 1])
+    crew.players[1].send(crew.stepping_away())
+    crew.players[0].send(crew.playing(8))
+    crew.players[2].send(crew.playing(7))
+    wait(5s)
+    expect crew.sight(1).outcomes[1].own_card == played
+  })
+}
+
+type Reason = drunk | fresh | gone
+
+test "a roadie goes without if its player has drunk or said fresh, or the last bottle has gone" {
+  reason = each(Reason.all)
+  play(() => {
+    crew = four_friends(bottles_per_drop: if reason == :gone { 1 } else { 2 })
+    [ann, bo, cy, _] = crew.players else panic("there are four")
+    crew.lift([1, 1, 1])
+    if reason == :drunk { bo.send(crew.drinking()) }
+    if reason == :fresh { bo.send(Server.playing.announce(crew.code, 1, :fresh)) }
+    bo.send(crew.stepping_away())
+    wait(5s)
+    ann.send(crew.drinking())
+    ann.send(crew.playing(8))
+    cy.send(crew.playing(7))
+    wait(5s)
+    expect crew.sight(0).outcomes.size == 2
+    expect drinkers(crew) == if reason == :drunk { [1, 0] } else { [0] }
   })
 }
