@@ -20,7 +20,7 @@ pub data Gig {
   waiting_since: Moment,        // When this attempt began, or someone last came back to play in it.
   roadies_due: Moment? = none,  // When the roadies will next look for a move.
   encore_code: Text? = none,
-  returned_seats: List<Seat> = [],  // Those who have come back during this attempt.
+  returned_seats: List<Seat> = [],       // Those who have come back during this attempt.
   bottles_per_drop: BottlesPerDrop = 0,  // The default is for gigs from before there was water.
 } where line.size <= max_crew
 
@@ -30,7 +30,13 @@ pub fn Gig.new(take host: Fan, now: Moment) -> Gig {
 
 // The roadies stay on for an encore, but each person chooses for themselves.
 pub fn Gig.encore(self, take host: Fan, now: Moment) -> Gig {
-  var next = Gig { ..Gig(host, now), venue: @venue, surfer: @surfer, bottles_per_drop: @bottles_per_drop }
+  var next = Gig {
+    ..Gig(host, now),
+    venue: @venue,
+    surfer: @surfer,
+    bottles_per_drop: @bottles_per_drop,
+  }
+
   next.line.extend(@line.filter(fan => fan.presence == :roadie))
   next
 }

@@ -12,7 +12,14 @@ pub type Presence = gig.Presence
 pub data Member { key id: Text, name: Text, presence: Presence, is_host: Bool, is_you: Bool }
 
 // What a gig's crew know of it from start to finish.
-pub data Bill { code: Text, host: Text, venue: Venue, surfer: Surfer, bottles_per_drop: BottlesPerDrop, line: List<Member> }
+pub data Bill {
+  code: Text,
+  host: Text,
+  venue: Venue,
+  surfer: Surfer,
+  bottles_per_drop: BottlesPerDrop,
+  line: List<Member>,
+}
 
 // All that someone outside the line is told. `refusal` says why they can't join.
 pub data Invitation { host: Text, crew_size: Int, refusal: Text? }
@@ -59,5 +66,12 @@ pub fn bill_for(code: Str, gig: Gig, user: User) -> Bill {
     is_you: fan.id == user.id,
   })
 
-  Bill { code, host: gig.host_name(), venue: gig.venue, surfer: gig.surfer, bottles_per_drop: gig.bottles_per_drop, line }
+  Bill {
+    code,
+    host: gig.host_name(),
+    venue: gig.venue,
+    surfer: gig.surfer,
+    bottles_per_drop: gig.bottles_per_drop,
+    line,
+  }
 }

@@ -3,7 +3,7 @@
 // word.
 import random
 import server/scenarios { kill, start }
-import ../share/game { Mood, Strength }
+import ../share/game { BottlesPerDrop, Mood, Strength }
 import ./deal { Deck, seeded_draw }
 import ./gigs
 import ./helpers { Crew, lined_up, refusal }
@@ -13,11 +13,18 @@ import ./stacked_deck { play }
 
 with scenarios
 
-data Effort { seat: Int, card: Strength, word: Mood? }
+data Effort { seat: Int, card: Strength, word: Mood?, drawn: Strength? }
 
 data Model {
   weights: List<Int>,
   hands: List<List<Strength>>,
+  bottles_per_drop: Int,
+  sealed: List<Strength>,  // The cards that the next drinks will give.
+  bottles: Int = 0,
+  drawn: Map<Int, Strength> = Map(),
+  sips: List<(Int, Int, Strength)> = [],  // Each drink's attempt, seat and card.
+  best: Int = 0,  // The total of the strongest cards that those who have played were holding.
+  bests: List<Int?> = [],
   down: Map<Int, Strength> = Map(),
   words: Map<Int, Mood> = Map(),
   attempts: List<List<Effort>> = [],
@@ -37,28 +44,54 @@ fn Model.say(edit self, seat: Int, word: Mood) -> Bool {
   true
 }
 
+fn Model.may_play(self, seat: Int) -> Bool {
+  not @is_over() and @carriers().has(seat) and not @down.has(seat)
+}
+
+fn Model.drink(edit self, seat: Int) -> Bool {
+  if not @may_play(seat) or @drawn.has(seat) or @bottles == 0 { return false }
+  card = @sealed.remove(0)
+  @bottles -= 1
+  @drawn[seat] = card
+  @sips.push((@attempts.size, seat, card))
+  @hands[seat] = (@hands[seat] + [card]).sorted()
+  true
+}
+
 fn Model.play(edit self, seat: Int, card: Strength) -> Bool {
-  if @is_over() or not @carriers().has(seat) or @down.has(seat) { return false }
+  if not @may_play(seat) { return false }
   at = @hands[seat].find(card) else return false
+  @best += @hands[seat].max() else panic("it holds that card")
   @down[seat] = @hands[seat].remove(at)
   if @down.size == 3 { @settle() }
   true
 }
 
 fn Model.settle(edit self) {
-  efforts = @carriers().map(seat => Effort { seat, card: @down[seat], word: @words.get(seat) })
+  efforts = @carriers().map(seat => Effort {
+    seat,
+    card: @down[seat],
+    word: @words.get(seat),
+    drawn: @drawn.get(seat),
+  })
+
   total = efforts.sum(it => it.card)
   @attempts.push(efforts)
   if total >= @weights[@place] {
     @wasted += total - @weights[@place]
     @place += 1
+    @bests.push(none)
   } else {
     @wasted += total
     @drops += 1
+    @bests.push(@best)
+    if not @is_over() { @bottles += @bottles_per_drop }
   }
 
   @down.clear()
   @words.clear()
+  @drawn.clear()
+  @best = 0
 }
 
 fn check_screen(crew: Crew, model: Model, seat: Int) {
@@ -68,6 +101,10 @@ fn check_screen(crew: Crew, model: Model, seat: Int) {
   expect sight.hand == model.hands[seat] and sight.face_down == model.down.get(seat)
   expect sight.outcomes.map(it => it.own_card)
     == model.attempts.map(efforts => efforts.first_where(it => it.seat == seat)?.card)
+  expect sight.bottles_left == model.bottles
+  expect sight.sips.map(it => (Int(it.attempt), Int(it.seat), it.own_card)) == model.sips.map(
+    ((attempt, at, card)) => (attempt, at, if at == seat { some(card) } else { none })
+  )
   for at, hand in model.hands {
     figure = sight.figures[at]
     expect figure.cards_left == hand.size and figure.has_played == model.down.has(at)
@@ -76,10 +113,17 @@ fn check_screen(crew: Crew, model: Model, seat: Int) {
 
   expect (page is :ended(_, _, _, _)) == model.is_over()
   :ended(_, _, recap, _) = page else return
-  expect recap.wasted == model.wasted
+  expect recap.wasted == model.wasted and recap.unopened_bottles == model.bottles
+  expect recap.reviews.map(it => it.best) == model.bests
+  expect recap.reviews.all(it => it.is_hopeless == (it.best is some(best) and best < it.weight))
   expect recap.tallies.map(it => it.unplayed) == model.hands
   expect model.attempts == recap.reviews.map(review => {
-    review.efforts.map(it => Effort { seat: it.seat, card: it.card, word: it.mood })
+    review.efforts.map(it => Effort {
+      seat: it.seat,
+      card: it.card,
+      word: it.mood,
+      drawn: it.drawn,
+    })
   })
 }
 
@@ -101,20 +145,32 @@ fn make_a_move(crew: Crew, edit model: Model, edit rng: random.Rng) {
   }
 }
 
+// Anyone may reach for a bottle.
+fn try_a_drink(crew: Crew, edit model: Model, edit rng: random.Rng) {
+  seat = rng.below(model.hands.size)
+  told = refusal(crew.players[seat], Server.playing.drink(crew.code, model.attempts.size))
+  is_allowed = model.drink(seat)
+  expect (told is none) == is_allowed
+}
+
 // Returns the model once the game has ended.
-fn compare_a_game(seed: Int, crew_size: Int) -> Model {
+fn compare_a_game(seed: Int, crew_size: Int, bottles_per_drop: BottlesPerDrop) -> Model {
   crew = lined_up(["Ann", "Bo", "Cy", "Di", "Ed", "Flo", "Gus"][..crew_size])
   crew.players[0].send(Server.lobby.choose_venue(crew.code, :basement))
+  crew.players[0].send(Server.lobby.choose_water(crew.code, bottles_per_drop))
   Deck.draw.answer_next(seeded_draw(seed))
   crew.deal()
 
-  var rng = random.new(seed)
+  var rng = random.new(seed), thirst = random.new(seed ^ 1)
   var model = Model {
     weights: crew.sight(0).route.map(lift => lift.weight),
     hands: List.filled_by(crew_size, seat => crew.sight(seat).hand),
+    bottles_per_drop,
+    sealed: seeded_draw(seed).for_bottles.map(card => Strength(card)),
   }
 
   while not model.is_over() {
+    if thirst.below(2) == 0 { try_a_drink(crew, edit model, edit thirst) }
     make_a_move(crew, edit model, edit rng)
     if rng.below(40) == 0 {
       kill()
@@ -124,7 +180,11 @@ fn compare_a_game(seed: Int, crew_size: Int) -> Model {
     for seat in 0..crew_size { check_screen(crew, model, seat) }
   }
 
-  for _ in 0..8 { make_a_move(crew, edit model, edit rng) }
+  for _ in 0..8 {
+    make_a_move(crew, edit model, edit rng)
+    try_a_drink(crew, edit model, edit thirst)
+  }
+
   check_screen(crew, model, 0)
   model
 }
@@ -132,13 +192,26 @@ fn compare_a_game(seed: Int, crew_size: Int) -> Model {
 // In the basement, these run round to the front, just fill it, or stretch it.
 type SmallCrew = Int where 3 <= it <= 7
 
-test "the server agrees with a plain model of the game" (seed: Int, crew_size: SmallCrew) {
+test "the server agrees with a plain model of the game" (
+  seed: Int,
+  crew_size: SmallCrew,
+  bottles_per_drop: BottlesPerDrop,
+) {
   set_time_limit(2m)
-  play(() => { _ = compare_a_game(seed, crew_size) })
+  play(() => { _ = compare_a_game(seed, crew_size, bottles_per_drop) })
 }
 
 test "the games that are compared include a clean win, a win after a drop, and a loss" {
   set_time_limit(2m)
   (seed, drops) = each((4, 0), (12, 1), (1, 3))
-  play(() => { expect compare_a_game(seed, 4).drops == drops })
+  play(() => { expect compare_a_game(seed, 4, 0).drops == drops })
+}
+
+test "they also include a win and a loss in which someone drinks after a second drop" {
+  set_time_limit(2m)
+  (seed, drops) = each((20, 2), (15, 3))
+  play(() => {
+    model = compare_a_game(seed, 4, 3)
+    expect model.drops == drops and model.sips.size > 3
+  })
 }

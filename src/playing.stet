@@ -27,7 +27,10 @@ Dealing is backend.Change {
     crew_size = CrewSize.of(gig.line.size)
       else fail calls.invalid("It takes three to carry a surfer. Invite a friend, or add a roadie.")
 
-    db.rides.insert(code, Private(code, @draw.deal(crew_size, gig.venue, gig.surfer, gig.bottles_per_drop)))
+    db.rides.insert(
+      code,
+      Private(code, @draw.deal(crew_size, gig.venue, gig.surfer, gig.bottles_per_drop)),
+    )
     gig.is_dealt = true
     gig.begin_attempt(tx.now)
     gig.wake_roadies(tx.now)

@@ -2,7 +2,8 @@
 import ../share/game { Mood, Seat, Strength }
 import ./ride { Attempt, Reveal }
 
-pub data Effort { seat: Seat, card: Strength, mood: Mood? }
+// `drawn` is what they got from a bottle in this attempt, whether or not they played it.
+pub data Effort { seat: Seat, card: Strength, mood: Mood?, drawn: Strength? }
 
 // One attempt, with its cards face up.
 pub data Review {
@@ -12,6 +13,8 @@ pub data Review {
   total: Int,
   held: Bool,
   wasted: Int,
+  best: Int?,  // For a drop, the most that its three could have lifted.
+  is_hopeless: Bool,
 }
 
 // One player's game. `weight_faced` adds up the weights of the attempts that they were part of.
@@ -25,6 +28,7 @@ pub data Recap {
   surplus: Int,  // What those lifts were given beyond their weights.
   lost_in_drops: Int,
   wasted: Int,
+  unopened_bottles: Int,
 }
 
 pub fn Recap.new(cards: Reveal) -> Recap {
@@ -46,15 +50,25 @@ pub fn Recap.new(cards: Reveal) -> Recap {
         == cards.attempts.sum(it => if it.lift.has(seat) { it.lift.weight } else { 0 })
   }
 
+  // Each drink is shown with its attempt and its drinker.
+  claim result.unopened_bottles == cards.bottles_left
+  claim every at, shown in result.reviews {
+    every effort in shown.efforts {
+      effort.drawn
+        == cards.drinks.first_where(it => it.attempt == at and it.seat == effort.seat)?.card
+    }
+  }
+
   attempts = cards.attempts
   Recap {
-    reviews: attempts.map(review),
+    reviews: List.filled_by(attempts.size, number => review(cards, number)),
     tallies: List.filled_by(cards.hands.size, seat => tally(cards, seat)),
     spent: attempts.sum(it => it.total()),
     carried: attempts.sum(it => if it.held() { it.lift.weight } else { 0 }),
     surplus: attempts.sum(it => if it.held() { wasted(it) } else { 0 }),
     lost_in_drops: attempts.sum(it => if it.held() { 0 } else { wasted(it) }),
     wasted: attempts.sum(wasted),
+    unopened_bottles: cards.bottles_left,
   }
 }
 
@@ -64,6 +78,8 @@ spec fn is_review_of(shown: Review, attempt: Attempt) -> Bool {
     and shown.total == attempt.cards.sum()
     and shown.held == (shown.total >= shown.weight)
     and shown.wasted == shown.total - (if shown.held { shown.weight } else { 0 })
+    and (shown.best is none) == shown.held
+    and shown.is_hopeless == (shown.best is some(best) and best < shown.weight)
     and shown.efforts.size == 3
     and every at, effort in shown.efforts {
       effort.seat == attempt.lift.carriers[at]
@@ -76,8 +92,15 @@ fn wasted(attempt: Attempt) -> Int {
   if attempt.held() { attempt.total() - attempt.lift.weight } else { attempt.total() }
 }
 
-fn review(attempt: Attempt) -> Review {
+fn review(ending: Reveal, number: Int) -> Review {
+  attempt = ending.attempts[number]
   Attempt { place, lift, cards, moods } = attempt
+  best: Int? = if attempt.held() {
+    none
+  } else {
+    lift.carriers.sum(seat => strongest_held(ending, seat, number))
+  }
+
   Review {
     place,
     weight: lift.weight,
@@ -85,11 +108,29 @@ fn review(attempt: Attempt) -> Review {
       seat: lift.carriers[at],
       card: cards[at],
       mood: moods[at],
+      drawn: ending.drinks.first_where(
+        it => it.attempt == number and it.seat == lift.carriers[at]
+      )?.card,
     }),
     total: attempt.total(),
     held: attempt.held(),
     wasted: wasted(attempt),
+    best,
+    is_hopeless: best is some(total) and total < lift.weight,
   }
+}
+
+// The strongest card that a carrier held as they played. Their hand is worked out backward from the
+// ending, so this needs nothing that an older game didn't save.
+fn strongest_held(ending: Reveal, seat: Seat, number: Int) -> Int {
+  var hand = ending.hands[seat] + ending.attempts[number..].filter_map(it => it.card_of(seat))
+  for drink in ending.drinks {
+    if drink.seat == seat and drink.attempt > number {
+      _ = hand.remove(hand.find(drink.card) else panic("a drawn card is played later, or kept"))
+    }
+  }
+
+  hand.max() else panic("they held the card that they played")
 }
 
 fn tally(cards: Reveal, seat: Int) -> Tally {

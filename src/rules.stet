@@ -76,13 +76,17 @@ pub fn keeps_roadies_turn(was: Gig?, now: Gig?, user_id: Str) -> Bool {
 }
 
 pub fn is_first_deal(was: Gig?, gig: Gig, ride: Ride) -> Bool {
-  was?.is_dealt == false and gig.is_dealt and ride.attempt_count() == 0 and ride.bottles_per_drop() == gig.bottles_per_drop
+  was?.is_dealt == false
+    and gig.is_dealt
+    and ride.attempt_count() == 0
+    and ride.bottles_per_drop() == gig.bottles_per_drop
 }
 
 // The server makes the roadies' moves, for no user. A roadie's drink is saved along with its card.
 pub fn is_own_move(gig: Gig, was: Ride, now: Ride, user_id: Str) -> Bool {
   if user_id.is_empty() {
-    return gig.roadie_seats().any(seat => was.leads_to(now, seat) or was.leads_by_drink_and_play_to(now, seat))
+    return gig.roadie_seats()
+      .any(seat => was.leads_to(now, seat) or was.leads_by_drink_and_play_to(now, seat))
   }
 
   gig.seat_of(user_id) is some(seat) and was.leads_to(now, seat)

@@ -50,15 +50,23 @@ fn Drink.seen_by(self, seat: Seat) -> Sip {
   Sip { attempt: @attempt, seat: @seat, own_card: if @seat == seat { @card } else { none } }
 }
 
-// Every card that was played, and those that are left in each hand.
-pub data Reveal { attempts: List<Attempt>, hands: List<List<Strength>> }
+// Every card that was played or drawn, and those that are left in each hand. A bottle that nobody
+// opened stays sealed.
+pub data Reveal {
+  attempts: List<Attempt>,
+  hands: List<List<Strength>>,
+  drinks: List<Drink>,
+  bottles_left: Int,
+}
 
 pub fn Ride.revealed(self) -> Reveal? {
   claim (result is not none) == (@lives == 0 or @place == @route.size)
 
-  // It has every attempt and every hand, and no card is left face down.
+  // It has every attempt, drink and hand, and no card is left face down.
   claim if result is some(shown) {
     shown.attempts == @attempts
+      and shown.drinks == @drinks
+      and shown.bottles_left == @bottles_left()
       and shown.hands.size == @players.size
       and every seat, player in @players {
         shown.hands[seat] == player.hand and player.face_down is none
@@ -66,7 +74,12 @@ pub fn Ride.revealed(self) -> Reveal? {
   }
 
   if not @is_over() { return none }
-  Reveal { attempts: @attempts, hands: @players.map(player => player.hand) }
+  Reveal {
+    attempts: @attempts,
+    hands: @players.map(player => player.hand),
+    drinks: @drinks,
+    bottles_left: @bottles_left(),
+  }
 }
 
 // ## Why a sight keeps the secret

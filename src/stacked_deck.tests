@@ -15,7 +15,11 @@ import ./main { serve }
 const cards: List<[Strength; 3]> = [[5, 6, 7], [9, 8, 4], [3, 7, 2], [9, 8, 3], [4, 5, 6]]
 
 pub fn usual_draw() -> Draw {
-  Draw { for_lifts: cards + cards, spares: List.filled(12, [1, 2]), for_bottles: [8, 4, 5, 6, 7, 9] }
+  Draw {
+    for_lifts: cards + cards,
+    spares: List.filled(12, [1, 2]),
+    for_bottles: [8, 4, 5, 6, 7, 9],
+  }
 }
 
 // The usual cards, but for the one in the first bottle.

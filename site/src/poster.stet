@@ -26,5 +26,17 @@ fn poster_sight() -> Sight {
   figures[3].mood = :tired
   figures[4].has_played = true
   figures[5].mood = :fresh
-  Sight { seat: 0, hand: [], face_down: none, route, place: 3, lives: 3, figures, outcomes: [], bottles_per_drop: 0, bottles_left: 0, sips: [] }
+  Sight {
+    seat: 0,
+    hand: [],
+    face_down: none,
+    route,
+    place: 3,
+    lives: 3,
+    figures,
+    outcomes: [],
+    bottles_per_drop: 0,
+    bottles_left: 0,
+    sips: [],
+  }
 }
