@@ -21,6 +21,7 @@
   --card-height: clamp(3.5rem, min(14vw, 8.5vh), 4.75rem);
   --held: #5ef2a8;
   --dropped: #ff7b7b;
+  --water: #5ed7f2;
 }
 
 .fresh { --mood: #5ef2a8 }
@@ -47,6 +48,7 @@ h1 { font-size: clamp(1.6rem, 4vw, 2.3rem); font-style: italic; overflow-wrap: a
 
 .held { color: var(--held) }
 .fell { color: var(--dropped) }
+.watery { color: var(--water) }
 .badge.mood { background: var(--mood); color: var(--ink); font-weight: 700 }
 
 .playing-card {

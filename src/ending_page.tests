@@ -1,8 +1,9 @@
 // The figures here come from the game that's set out in stacked_deck.tests.
 import test_tabs { css }
 import server/scenarios { wait }
+import ./deal { Deck }
 import ./helpers { Crew, four_friends, play_card, refusal, shown }
-import ./stacked_deck { play }
+import ./stacked_deck { first_bottle_holding, play }
 import ./playing
 
 with scenarios, test_tabs
@@ -32,7 +33,8 @@ test "the ending shows every card, and adds up the waste" {
     bo = won_game().tab(1)
     expect bo.is_visible("Pixie made the stage!") and bo.count(css(".pose.won")) == 1
     expect bo.is_visible("You finished with 2 lives left. Here's what it cost.")
-    expect shown(bo, ".stats dt + dd") == "20 | 10 | 10 | 55" and bo.is_visible("of 75 spent")
+    expect shown(bo, ".stats dt + dd") == "20 | 10 | 10 | 55 | 2 bottles"
+      and bo.is_visible("of 75 spent")
     expect bo.texts(css(".efforts")) == [
       "5 Ann tired 6 You 7 Cy",
       "3 You 3 Cy 4 Di",
@@ -69,7 +71,7 @@ test "a third drop ends the game, and reveals it too" {
     ann = crew.tab(0)
     expect ann.is_visible("Pixie hit the floor") and ann.count(css(".pose.lost")) == 1
     expect ann.has_text(css("main"), "You were 3 lifts from the stage.")
-    expect shown(ann, ".stats dt + dd") == "33 | 0 | 33 | 14"
+    expect shown(ann, ".stats dt + dd") == "33 | 0 | 33 | 14 | 4 bottles"
     expect ann.texts(css(".result"))[0] == "Lift 1: 14 against 14 Perfect!"
     expect refusal(crew.players[1], Server.playing.play_card(crew.code, 4, 9))
       == "The game is over."
@@ -88,5 +90,46 @@ test "nothing is revealed until the last card is down" {
     play_card(ann, 5)
     wait(1s)
     expect di.count(css(".review")) == 3 and di.received_text().contains(`"efforts":`)
+  })
+}
+
+// ## Water
+
+test "the ending shows each drink with its attempt, and counts a drawn card like any other" {
+  play(() => {
+    crew = four_friends()
+    crew.lift([2, 3, 8])
+    crew.players[2].send(crew.drinking())
+    crew.lift([5, 1, 8])
+    crew.players[2].send(crew.drinking())
+    crew.lift([6, 7, 4])
+    crew.lift([1, 7, 1])
+    crew.lift([9, 8, 2])
+    ann = crew.tab(0)
+    expect ann.is_visible("Pixie made the stage!") and ann.is_visible("of 72 spent")
+    expect shown(ann, ".stats dt + dd") == "17 | 4 | 13 | 55 | 0 bottles"
+    expect [1, 2, 3, 4, 5].map(row => shown(ann, ".review:nth-child({row}) .drinks p"))
+      == ["", "Cy drank and drew 8", "Cy drank and drew 4", "", ""]
+    expect shown(ann, ".best") == "Their best was 25."
+    expect shown(ann, "tbody tr:nth-child(3) .small-cards") == "8 8 7 1 | 2 3 4"
+  })
+}
+
+test "a drop's best counts a card drawn in its attempt, but no later one and no unopened bottle" {
+  play(() => {
+    Deck.draw.answer_next(first_bottle_holding(9))
+    crew = four_friends()
+    crew.lift([1, 9, 8])
+    crew.lift([6, 1, 9])
+    crew.lift([2, 7, 7])
+    expect crew.sight(0).bottles_left == 4
+    crew.players[1].send(crew.drinking())
+    crew.lift([9, 3, 4])
+    bo = crew.tab(1)
+    expect bo.is_visible("Pixie hit the floor") and bo.is_visible("of 66 spent")
+    expect shown(bo, ".stats dt + dd") == "52 | 4 | 48 | 14 | 3 bottles"
+    expect shown(bo, ".review:last-child .drinks p") == "You drank and drew 9"
+    expect bo.texts(css(".best"))
+      == ["Their best was 22.", "Their best was 17.", "Their best was 16. Hopeless"]
   })
 }

@@ -8,7 +8,7 @@ ol { margin: 0; padding: 0; list-style: none }
 .review {
   --card-height: 3rem;
   display: grid;
-  grid-template-columns: repeat(auto-fit, minmax(min(20rem, 100%), 1fr));
+  grid-template-columns: repeat(auto-fit, minmax(clamp(40%, 20rem, 100%), 1fr));
   gap: 0.5rem 1.5rem;
   align-items: center;
   margin: 0;
@@ -19,6 +19,11 @@ ol { margin: 0; padding: 0; list-style: none }
 .efforts { display: grid; grid-template-columns: repeat(3, minmax(0, 1fr)); gap: 0.4rem }
 .efforts > div { display: grid; grid-template-columns: auto minmax(0, 1fr); gap: 0.5rem; align-items: center }
 .name { display: block; overflow: hidden; text-overflow: ellipsis; white-space: nowrap }
+
+.drinks { display: flex; flex-wrap: wrap; gap: 0.2rem 1rem }
+.drinks p { display: flex; align-items: center; gap: 0.4rem; margin: 0; overflow-wrap: anywhere }
+
+.best { grid-column: -2; margin: 0 }
 
 .result { display: flex; flex-wrap: wrap; justify-content: space-between; gap: 0 0.35rem }
 .bar { position: relative; display: flex; width: 100%; height: 0.8rem; background: var(--muted) }

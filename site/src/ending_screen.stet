@@ -4,6 +4,7 @@ import ../../share/sight { Sight }
 import ../../src/gigs { Bill, EncoreOffer }
 import ../../src/hosting
 import ../../src/recap { Recap, Review }
+import ./bottle { Bottle }
 import ./pieces { MoodBadge, StrengthCard, name_at }
 import ./scene { Scene }
 import ./scoreboard { Scoreboard }
@@ -59,11 +60,20 @@ pub view Ending(bill: Bill, sight: Sight, recap: Recap, encore: EncoreOffer?) {
     <div><dt>"Overdone"</dt><dd>"{recap.surplus}"</dd><dd>"above the weights"</dd></div>
     <div><dt>"In vain"</dt><dd>"{recap.lost_in_drops}"</dd><dd>"spent on drops"</dd></div>
     <div><dt>"Well spent"</dt><dd>"{recap.carried}"</dd><dd>"of weight carried"</dd></div>
+    if sight.bottles_per_drop > 0 {
+      <div>
+        <dt>"Water left"</dt>
+        <dd class="watery">{recap.unopened_bottles.with_noun("bottle", "bottles")}</dd>
+        <dd>"never opened"</dd>
+      </div>
+    }
   </dl>
   <div class="card stack">
     <hgroup>
       <h2>"Every card, face up"</h2>
-      <p>"The white mark is the posted weight, and whatever is striped was wasted."</p>
+      <p>
+        "The white mark is the posted weight, and whatever is striped was wasted. A drop's best adds up the strongest card that each of its three held."
+      </p>
     </hgroup>
     <ol>
       for at, review in recap.reviews key at {
@@ -108,6 +118,20 @@ view ReviewRow(bill: Bill, review: Review, longest_bar: Int, ...li) {
         <span class="mark" style.left="{100 * review.weight / longest_bar}%"></span>
       </div>
     </div>
+    if review.efforts.any(effort => effort.drawn is not none) {
+      <div class="drinks">
+        for effort in review.efforts key effort.seat {
+          card = effort.drawn else continue
+          <p class="watery"><Bottle/>"{name_at(bill, effort.seat)} drank and drew {card}"</p>
+        }
+      </div>
+    }
+    if review.best is some(best) {
+      <p class="best muted">
+        "Their best was {best}. "
+        if review.is_hopeless { <span class="badge danger">"Hopeless"</span> }
+      </p>
+    }
   </li>
 }
 
