@@ -128,3 +128,89 @@ test "one person plays a whole game with two roadies" {
     expect ann.is_visible("Pixie made the stage!")
   })
 }
+
+// ## Water
+
+test "everyone sees the bottles arrive and who drinks, and only the drinker sees the card" {
+  play(() => {
+    crew = four_friends()
+    (ann, cy, di) = (crew.tab(0), crew.tab(2), crew.tab(3))
+    expect shown(cy, ".water") == "No water" and cy.is_disabled("Drink")
+    crew.lift([2, 3, 8])
+    wait(1s)
+    expect shown(di, ".news")
+      == "Dropped! The same three try again. The crowd threw you 2 bottles! Waiting for Ann, Bo and Cy."
+    expect shown(di, ".water") == "2 bottles left" and di.count(css(".thrown")) == 2
+    expect not di.is_visible("Drink")
+
+    cy.click("Drink")
+    wait(1s)
+    expect shown(cy, ".hand button") == "1 | 2 | 3 | 7 | 8" and cy.is_disabled("Drink")
+    expect shown(cy, ".advice") == "You drew 8. You're lifting! Save something for 17 and 8."
+    expect shown(ann, ".advice") == "You're lifting! Save something for 8 and 16."
+    expect shown(ann, ".water") == "1 bottle left" and ann.count(css(".thrown")) == 1
+    expect shown(ann, ".carrier") == "You | Bo | Drank: Cy" and ann.is_enabled("Drink")
+    expect shown(di, ".crew li") == "Ann 4 cards | Bo 4 cards | Cy drank 5 cards | You 5 cards"
+
+    crew.lift([5, 1, 8])
+    wait(1s)
+    expect shown(di, ".carrier") == "Bo | Cy | You" and shown(di, ".water") == "1 bottle left"
+    expect shown(di, ".news") == "It held! Waiting for Bo, Cy and you."
+    di.click("Drink")
+    crew.lift([6, 7, 4])
+    wait(1s)
+    expect shown(ann, ".history li")
+      == "Held 17 Di drank | Held 14 Cy drank You played 5 | Dropped 14 You played 2"
+    expect shown(ann, ".water") == "No water" and ann.is_disabled("Drink")
+  })
+}
+
+test "a drink doesn't swap a card that was picked for another" {
+  play(() => {
+    crew = four_friends()
+    crew.lift([2, 3, 8])
+    bo = crew.tab(1)
+    bo.click("Strength 9")
+    wait(1s)
+    bo.click("Drink")
+    wait(1s)
+    expect shown(bo, ".hand button") == "1 | 2 | 6 | 8 | 9" and bo.is_disabled("Pick a card")
+  })
+}
+
+test "one press opens one bottle, whatever the network does" {
+  play(() => {
+    crew = four_friends()
+    crew.lift([2, 3, 8])
+    cy = crew.tab(2)
+    cy.set_network(each(:lost_request(1), :lost_reply(1), :repeat(5s)))
+    cy.click("Drink")
+    wait(45s)
+    expect shown(cy, ".hand button") == "1 | 2 | 3 | 7 | 8"
+      and shown(cy, ".water") == "1 bottle left"
+    expect not cy.screen().contains("already had a bottle")
+  })
+}
+
+pub fn shows_water(tab: BrowserTab) -> Bool {
+  screen = tab.screen().lower_ascii()
+  tab.count(css(".bottle")) > 0
+    or ["water", "bottle", "drink", "drank"].any(it => screen.contains(it))
+}
+
+test "a game with no bottles for each drop shows nothing of water, and the rules explain it" {
+  bottles = each(0, 1)
+  play(() => {
+    crew = four_friends(bottles_per_drop: bottles)
+    ann = crew.tab(0)
+    for card in 1..=3 {
+      expect shows_water(ann) == (bottles > 0)
+      crew.lift([min(card, 2), card, card])
+      wait(1s)
+    }
+
+    expect ann.is_visible("Pixie hit the floor") and shows_water(ann) == (bottles > 0)
+    ann.click("Rules")
+    expect ann.has_text(css("dialog"), "a new secret card from 4 to 9")
+  })
+}

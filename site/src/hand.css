@@ -10,3 +10,4 @@
 .moves .primary { flex: 2 1 12rem }
 .moves :global(svg) { color: var(--mood) }
 .moves [aria-pressed=true] { opacity: 1; box-shadow: inset 0 0 0 2px var(--mood) }
+.moves .drink:enabled { box-shadow: inset 0 0 0 2px var(--water) }

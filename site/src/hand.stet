@@ -1,9 +1,10 @@
-// A player's own cards, and the two words that they may say.
+// A player's own cards, the two words that they may say, and their drink.
 import icons { Icon }
 import ../../share/game { Mood }
 import ../../share/sight { Sight }
 import ../../src/gigs { Bill }
 import ../../src/playing
+import ./bottle { Bottle }
 import ./pieces { StrengthCard, listed }
 
 // A card can't be taken back, so it's picked first and then played.
@@ -14,7 +15,12 @@ pub view Hand(bill: Bill, sight: Sight) {
 
   <hgroup>
     <h2>"Your hand"</h2>
-    <p class="advice">{advice(sight)}</p>
+    <p class="advice">
+      if sight.sip_of(sight.seat)?.own_card is some(card) {
+        <strong class="watery">"You drew {card}. "</strong>
+      }
+      {advice(sight)}
+    </p>
   </hgroup>
   <div class="hand">
     for at, strength in sight.hand key at {
@@ -32,6 +38,16 @@ pub view Hand(bill: Bill, sight: Sight) {
   <div class="row moves">
     for mood in Mood.all {
       <MoodButton code={bill.code} sight={sight} mood={mood}/>
+    }
+    if @may_play and sight.bottles_per_drop > 0 {
+      <button
+        class="drink"
+        disabled={not sight.may_drink()}
+        on.click={await Server.playing.drink(bill.code, sight.outcomes.size)}
+      >
+        <Bottle is_empty={not sight.may_drink()}/>
+        "Drink"
+      </button>
     }
     if @picked is some(card) {
       <button

@@ -20,3 +20,5 @@ li { margin: 0 }
 .notes { margin-top: -0.6rem }
 .notes li { display: flex; align-items: center; gap: 0.5rem; min-height: 1.8rem }
 .notes .end { margin-inline-start: auto }
+.history li > * { flex: none }
+.history li > .watery { flex: 1; min-width: 0; overflow-wrap: anywhere }

@@ -1,9 +1,28 @@
 header { flex-wrap: nowrap }
 hgroup { min-width: 0 }
 
-.lives { display: flex; flex: none; gap: 0.2rem; color: #ff4fa3 }
+.supplies { display: grid; flex: none; gap: 0.25rem; justify-items: end }
+
+.lives { display: flex; gap: 0.2rem; color: #ff4fa3 }
 .lives :global(svg) { width: clamp(1.4rem, 4vw, 2rem); height: auto; fill: currentColor }
 .lives .spent { color: var(--border) }
+
+.water { --bottle-height: clamp(1.6rem, 4vw, 2.1rem); display: grid; justify-items: end }
+.water p { margin: 0; font-size: 0.85rem; font-weight: 700 }
+.bottles, .thrown { display: flex; gap: 0.15rem }
+
+@media (width > 52rem) { .water { grid-auto-flow: column; gap: 0.5rem; align-items: center } }
+
+/* A bottle is thrown up from the crowd, once the surfer has hit the floor. */
+@media (prefers-reduced-motion: no-preference) {
+  .thrown { z-index: 1; animation: throw 1.1s calc(0.4s + var(--order) * 0.25s) ease-out backwards }
+}
+
+@keyframes throw {
+  from { opacity: 0; translate: -45vw 12rem; rotate: -540deg; scale: 2.5 }
+  10% { opacity: 1 }
+  65% { translate: -12vw -1rem; scale: 2.2 }
+}
 
 .sum {
   display: grid;
@@ -15,5 +34,7 @@ hgroup { min-width: 0 }
 /* The last row keeps room for a mood, so that the hand doesn't jump when someone speaks. */
 .carrier, .target { display: grid; grid-template: var(--card-height) auto 1.4rem / 100%; gap: 0.2rem; place-items: center }
 .carrier strong { max-width: 100%; overflow: hidden; text-overflow: ellipsis; white-space: nowrap }
+.carrier { position: relative }
+.drank { position: absolute; top: calc(var(--card-height) - 1.9rem); left: calc(50% + var(--card-height) * 0.24); --bottle-height: 2rem }
 .operator { color: var(--muted-foreground); font-size: 1.5rem; line-height: var(--card-height) }
 .weight { color: var(--spotlight); font: 700 3.2rem/1 var(--font-heading) }

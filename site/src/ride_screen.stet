@@ -3,6 +3,7 @@ import icons { Icon }
 import ../../share/game { starting_lives }
 import ../../share/sight { Sight }
 import ../../src/gigs { Bill }
+import ./bottle { Bottle }
 import ./cover { Covered, StepAway, Stragglers }
 import ./hand { Hand }
 import ./pieces { MoodBadge, StrengthCard, listed, name_at }
@@ -24,18 +25,30 @@ pub view RideScreen(bill: Bill, sight: Sight, may_return: Bool) {
           some(false) => <strong class="fell">"Dropped! The same three try again. "</strong>
           none => <strong>"{bill.surfer.label} is up! "</strong>
         }
+        if sight.outcomes.last()?.held == false and sight.bottles_per_drop > 0 {
+          <strong class="watery">
+            "The crowd threw you {sight.bottles_per_drop.with_noun("bottle", "bottles")}! "
+          </strong>
+        }
         "Waiting for {awaited_names(bill, sight)}."
       </p>
     </hgroup>
-    <Lives left={sight.lives}/>
+    <div class="supplies">
+      <Lives left={sight.lives}/>
+      if sight.bottles_per_drop > 0 { <Water sight={sight}/> }
+    </div>
   </header>
   <Scene bill={bill} sight={sight}/>
   <div class="panels">
     <div class="card stack">
       <CurrentLift bill={bill} sight={sight}/>
       if @is_here {
-        // The key drops a card that was picked for an earlier attempt.
-        <Hand key={sight.outcomes.size} bill={bill} sight={sight}/>
+        // The key drops a card that was picked for an earlier attempt, or before a drink moved it.
+        <Hand
+          key="{sight.outcomes.size} {sight.sip_of(sight.seat) is none}"
+          bill={bill}
+          sight={sight}
+        />
       } else {
         <Covered code={bill.code} may_return={may_return}/>
       }
@@ -44,7 +57,7 @@ pub view RideScreen(bill: Bill, sight: Sight, may_return: Bool) {
     <div class="card stack">
       <PostedWeights sight={sight}/>
       <TheLine bill={bill} sight={sight}/>
-      <History sight={sight}/>
+      <History bill={bill} sight={sight}/>
       if @is_here { <StepAway code={bill.code}/> }
     </div>
   </div>
@@ -65,6 +78,27 @@ view Lives(left: Int) {
   </div>
 }
 
+// The bottles are numbered as they're thrown, so that each new one flies in.
+view Water(sight: Sight) {
+  live drunk = sight.sips.size
+
+  <div class="water">
+    <div class="bottles">
+      for number in @drunk..@drunk + sight.bottles_left key number {
+        <span class="thrown" style.--order={number % sight.bottles_per_drop}><Bottle/></span>
+      }
+      if sight.bottles_left == 0 { <Bottle is_empty={true}/> }
+    </div>
+    <p role="status" class={if sight.bottles_left == 0 { "muted" } else { "watery" }}>
+      if sight.bottles_left == 0 {
+        "No water"
+      } else {
+        "{sight.bottles_left.with_noun("bottle", "bottles")} left"
+      }
+    </p>
+  </div>
+}
+
 // The three cards and the weight, laid out as a sum.
 view CurrentLift(bill: Bill, sight: Sight) {
   lift = sight.route.get(sight.place) else return
@@ -78,6 +112,9 @@ view CurrentLift(bill: Bill, sight: Sight) {
           <span class="playing-card back"><span class="sr-only">"Played: "</span></span>
         } else {
           <span class="playing-card missing"></span>
+        }
+        if sight.sip_of(seat) is not none {
+          <span class="drank"><Bottle/><span class="sr-only">"Drank: "</span></span>
         }
         <strong>{name_at(bill, seat)}</strong>
         <MoodBadge mood={sight.figures[seat].mood}/>

@@ -33,6 +33,10 @@ pub view HowToPlay() {
       "A drop costs one of your three lives, and the same three have to try again."
     </li>
     <li>
+      <strong>"Share the water. "</strong>
+      "After a drop, the crowd throws the crew up to three bottles, as the host chose, and they keep. If you're lifting and haven't played yet, you may drink one in each try, for a new secret card from 4 to 9. Everyone sees who drank."
+    </li>
+    <li>
       <strong>"Don't overdo it. "</strong>
       "A spent card never comes back, and extra strength doesn't carry over. You get a card for each of your lifts, and two weak spares."
     </li>
