@@ -18,7 +18,7 @@ pub view Covered(code: Str, may_return: Bool) {
 }
 
 pub view StepAway(code: Str) {
-  <button class="small" on.click={await Server.covering.set_away(code, true)}>
+  <button class="small end" on.click={await Server.covering.set_away(code, true)}>
     "Have a roadie cover for me"
   </button>
 }

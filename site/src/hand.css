@@ -11,3 +11,10 @@
 .moves :global(svg) { color: var(--mood) }
 .moves [aria-pressed=true] { opacity: 1; box-shadow: inset 0 0 0 2px var(--mood) }
 .moves .drink:enabled { box-shadow: inset 0 0 0 2px var(--water) }
+
+/* On a phone, the two words share one row, and the drink shares the next with the card. */
+@media (width < 36rem) {
+  .moves :is(.fresh, .tired) { flex-basis: 40% }
+  .moves .drink { flex: 1 1 25% }
+  .moves .primary { flex-basis: 55% }
+}

@@ -28,7 +28,8 @@ pub view Layout(children: view()) {
     </div>
     if @shows_rules {
       <dialog.Dialog aria-label="How to play" on.close={@shows_rules = false}>
-        <div class="stack">
+        // If the button had the focus, a short screen would open at the last rule.
+        <div class="stack rules" tabindex="-1" autofocus>
           <HowToPlay/>
           <button class="primary" on.click={@shows_rules = false}>"Got it"</button>
         </div>

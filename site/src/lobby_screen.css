@@ -2,7 +2,6 @@
 
 .choices { display: grid; grid-template-columns: repeat(3, 1fr); gap: 0.5rem }
 .choices button { display: grid; gap: 0; height: auto; padding: 0.6rem; border: 2px solid transparent }
-.choices.water { grid-template-columns: repeat(4, minmax(0, 1fr)) }
-.choices.water button { padding-inline: 0; white-space: normal }
+.choices.water { grid-template-columns: repeat(2, 1fr) }
 .choices small { color: var(--muted-foreground) }
 .choices [aria-pressed=true] { border-color: var(--spotlight); opacity: 1 }

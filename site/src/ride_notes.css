@@ -1,13 +1,13 @@
 ol, ul { margin: 0; padding: 0; list-style: none }
 li { margin: 0 }
 
-.weights { display: flex; flex-wrap: wrap; gap: 0.4rem }
+.weights { display: flex; flex-wrap: wrap; gap: 0.3rem }
 
 .weights li {
   display: grid;
   place-items: center;
-  width: 2.5rem;
-  height: 2.5rem;
+  width: 2.25rem;
+  height: 2.25rem;
   border-radius: 50%;
   background: var(--muted);
   font: 1.2rem var(--font-heading);
@@ -20,5 +20,6 @@ li { margin: 0 }
 .notes { margin-top: -0.6rem }
 .notes li { display: flex; align-items: center; gap: 0.5rem; min-height: 1.8rem }
 .notes .end { margin-inline-start: auto }
-.history li > * { flex: none }
+.notes li > * { flex: none }
+.crew li > strong { flex: 0 1 auto; overflow: hidden; text-overflow: ellipsis; white-space: nowrap }
 .history li > .watery { flex: 1; min-width: 0; overflow-wrap: anywhere }

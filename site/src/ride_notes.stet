@@ -24,8 +24,9 @@ pub view PostedWeights(sight: Sight) {
   </ol>
 }
 
-pub view TheLine(bill: Bill, sight: Sight) {
-  <h2>"The line"</h2>
+// `children` goes beside the heading.
+pub view TheLine(bill: Bill, sight: Sight, children: view()) {
+  <div class="row"><h2>"The line"</h2>children()</div>
   <ul class="notes crew">
     for seat, member in bill.line {
       figure = sight.figures[seat]

@@ -1,5 +1,11 @@
 header { flex-wrap: nowrap }
 hgroup { min-width: 0 }
+.news { max-width: none }
+
+/* The picture gets what's left once the hand and its buttons are on the screen. */
+header + :global(.scene) { --room: calc(100vh - 37.5rem) }
+
+@media (width < 36rem) { .news { font-size: 0.85rem; line-height: 1.3 } }
 
 .supplies { display: grid; flex: none; gap: 0.25rem; justify-items: end }
 

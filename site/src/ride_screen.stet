@@ -52,13 +52,15 @@ pub view RideScreen(bill: Bill, sight: Sight, may_return: Bool) {
       } else {
         <Covered code={bill.code} may_return={may_return}/>
       }
-      <Stragglers bill={bill}/>
     </div>
+    // The buttons come before the lists, which can run off the screen.
     <div class="card stack">
+      <Stragglers bill={bill}/>
       <PostedWeights sight={sight}/>
-      <TheLine bill={bill} sight={sight}/>
+      <TheLine bill={bill} sight={sight}>
+        if @is_here { <StepAway code={bill.code}/> }
+      </TheLine>
       <History bill={bill} sight={sight}/>
-      if @is_here { <StepAway code={bill.code}/> }
     </div>
   </div>
 }

@@ -1,5 +1,5 @@
 .scene {
-  --height: clamp(170px, min(31vh, 45vw), 330px);
+  --height: clamp(170px, min(31vh, 45vw, var(--room, 100vh)), 330px);
   container-type: inline-size;
   height: var(--height);
   overflow: hidden;
