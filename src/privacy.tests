@@ -1,15 +1,16 @@
 // Each of these plays a scene in two worlds that differ only in hidden cards. Then those who
 // mustn't know make every call that the server has, and it fails if any reply to them differs.
-import server/scenarios { wait }
+import server/scenarios { anonymous, wait }
 import server/two_worlds { Worlds }
 import ../share/game { Strength }
+import ./account { joined }
 import ./covering
 import ./deal { Deck, Draw }
 import ./helpers { Crew, four_friends, lined_up, refusal }
 import ./gigs
 import ./lobby
 import ./playing
-import ./stacked_deck { play, usual_draw }
+import ./stacked_deck { first_bottle_holding, play, usual_draw }
 
 with scenarios
 
@@ -29,12 +30,17 @@ fn deal_either(edit worlds: Worlds, crew: Crew, viewer: Int, other: Draw) {
   )
 }
 
-// Looks at everything, and tries each card that would be refused. The calls that two_worlds makes
-// up seldom get as far as those refusals, since they have to name the right attempt.
+// Looks at everything, and tries each card or drink that would be refused. The calls that
+// two_worlds makes up seldom get as far as those refusals, since they have to name the right
+// attempt.
 fn pry(crew: Crew, seat: Int) {
   (player, sight) = (crew.players[seat], crew.sight(seat))
   _ = player.send(Server.my_gigs.list())
   _ = player.send(Server.covering.stragglers(crew.code))
+  if not sight.may_drink() {
+    expect refusal(player, Server.playing.drink(crew.code, sight.outcomes.size)) is not none
+  }
+
   for card in 1..=9 {
     if sight.awaits(seat) and sight.hand.has(card) { continue }
     expect refusal(player, Server.playing.play_card(crew.code, sight.outcomes.size, card))
@@ -111,6 +117,64 @@ test "a played card stays secret on a retry, on the last life and on the last li
   }, except: except)
 }
 
+// ## Water
+
+test "nobody can tell what's in a bottle, or what someone else drew from it and played" {
+  set_time_limit(5m)
+  move_count = each(0, 1, 3)
+  two_worlds.run(play, worlds => {
+    (crew, mal) = (lined_up(names[..4]), joined("Mal"))
+    [ann, bo, cy, di] = crew.players else panic("there are four")
+    ann.send(Server.lobby.choose_venue(crew.code, :basement))
+    dealing = crew.dealing()
+    _ = worlds.secretly_either(
+      owner: cy,
+      outsiders: [ann, bo, di, mal, anonymous()],
+      () => {
+        Deck.draw.answer_next(first_bottle_holding(4))
+        ann.post_call(dealing)
+      },
+      () => {
+        Deck.draw.answer_next(first_bottle_holding(9))
+        ann.post_call(dealing)
+      },
+    )
+
+    crew.lift([2, 3, 8])
+    for outsider in [0, 1, 3] { pry(crew, outsider) }
+    cy.send(crew.drinking())
+    drawn = crew.sight(2).sips[0].own_card else panic("he has drunk")
+    for (seat, card) in [(2, drawn), (0, 8), (1, 9)][..move_count] {
+      for outsider in [0, 1, 3] { pry(crew, outsider) }
+      crew.players[seat].send(crew.playing(card))
+      _ = mal.send(Server.gigs.open(crew.code))
+    }
+
+    for outsider in [0, 1, 3] { pry(crew, outsider) }
+  })
+}
+
+// At the second drop, the three could have lifted 15 in one world and 21 in the other, against 17.
+test "nobody can tell a drop's best, or whether it was hopeless, while the game goes on" {
+  set_time_limit(5m)
+  two_worlds.run(play, worlds => {
+    crew = four_friends()
+    [ann, bo, cy, di] = crew.players else panic("there are four")
+    _ = worlds.secretly_either(
+      owner: bo,
+      outsiders: [ann, cy, di],
+      () => bo.post_call(crew.playing(9)),
+      () => bo.post_call(crew.playing(3)),
+    )
+
+    for player in [ann, cy] { player.send(crew.playing(8)) }
+    crew.lift([6, 7, 1])
+    crew.lift([1, 1, 2])
+    expect crew.sight(0).lives == 1
+    for outsider in [0, 2, 3] { pry(crew, outsider) }
+  })
+}
+
 // ## Roadies
 
 fn two_friends_and_a_roadie() -> Crew {
@@ -172,5 +236,26 @@ test "both roadies play other cards in the second world" {
     for at, cards in played {
       expect recap.reviews[at].efforts.map(it => Int(it.card)) == cards
     }
+  })
+}
+
+// Bo's roadie draws an 8 and plays a 6 in one world. In the other, it draws a 4 and plays that.
+test "a roadie gives away nothing of the card that it draws" {
+  set_time_limit(5m)
+  two_worlds.run(play, worlds => {
+    crew = lined_up(names[..4])
+    crew.players[0].send(Server.lobby.choose_venue(crew.code, :basement))
+    deal_either(edit worlds, crew, 0, first_bottle_holding(4))
+    crew.lift([1, 1, 1])
+    crew.players[1].send(crew.stepping_away())
+    crew.players[0].send(crew.playing(8))
+    crew.players[2].send(crew.playing(7))
+    for _ in 0..6 {
+      wait(500ms)
+      _ = crew.sight(0)
+    }
+
+    expect crew.sight(0).place == 1 and crew.sight(0).sips.size == 1
+    pry(crew, 0)
   })
 }
