@@ -1,16 +1,22 @@
 // The folder old_data/ has a store whose types are those of saved/0002, from a scene on a build
 // that allowed any nickname. It holds the game in stacked_deck.tests, with a person called Amp in
 // Ann's place. Cy has played a 7, and Bo has stepped away.
+//
+// before_water/ has one whose types are those of saved/0004, with that game three times over: lost,
+// under way after a drop with 2, 3 and 8, and not yet dealt.
+import test_tabs { css }
 import server/scenarios { TestClient, anonymous, as_user, start, wait, write_file }
 import ./account
-import ./helpers { Crew, refusal }
+import ./helpers { Crew, refusal, shown }
 import ./hosting
 import ./lobby
 import ./main
+import ./ride_page { shows_water }
 
 with scenarios
 
 const saved_files = embed "old_data/"
+const files_before_water = embed "before_water/"
 
 fn signed_in(name: Str) -> TestClient {
   as_user(name).with_login(anonymous().post_call(Server.account.sign_in(name, "a-password")))
@@ -56,5 +62,50 @@ test "an older account that's named Amp still signs in, hosts and plays" {
     amp.send(crew.playing(crew.sight(0).hand[0]))
     wait(10s)
     expect crew.sight(0).outcomes.size == 1
+  })
+}
+
+// ## From before there was water
+
+fn play_before_water(code: Str, scene: fn(Crew)) {
+  scenarios.run(main.main, autostart: false, settings: ["CALLS_PER_SECOND=100000"], () => {
+    for (name, bytes) in files_before_water { write_file("data/{name}", bytes) }
+
+    // Each scene numbers its calls' idempotency keys alike, so the saved ones have to expire first.
+    wait(720h)
+    start([])
+    scene(Crew { code, players: ["Ann", "Bo", "Cy", "Di"].map(name => signed_in(name)) })
+  })
+}
+
+test "a game from before there was water plays on, and its drops bring none" with test_tabs {
+  play_before_water("V8GXJS", crew => {
+    expect crew.sight(2).hand == [1, 2, 3, 7] and crew.sight(2).lives == 2
+    crew.lift([1, 1, 1])
+    expect refusal(crew.players[0], crew.drinking()) == "The crew has no water."
+    crew.lift([5, 6, 3])
+    expect crew.sight(0).place == 1 and not shows_water(crew.tab(1))
+  })
+}
+
+test "an ending from before there was water gives each drop's best" with test_tabs {
+  play_before_water("896R39", crew => {
+    ann = crew.tab(0)
+    expect shown(ann, ".stats .waste") == "46" and ann.is_visible("of 60 spent")
+    expect ann.texts(css(".best"))
+      == ["Their best was 22.", "Their best was 17.", "Their best was 10. Hopeless"]
+    expect not shows_water(ann)
+
+    encore = Crew { ..crew, code: crew.players[0].send(Server.hosting.encore(crew.code)) }
+    expect encore.bill().bottles_per_drop == 0
+  })
+}
+
+test "a lobby from before there was water has no bottles, until its host picks some" {
+  play_before_water("RZ79ZP", crew => {
+    expect crew.bill().bottles_per_drop == 0
+    crew.players[0].send(Server.lobby.choose_water(crew.code, 1))
+    crew.deal()
+    expect crew.sight(0).bottles_per_drop == 1
   })
 }

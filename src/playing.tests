@@ -33,6 +33,17 @@ test "the deal follows the host's venue and surfer" {
   })
 }
 
+test "a deal from a screen that still shows the old number of bottles is refused" {
+  play(() => {
+    crew = lined_up(["Ann", "Bo", "Cy"])
+    (ann, stale) = (crew.players[0], crew.dealing())
+    ann.send(Server.lobby.choose_water(crew.code, 0))
+    expect refusal(ann, stale) == "The gig has just changed. Take another look, and deal again."
+    crew.deal()
+    expect crew.sight(1).bottles_per_drop == 0
+  })
+}
+
 test "the line can't change after the deal" {
   play(() => {
     crew = lined_up(["Ann", "Bo", "Cy"])

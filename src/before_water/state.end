@@ -1,0 +1,2 @@
+
+2093247656 30067 44 2 4188
