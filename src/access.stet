@@ -112,7 +112,8 @@ pub fn roadie_move(db: State, code: Str) -> Moved? {
 fn roadie_turn(ride: Ride, seat: Seat, move: Move) -> Ride fails Refusal {
   next = ride.after(seat, move)
   if move is not :drink { return next }
-  next.after(seat, :play(roadie.card(next.sight(seat)) else panic("it has just drawn a card")))
+  card = roadie.card(next.sight(seat)) else panic("it has just drawn a card")
+  ride.after_drink_and_play(seat, card)
 }
 
 table explain(refusal: Refusal) -> Str {

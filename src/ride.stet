@@ -336,6 +336,12 @@ pub fn Ride.after(self, seat: Seat, move: Move) -> Ride fails Refusal {
   next
 }
 
+pub fn Ride.after_drink_and_play(self, seat: Seat, card: Strength) -> Ride fails Refusal {
+  claim if succeeds { @stays_spent_in(result) and result.route == @route }
+
+  @after(seat, :drink).after(seat, :play(card))
+}
+
 // Whether one legal move by `seat` turns this ride into `next`.
 pub fn Ride.leads_to(self, next: Ride, seat: Seat) -> Bool {
   cards = @players[seat].hand.map(card => Move.play(card))

@@ -83,21 +83,25 @@ pub fn Ride.revealed(self) -> Reveal? {
 }
 
 // ## Why a sight keeps the secret
-// Two rides begin by looking the same to `viewer`, whatever cards the others were dealt. They go on
-// looking the same, move after move, unless a lift holds in one and not in the other.
+// Two rides begin by looking the same to `viewer`, whatever cards the others were dealt and
+// whatever is in the bottles. They go on looking the same, move after move, unless a lift holds in
+// one and not in the other, or the viewer draws or plays a different card.
 
 pub proof fn a_hand_starts_secret(
   route: List<Lift>,
   one: List<List<Strength>>,
   other: List<List<Strength>>,
+  one_crate: Crate,
+  other_crate: Crate,
   viewer: Seat,
 ) {
   require viewer < one.size and one.size == other.size
   require every seat in 0..one.size { one[seat].size == other[seat].size }
   require every seat in 0..one.size { one[seat].size >= lifts_for(seat, route) + 2 }
-  require one[viewer] == other[viewer]
+  require one[viewer] == other[viewer] and one_crate.per_drop == other_crate.per_drop
 
-  claim if Ride(route, one) returns a and Ride(route, other) returns b {
+  claim if Ride(route, one, crate: one_crate) returns a
+      and Ride(route, other, crate: other_crate) returns b {
     a.sight(viewer) == b.sight(viewer)
   }
 }
@@ -136,6 +140,17 @@ pub fn a_mood_tells_nothing_more(
   if one.sight(viewer) != other.sight(viewer) { return true }
   one.announce(seat, mood) catch _ { return true }
   other.announce(seat, mood) catch _ { return true }
+  one.sight(viewer) == other.sight(viewer)
+}
+
+pub fn a_drawn_card_stays_secret(edit one: Ride, edit other: Ride, viewer: Seat, seat: Seat) -> Bool
+    fails nothing {
+  claim result
+
+  if one.sight(viewer) != other.sight(viewer) { return true }
+  one.drink(seat) catch _ { return true }
+  other.drink(seat) catch _ { return true }
+  if seat == viewer and one.drinks.last()?.card != other.drinks.last()?.card { return true }
   one.sight(viewer) == other.sight(viewer)
 }
 
