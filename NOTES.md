@@ -4,7 +4,10 @@ A *gig* is one game, its *crew* are the people in its line, and the *ride* is th
 the back wall to the stage. An *attempt* is one try at a lift.
 
 ## Open questions
-None.
+- Should a record leave out a game that's under way altogether? The ticket has it cover every attempt
+  in any gig, but until a game ends, "Perfect" and "Wasted with you under" would tell a carrier what
+  the other two cards add up to. So those two wait for the ending, and for good if the crew never
+  finish. The other three figures tell a player nothing new, so they count each attempt at once.
 
 ## Rules that always hold
 - A lift holds exactly when its three cards add up to at least its posted weight. Nothing left over
@@ -22,6 +25,8 @@ None.
   beyond the posted weights, how many each holds, who has played, the words said, whether each lift
   held, how many bottles are left, and who drank in each attempt. That goes for the host too.
 - Until the game ends, nobody is told a drop's best total, or whether it was hopeless.
+- A record never counts an attempt twice, and never for anyone but its three carriers.
+- Each player is shown only their own record.
 - All that a player can say is "fresh" or "tired", and each has one word for each attempt.
 - Nobody plays, speaks or drinks for another person, except a roadie who is covering for them.
 - Nobody puts another person in a line, renames them, or turns them into a roadie.
@@ -35,8 +40,9 @@ None.
 
 ## Who may do what
 - **A visitor** can read the rules, sign up and sign in.
-- **Anyone who's signed in** can host a gig. With a gig's code they can see who hosts it and how
-  many are in line, and can join until the cards are dealt. They see nothing else of it.
+- **Anyone who's signed in** can host a gig, and see their own record. With a gig's code they can
+  see who hosts it and how many are in line, and can join until the cards are dealt. They see nothing
+  else of it.
 - **The crew** see the line, every weight, who has played, what's been said, how many cards each
   holds, whether each lift held, the bottles left, and who drank in each attempt. Each sees their
   own cards, and at the end, everyone's.
@@ -100,3 +106,10 @@ None.
   was dealt. Encores count, and gigs that were called off don't. Joining and playing aren't limited,
   and no gig expires.
 - The home screen lists a player's newest 50 gigs. Older ones still open by their links.
+- The home screen also has the player's record, which covers every attempt that they carried in, in
+  all of their gigs, however old. It gives how many there were, how many held, how many totalled
+  exactly their weight, the total of their own cards, and the total waste. Each of an attempt's three
+  carriers counts all of its waste, and what a covering roadie played counts as the player's.
+- An attempt joins the record when its third card is down, but adds nothing to "Perfect" or "Wasted
+  with you under" until its game has ended. The screen says so while any attempt is waiting.
+- Someone with no attempt sees "You haven't carried anyone yet." in place of the figures.
