@@ -1,9 +1,10 @@
-import test_tabs
+import test_tabs { css }
 import server/scenarios { wait }
 import ./account { joined }
 import ./ending_page { lost_game, won_game }
 import ./helpers { four_friends, shown }
 import ./hosting
+import ./lobby
 import ./stacked_deck { play }
 
 with scenarios
@@ -22,6 +23,23 @@ test "each player's home lists their own gigs, newest first, and whose lift it i
     crew.lift([5, 6, 7])
     wait(1s)
     expect shown(di, ".open-gigs .badge") == "Your lift"
+  })
+}
+
+test "there's no box under On now unless a gig is on" with test_tabs {
+  play(() => {
+    ann = joined("Ann")
+    home = ann.open_tab("/")
+    no_line = "You aren't in a line. Host a gig, or ask a friend for their code."
+    expect home.is_visible(no_line) and home.count(css(".open-gigs")) == 0
+
+    code = ann.send(Server.hosting.host())
+    wait(1s)
+    expect not home.is_visible(no_line) and shown(home, ".open-gigs") == "Ann's gig Ann Lining up"
+
+    ann.send(Server.lobby.call_off(code))
+    wait(1s)
+    expect home.is_visible(no_line) and home.count(css(".open-gigs")) == 0
   })
 }
 

@@ -11,6 +11,7 @@ pub view OpenGigs(listings: [Listing]) {
   <h2>"On now"</h2>
   if @open.is_empty() {
     <p class="empty">"You aren't in a line. Host a gig, or ask a friend for their code."</p>
+    return
   }
   <ul class="card list open-gigs">
     for listing in @open {
