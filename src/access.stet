@@ -6,6 +6,7 @@ import server/private_rows { Private }
 import ../share/game { Seat }
 import ../share/sight { Sight }
 import ./gig { Gig }
+import ./record { Record }
 import ./ride { Move, Refusal, Reveal, Ride }
 import ./roadie
 import ./state { State }
@@ -26,6 +27,11 @@ pub fn own_gig(db: State, user: User, code: Str) -> (Gig, Seat) {
 // The user's newest gigs, with their codes.
 pub fn latest_gigs(db: State, user: User, count: Size) -> List<(Text, Gig)> {
   db.gigs.all_by(it => it.player).under(user.id).reversed().limit(count).to_list()
+}
+
+// The codes of all of the user's gigs, however old.
+pub fn own_codes(db: State, user: User) -> List<Text> {
+  db.gigs.all_by(it => it.player).under(user.id).keys()
 }
 
 pub fn undealt_gig(db: State, user: User, code: Str) -> Gig {
@@ -66,6 +72,13 @@ pub fn sight(db: State, user: User, code: Str) -> Sight {
 pub fn revealed(db: State, user: User, code: Str) -> Reveal? {
   (ride, _) = own_ride(db, user, code)
   ride.revealed()
+}
+
+// What one game adds to the user's record.
+pub fn record_in(db: State, user: User, code: Str) -> Record {
+  (_, seat) = own_gig(db, user, code)
+  ride = open_ride(db, code) else return Record {}
+  Record(ride.sight(seat), ride.revealed())
 }
 
 pub fn ended_gig(db: State, user: User, code: Str) -> Gig {

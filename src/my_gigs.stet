@@ -1,9 +1,10 @@
-// The list of a player's own gigs.
+// The list of a player's own gigs, and their record in them.
 import server/backend { User }
 import ../share/game { Surfer, Venue }
 import ./access
 import ./gig { Gig }
 import ./recap { Recap }
+import ./record { Record }
 import ./state { State }
 
 pub type Progress = lining_up | under_way | your_lift | ended(is_won: Bool, wasted: Int)
@@ -46,4 +47,9 @@ pub fn progress(db: State, user: User, code: Str, gig: Gig) -> Progress {
   }
 
   if sight.awaits(sight.seat) { :your_lift } else { :under_way }
+}
+
+// This is worked out afresh from the saved games, so there's no count to keep in step with them.
+export query record(user: User, db: State) -> Record {
+  Record.total(access.own_codes(db, user).map(code => access.record_in(db, user, code)))
 }

@@ -88,7 +88,7 @@ spec fn is_review_of(shown: Review, attempt: Attempt) -> Bool {
     }
 }
 
-fn wasted(attempt: Attempt) -> Int {
+pub fn wasted(attempt: Attempt) -> Int {
   if attempt.held() { attempt.total() - attempt.lift.weight } else { attempt.total() }
 }
 
