@@ -137,19 +137,25 @@ test "what a covering roadie plays counts as its player's" {
   })
 }
 
+// Wins one gig, and then loses enough to push it off the list. Returns the first.
+pub fn fifty_one_gigs() -> Crew {
+  first = four_friends()
+  win(first)
+  var crew = copy first
+  for _ in 0..50 {
+    wait(1s)
+    crew = encore(crew)
+    lose_at_first_lift(crew)
+  }
+
+  first
+}
+
 test "a gig that's too old to be listed still counts" {
   set_time_limit(2m)
   play(() => {
-    first = four_friends()
-    win(first)
-    var crew = copy first
-    for _ in 0..50 {
-      wait(1s)
-      crew = encore(crew)
-      lose_at_first_lift(crew)
-    }
-
-    expect crew.players[0].send(Server.my_gigs.list()).all(it => it.code != first.code)
+    crew = fifty_one_gigs()
+    expect crew.players[0].send(Server.my_gigs.list()).all(it => it.code != crew.code)
     expect figures(crew, 0) == [154, 3, 1, 266, 867] and figures(crew, 3) == [3, 3, 1, 20, 4]
   })
 }

@@ -6,11 +6,13 @@ import ../../src/hosting
 import ../../src/my_gigs
 import ./gig_lists { OpenGigs, PastGigs }
 import ./layout { Layout }
+import ./own_record { OwnRecord }
 import ./poster { Poster }
 
 view HomeScreen() at "/" in Layout {
   live name = await Server.account.my_name()
   live listings = await Server.my_gigs.list()
+  live record = await Server.my_gigs.record()
 
   task live { await Server.follow_changes() }
 
@@ -45,6 +47,7 @@ view HomeScreen() at "/" in Layout {
     </div>
   </div>
   <OpenGigs listings={@listings}/>
+  <OwnRecord record={@record}/>
   <PastGigs listings={@listings}/>
 }
 
