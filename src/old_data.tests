@@ -4,6 +4,8 @@
 //
 // before_water/ has one whose types are those of saved/0004, with that game three times over: lost,
 // under way after a drop with 2, 3 and 8, and not yet dealt.
+//
+// before_records/ has one whose types are those of saved/0006, with just the lost game.
 import test_tabs { css }
 import server/scenarios { TestClient, anonymous, as_user, start, wait, write_file }
 import ./account
@@ -11,12 +13,14 @@ import ./helpers { Crew, refusal, shown }
 import ./hosting
 import ./lobby
 import ./main
+import ./record { figures }
 import ./ride_page { shows_water }
 
 with scenarios
 
 const saved_files = embed "old_data/"
 const files_before_water = embed "before_water/"
+const files_before_records = embed "before_records/"
 
 fn signed_in(name: Str) -> TestClient {
   as_user(name).with_login(anonymous().post_call(Server.account.sign_in(name, "a-password")))
@@ -101,11 +105,33 @@ test "an ending from before there was water gives each drop's best" with test_ta
   })
 }
 
+test "games from before there was water count toward a record, whether ended or under way" {
+  play_before_water("V8GXJS", crew => {
+    expect figures(crew, 0) == [2, 1, 0, 3, 4] and figures(crew, 1) == [5, 1, 0, 23, 46]
+    expect figures(crew, 3) == [3, 0, 0, 20, 42]
+    crew.lift([1, 1, 1])
+    crew.lift([2, 2, 2])
+    expect figures(crew, 0) == [4, 1, 0, 6, 26] and figures(crew, 1) == [7, 1, 0, 26, 68]
+  })
+}
+
 test "a lobby from before there was water has no bottles, until its host picks some" {
   play_before_water("RZ79ZP", crew => {
     expect crew.bill().bottles_per_drop == 0
     crew.players[0].send(Server.lobby.choose_water(crew.code, 1))
     crew.deal()
     expect crew.sight(0).bottles_per_drop == 1
+  })
+}
+
+// ## From before there were records
+
+test "a gig that was saved before there were records counts toward them" {
+  scenarios.run(main.main, autostart: false, () => {
+    for (name, bytes) in files_before_records { write_file("data/{name}", bytes) }
+    wait(720h)
+    start([])
+    crew = Crew { code: "896R39", players: ["Ann", "Bo"].map(name => signed_in(name)) }
+    expect figures(crew, 0) == [1, 1, 0, 1, 4] and figures(crew, 1) == [4, 1, 0, 20, 46]
   })
 }
