@@ -9,6 +9,7 @@ import ./gigs
 import ./helpers { Crew, lined_up, refusal }
 import ./lobby
 import ./playing
+import ./record { figures }
 import ./stacked_deck { play }
 
 with scenarios
@@ -31,6 +32,7 @@ data Model {
   place: Int = 0,
   drops: Int = 0,
   wasted: Int = 0,
+  records: Map<Int, [Int; 5]> = Map(),  // By seat: attempts, held, perfect, spent and wasted.
 }
 
 fn Model.is_over(self) -> Bool { @drops == 3 or @place == @weights.size }
@@ -77,6 +79,16 @@ fn Model.settle(edit self) {
 
   total = efforts.sum(it => it.card)
   @attempts.push(efforts)
+  for effort in efforts {
+    edit own = @records.get_or_insert(effort.seat, [0; 5])
+    weight = @weights[@place]
+    own[0] += 1
+    if total >= weight { own[1] += 1 }
+    if total == weight { own[2] += 1 }
+    own[3] += effort.card
+    own[4] += if total >= weight { total - weight } else { total }
+  }
+
   if total >= @weights[@place] {
     @wasted += total - @weights[@place]
     @place += 1
@@ -110,6 +122,14 @@ fn check_screen(crew: Crew, model: Model, seat: Int) {
     expect figure.cards_left == hand.size and figure.has_played == model.down.has(at)
     expect figure.mood == model.words.get(at)
   }
+
+  [attempts, held, perfect, spent, wasted] = (model.records.get(seat) else [0; 5])
+  expect figures(crew, seat)
+    == if model.is_over() {
+      [attempts, held, perfect, spent, wasted]
+    } else {
+      [attempts, held, 0, spent, 0]
+    }
 
   expect (page is :ended(_, _, _, _)) == model.is_over()
   :ended(_, _, recap, _) = page else return

@@ -36,6 +36,7 @@ fn deal_either(edit worlds: Worlds, crew: Crew, viewer: Int, other: Draw) {
 fn pry(crew: Crew, seat: Int) {
   (player, sight) = (crew.players[seat], crew.sight(seat))
   _ = player.send(Server.my_gigs.list())
+  _ = player.send(Server.my_gigs.record())
   _ = player.send(Server.covering.stragglers(crew.code))
   if not sight.may_drink() {
     expect refusal(player, Server.playing.drink(crew.code, sight.outcomes.size)) is not none

@@ -1,4 +1,5 @@
 // The figures here come from the game that's set out in stacked_deck.tests.
+import tasks
 import server/scenarios { anonymous, kill, start, wait }
 import ./account { joined }
 import ./gigs
@@ -113,6 +114,19 @@ test "an attempt counts once it's settled, but its waste and whether it was perf
     crew.lift([3, 2, 9])
     expect crew.players[1].send(Server.my_gigs.record())
       == Record { attempts: 4, held: 1, perfect: 1, spent: 12, wasted: 33 }
+  })
+}
+
+test "an attempt counts once, though its cards race, are sent twice, or meet a crash" {
+  play(() => {
+    crew = four_friends()
+    crew.lift([1, 1, 1])
+    crew.lift([2, 2, 2])
+    (anns, others) = (crew.playing(2), crew.playing(3))
+    crew.players[0].send(anns)
+    _ = simulate(() => tasks.map_index(4, at => crew.players[1 + at % 2].post_call(others)))
+    for seat in 1..=2 { _ = refusal(crew.players[seat], others) }
+    expect records(crew) == [[3, 0, 0, 5, 17], [3, 0, 0, 6, 17], [3, 0, 0, 6, 17], [0, 0, 0, 0, 0]]
   })
 }
 
