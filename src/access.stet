@@ -76,9 +76,16 @@ pub fn revealed(db: State, user: User, code: Str) -> Reveal? {
 
 // What one game adds to the user's record.
 pub fn record_in(db: State, user: User, code: Str) -> Record {
+  // It's the part of the user's own seat, and of no other.
+  claim if succeeds and open_ride(db, code) is some(dealt) {
+    db.gigs.row(code) is some(saved) and any at in 0..saved.line.size {
+      saved.line[at].id == user.id and result == dealt.record_of(at)
+    }
+  }
+
   (_, seat) = own_gig(db, user, code)
   ride = open_ride(db, code) else return Record {}
-  Record(ride.sight(seat), ride.revealed())
+  ride.record_of(seat)
 }
 
 pub fn ended_gig(db: State, user: User, code: Str) -> Gig {

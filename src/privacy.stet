@@ -10,9 +10,10 @@ import ./my_gigs
 import ./ride { Ride }
 import ./state { State }
 
-// Every query that reads a ride. Add a case for each new one. A proof can't compare two runs of the
-// loop in `my_gigs.list`, so this has the part of a listing that comes from a ride.
-pub type Query = open | stragglers(Now) | progress(Gig)
+// Every query that reads a ride. Add a case for each new one. A proof can't compare two walks of a
+// player's gigs, so for `my_gigs.list` and `my_gigs.record`, this has the part that comes from a
+// ride.
+pub type Query = open | stragglers(Now) | progress(Gig) | record
 
 // Whichever ride is saved under `code`, the user gets the same answer or refusal about any gig.
 pub fn hidden_cards_change_no_reply(
@@ -40,6 +41,7 @@ pub fn hidden_cards_change_no_reply(
     :open => agree(a, b, it => gigs.open(user, it, asked))
     :stragglers(now) => agree(a, b, it => covering.stragglers(user, it, now, asked))
     :progress(gig) => agree(a, b, it => my_gigs.progress(it, user, asked, gig))
+    :record => agree(a, b, it => access.record_in(it, user, asked))
   }
 }
 

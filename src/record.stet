@@ -19,7 +19,7 @@ pub fn Record.new(sight: Sight, ending: Reveal?) -> Record {
   known = Record {
     attempts: own.size,
     held: own.count(it => it.held),
-    spent: own.filter_map(it => it.own_card).sum(),
+    spent: sight.outcomes.sum(it => it.own_card else 0),
   }
 
   cards = ending else return Record { ..known, unrevealed: own.size }

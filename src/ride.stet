@@ -5,6 +5,7 @@ part secrecy
 import server/store
 import ../share/game { BottlesPerDrop, DrawnCard, Lift, Mood, Seat, Strength, starting_lives }
 import ../share/sight { Figure, Outcome, Sight, Sip }
+import ./record { Record }
 
 pub data Player { hand: List<Strength>, face_down: Strength? = none, mood: Mood? = none }
 

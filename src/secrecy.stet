@@ -82,6 +82,24 @@ pub fn Ride.revealed(self) -> Reveal? {
   }
 }
 
+// This game's part of a player's record, made only from their sight and the ending.
+pub fn Ride.record_of(self, seat: Seat) -> Record {
+  // Each attempt counts once for each of its three carriers, and for nobody else.
+  claim result.attempts == @attempts.count(it => it.lift.has(seat))
+  claim result.held == @attempts.count(it => it.lift.has(seat) and it.held())
+  claim result.spent == @attempts.sum(it => it.card_of(seat) else 0)
+
+  // An attempt's total stays out of it until the game has ended.
+  spec own = @attempts.filter(it => it.lift.has(seat))
+  spec exact = own.count(it => it.total() == it.lift.weight)
+  spec waste = own.sum(it => if it.held() { it.total() - it.lift.weight } else { it.total() })
+  claim result.perfect == if @is_over() { exact } else { 0 }
+  claim result.wasted == if @is_over() { waste } else { 0 }
+  claim result.unrevealed == if @is_over() { 0 } else { result.attempts }
+
+  Record(@sight(seat), @revealed())
+}
+
 // ## Why a sight keeps the secret
 // Two rides begin by looking the same to `viewer`, whatever cards the others were dealt and
 // whatever is in the bottles. They go on looking the same, move after move, unless a lift holds in
