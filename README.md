@@ -1,6 +1,6 @@
 # Carry the Crowd Surfer
 
-A cooperative game of hidden effort. Friends line up between the back wall and the stage, and the three under the surfer each play a strength card face down against a posted weight. They may only say that they're fresh or tired, and only learn whether the lift held, until the ending turns every card over. After a drop, the crowd throws them water, and a bottle gives whoever drinks it a new card. A line has 3 to 12 players, and the server's roadies can fill it out or cover for someone, so one person can try it alone.
+A cooperative game of hidden effort. Friends line up between the back wall and the stage, and the three under the surfer each play a strength card face down against a posted weight. They may only say that they're fresh or tired, and only learn whether the lift held, until the ending turns every card over. After a drop, the crowd throws them water, and a bottle gives whoever drinks it a new card. A line has 3 to 12 players, and the server's roadies can fill it out or cover for someone, so one person can try it alone. The home screen adds up each player's own record, across all of their gigs.
 
     stet run --watch    # serves it at http://127.0.0.1:8081
     stet test           # runs the tests
@@ -31,12 +31,16 @@ A proof covers the calls that return, and says nothing of a panic or of how long
 - Whichever card someone else plays, your view of the game stays the same, unless it changes whether the lift holds. A word tells you only that word, though a roadie chooses its word by its hand, and that can give its card away (see NOTES.md).
 - Whichever card someone else gets from a bottle, your view of the game stays the same.
 - Whether the game refuses your move, and why, depends only on your own view.
-- Until the game ends, the cards affect a gig's page, its list of stragglers and its progress on the home screen only through your own view, so none of those gives away a sealed bottle or a drop's best. For someone outside the line, they never affect those. That includes refusals. The rest of the home screen's list, the mutations' replies, and that no mutation copies a card to another row, are only tested.
+- Until the game ends, the cards affect a gig's page, its list of stragglers, its progress on the home screen and what it adds to your record only through your own view, so none of those gives away a sealed bottle or a drop's best. For someone outside the line, they never affect those. That includes refusals. The rest of the home screen's list, the mutations' replies, and that no mutation copies a card to another row, are only tested.
 
 **The ending** (src/secrecy.stet and src/recap.stet). That the server sends it on unchanged is only tested.
 - The cards are revealed exactly when the game has ended, with every attempt, every drink and every unplayed card.
 - Each attempt is shown in its turn, with its cards, words, total and waste, and each player with their own cards. The totals split all the strength that was played into carried and wasted.
 - Each drink is shown with its attempt and its card, and the unopened bottles are counted. Each drop has a best, and is marked hopeless exactly when that's below its weight. Working out the best is only tested.
+
+**A player's record** (src/secrecy.stet and src/access.stet). Finding each of a player's gigs just once, and adding them up, are only tested.
+- What a dealt game adds to your record is worked out for your own seat. It counts each attempt that you carried in once, and no other, with whether it held and your own card.
+- Once the game has ended, it also counts those of them that totalled exactly their weight, and all of their waste. Until then it adds nothing to those two figures.
 
 **Every change that's saved,** whether a mutation or a roadie makes it (src/state.stet). These are checked at run time as well. That fair requests are accepted is only tested.
 - A spent card never returns. A hand gains only what's newly on record as drunk by its own seat, a card that's face down stays there until it goes on record, and the record of attempts and drinks is never rewritten. Nor are the bottles' cards. A dealt game is never deleted.
@@ -54,11 +58,12 @@ The server saves nothing unless this holds, though it isn't proved.
 
 ## What's only tested
 - No route at all gives away a card. The same game is played twice with other hidden cards, and the replies are compared (src/privacy.tests and src/access.tests). That covers dealt hands in crews of 3, 4 and 12, played cards on a first try, a retry, the last life and the last lift, a drawn card, a hopeless drop, and a roadie that's playing, covering or drinking.
-- The routes follow the rules. Whole games of 3 to 7 people, with drinks, wrong moves and restarts, are compared with a plain model after every move (src/model.tests).
+- The routes follow the rules. Whole games of 3 to 7 people, with drinks, wrong moves and restarts, are compared with a plain model after every move, and so is each player's record (src/model.tests).
 - Each deal is shuffled and can be won without a drop, and roadies play sensibly.
 - A bottle is as likely to hold any card from 4 to 9, and roadies drink just when they should (src/deal.tests and src/water.tests).
 - A deal goes ahead only if the line, venue, surfer and bottles are as the host saw them.
 - An ending offers its encore exactly when joining would work, and otherwise says why.
+- A record covers all of its player's gigs, listed or not, and what a roadie played for them (src/record.tests). Its speed was only measured by hand: about 6 ms for a thousand 12-player games.
 - Signing up refuses "You" and every roadie's name.
 - Gigs, endings and accounts that older builds saved still work (src/old_data.tests).
 - Races, screens that are out of date, lost replies, crashes and restarts.
