@@ -13,48 +13,53 @@ A new nickname can't be "You" or a roadie's name. Other look-alikes are allowed,
 NOTES.md has the rules. In the code, start at src/ride.stet, which is the game, and src/access.stet, which says who may see and do what. The page is in site/, and share/ has what both sides use.
 
 ## What's proved
-A proof covers the calls that return, and says nothing of a panic or of how long a reply takes. Those about saved data take the store's word that it works.
+An *attempt* is one try at a lift, and your *view* is all that the game tells you while it's under way.
 
-**The game** (src/ride.stet). That a route passes on the seat, card or word that it should is only tested.
+The proofs are about the game's rules and what the server saves. That the server hands the rules the right seat, card or word, accepts every fair request, and sends their answers on unchanged is only tested, and so is the page. A proof says nothing of a panic or of how long a reply takes, and assumes that the store works.
+
+**The game** (src/ride.stet, src/deal.stet and src/secrecy.stet). That a deal follows the host's venue and surfer, and has the right number of lifts and the right weights, is only tested.
 - Each lift is carried by three neighbors, one place further along the line than the last.
-- A lift holds exactly when its own three cards reach its weight. The surfer then moves one place, and otherwise one life is lost. The game ends at the stage or the third drop.
-- The game accepts a card exactly when the lift is waiting for that player and they hold it. That card leaves the hand, and no move but a drink adds a card to any hand.
-- The game accepts a drink exactly when the lift is waiting for that player, they haven't drunk in this attempt, and a bottle is left. It adds the next bottle's card to their hand, and changes no other card, no word and no life. Which words a refusal uses is only tested.
+- A lift holds exactly when its own three cards reach its weight. The surfer then moves one place, and otherwise one life is lost. The game ends when the last lift holds, or at the third drop.
+- The rules accept a card exactly when the lift is waiting for that player and they hold it. That card leaves the hand, and only a drink adds a card to any hand.
+- The rules accept a drink exactly when the lift is waiting for that player, they haven't drunk in this attempt, and a bottle is left. It adds the next bottle's card to their hand, and changes no other card, no word and no life. The wording of a refusal is only tested.
 - The bottles drunk and the bottles left add up to those that the drops brought, and the third drop brings none. Nobody drinks twice in one attempt.
-- A player's view has their real cards, the weights, the surfer's place, the lives, whether each attempt held, the bottles left, and who drank in each attempt.
+- Your view has your real cards, the weights, the surfer's place, the lives, whether each attempt held, the bottles left, and who drank in each attempt.
 - Nobody is ever asked to lift with an empty hand.
-- Until the game ends, each player may speak once for each attempt. That word is saved and shown as they said it, and nobody else's changes. The words are cleared exactly when the third card settles the attempt.
-- Settling records one attempt, with the very card and word of each of its carriers. No move loses a card, puts it down to another player, or makes one up that its player didn't draw from a bottle.
+- Until the game ends, each player may speak once in each attempt. Everyone's view has that word as they said it, and nobody else's changes. The words are cleared exactly when the attempt's third card is played.
+- Each finished attempt is saved once, with the card and word of each of its carriers. No move loses a card, credits it to another player, or makes one up.
 
-**Secrets** (src/deal.stet, src/secrecy.stet and src/privacy.stet).
-- Two deals look the same to you if you hold the same cards and they post the same weights, with the same number of bottles for each drop. Each bottle's card is drawn with the deal and saved sealed, and makes no difference to that. A weight is set by the total of the three cards that were drawn for its lift, so the weights do hint at the hands (see NOTES.md). Which drawn cards go into which hand is only tested.
-- Whichever card someone else plays, your view of the game stays the same, unless it changes whether the lift holds. A word tells you only that word, though a roadie chooses its word by its hand, and that can give its card away (see NOTES.md).
-- Whichever card someone else gets from a bottle, your view of the game stays the same.
-- Whether the game refuses your move, and why, depends only on your own view.
-- Until the game ends, the cards affect a gig's page, its list of stragglers, its progress on the home screen and what it adds to your record only through your own view, so none of those gives away a sealed bottle or a drop's best. For someone outside the line, they never affect those. That includes refusals. The rest of the home screen's list, the mutations' replies, and that no mutation copies a card to another row, are only tested.
+**Secrets** (src/deal.stet, src/secrecy.stet and src/privacy.stet). These proofs allow for two hints. The weights are made from the hands, and a roadie chooses its word by the hand that it's playing, so either can give a card away (see NOTES.md).
+- A deal tells you nothing of the other hands beyond their sizes and the weights, and nothing of what's in the bottles.
+- Whichever card someone else plays, your view stays the same, unless it changes whether the lift holds.
+- Whichever card someone else gets from a bottle, your view stays the same.
+- When someone speaks, your view gains only that word.
+- Whether the rules refuse your move, and why, depends only on your own view.
+- Until the game ends, these tell you nothing of the cards beyond your view: the gig's page, its list of who is holding up the lift, its progress on the home screen, and what it adds to your record. So none of them gives away a sealed bottle, or the best that a dropped lift's carriers could have done. They tell someone outside the line nothing of the cards at all.
+- It's only tested that no card leaks in any other way, such as by the rest of the home screen, by the server's reply to a move, or by being copied into other saved data.
 
-**The ending** (src/secrecy.stet and src/recap.stet). That the server sends it on unchanged is only tested.
+**The ending** (src/secrecy.stet and src/recap.stet).
 - The cards are revealed exactly when the game has ended, with every attempt, every drink and every unplayed card.
-- Each attempt is shown in its turn, with its cards, words, total and waste, and each player with their own cards. The totals split all the strength that was played into carried and wasted.
-- Each drink is shown with its attempt and its card, and the unopened bottles are counted. Each drop has a best, and is marked hopeless exactly when that's below its weight. Working out the best is only tested.
+- It lists each attempt in its turn, with its cards, words, total and waste, and each player with their own cards. The totals split all the strength that was played into carried and wasted.
+- It gives each drink with its attempt and its card, and counts the unopened bottles.
+- A drop is marked hopeless exactly when the best that its carriers could have done is below its weight. Working out that best is only tested.
 
-**A player's record** (src/secrecy.stet and src/access.stet). Finding each of a player's gigs just once, and adding them up, are only tested.
-- What a dealt game adds to your record is worked out for your own seat. It counts each attempt that you carried in once, and no other, with whether it held and your own card.
-- Once the game has ended, it also counts those of them that totalled exactly their weight, and all of their waste. Until then it adds nothing to those two figures.
+**A player's record** (src/secrecy.stet and src/access.stet). The proofs cover what one game adds to it. Finding each of your gigs just once, and adding them up, are only tested.
+- A game adds each finished attempt that you carried in once, and no other, with whether it held and your own card.
+- Once the game has ended, it also adds those of them that totalled exactly their weight, and all of their waste. Until then it adds nothing to those two figures.
 
-**Every change that's saved,** whether a mutation or a roadie makes it (src/state.stet). These are checked at run time as well. That fair requests are accepted is only tested.
-- A spent card never returns. A hand gains only what's newly on record as drunk by its own seat, a card that's face down stays there until it goes on record, and the record of attempts and drinks is never rewritten. Nor are the bottles' cards. A dealt game is never deleted.
-- Nobody but the host picks the venue, the surfer or the bottles, moves anyone else in the line, deals, or calls a gig off.
+**Every change that's saved,** whether a player or a roadie makes it (src/state.stet). These are checked at run time as well.
+- A spent card never returns, and a hand gains only the card from its own drink. A face-down card can't be taken back. Past attempts, past drinks and the bottles' cards are never rewritten, and a dealt game is never deleted.
+- Nobody but the host picks the venue, the surfer or the bottles, moves anyone else in the line, deals, or calls a gig off. That other players can't move themselves is only tested.
 - Nobody starts a gig or an encore once 100 of theirs have been counted from the last 24 hours, and no gig is backdated. Counting them is only tested.
 - After the deal, the venue, the surfer, the bottles for each drop, the weights and who stands where stay as they are.
-- Nobody is covered for unasked until the gig's timer has run for a minute. The timer is never backdated. That it restarts whenever it should, and that a roadie can then be sent to just those who are holding up the lift, are only tested.
-- Nobody comes back twice in one attempt, and during an attempt, a player can only restart the timer with their one return. That each new attempt allows a return again, and that a bystander's leaves the timer alone, are only tested.
+- A timer says how long a lift has waited. Nobody else can mark you as away, for a roadie to cover, until it has run for a minute, and it's never backdated. It's only tested that the timer restarts when it should, that only those who are holding up the lift can be marked, and that a roadie never plays for someone who isn't away.
+- Nobody comes back twice in one attempt, and coming back is the only way for a player to restart the timer during one. That each new attempt allows a return again, and that a bystander's return leaves the timer alone, are only tested.
 - Once the roadies' next turn is set, no player can put it off. That it's set and taken is only tested.
 - Nobody sets another person's name, puts them in a line, or turns them into a roadie.
 
 ## What's checked on every change
 The server saves nothing unless this holds, though it isn't proved.
-- A game begins with its gig's deal and number of bottles, and then changes only by one legal move at a time, made by that seat's player or roadie. A roadie's drink and the card that it then plays count as one.
+- A game begins only as its gig is dealt, and with that gig's number of bottles. It then changes by one legal move at a time, made by that seat's player or by a roadie. A roadie's drink and the card that it then plays count as one move. Which seats the roadies play is only tested.
 
 ## What's only tested
 - No route at all gives away a card. The same game is played twice with other hidden cards, and the replies are compared (src/privacy.tests and src/access.tests). That covers dealt hands in crews of 3, 4 and 12, played cards on a first try, a retry, the last life and the last lift, a drawn card, a hopeless drop, and a roadie that's playing, covering or drinking.
