@@ -58,3 +58,51 @@ README.md or NOTES.md names each of these gaps, apart from the last two.
   even when they've used their return and can't play.
 - **A 16-character nickname with a space after it is refused** as too long, as "Bartholomew Cubb " is.
   A shorter one just loses the space, which phones often add.
+
+## 2027-01-08, at 81a2b47
+Two small bugs, both on the page. Neither loses data or gives away a card. The code hasn't changed
+since the review above, so its two bugs are still open.
+
+### What was tried
+- In Chromium, with the built server and its usual limits: twelve phones with odd nicknames played a
+  whole game by touch, all called for an encore at once, and played that.
+- Small and sideways phones, high contrast, a game by keyboard alone, dragging the line while people
+  left and joined, sorting past gigs as one arrived, and pressing a button just as someone else moved.
+- Two people sharing a browser, Back after signing out, a password changed during a game, and plain
+  HTTP under a name such as nas.lan, where "Copy link" works.
+- An upgrade from 1f572d6 to a release build, with tabs open and roadies playing. The games carried
+  on, a deal from an old page was told to reload, and the old build then refused the newer data.
+- A store that was cut short, damaged, missing, reached by a link or opened by a second server. Each
+  time the server had all its data, refused to start, or logged what it had dropped.
+- One account hosting and calling off in a loop. It was stopped at 100,000 calls and 35 MB, and
+  another player wasn't affected.
+- 600 games of one truthful player and two roadies. In none of the 60 losses could the roadies have
+  saved the last attempt with stronger cards.
+- Not tried: `stet deploy docker`, and so out/backup. The tool that writes them wasn't installed.
+
+### Bugs
+**1. Pressing "Play" again says "I'm tired".**
+- Input: in a window of 1280 by 800, Ann picks her best card and clicks "Play 9 face down", while the
+  other two carriers have yet to play. Her connection takes 0.8 seconds, so a second after her click,
+  she clicks again without moving the mouse.
+- Right: she plays the 9 and says nothing. A word is all that a player can tell the others, it can't
+  be taken back, and she didn't choose one.
+- Seen: the crew are told that she's tired, which uses up her word, and roadies choose their cards by
+  it. On a fast connection, a second click after 0.6 seconds does the same. If hers was the third
+  card and she isn't in the next lift, the word goes to that lift. It also happens on a 360 by 640
+  phone that's scrolled to the top. A quick double click is safe.
+
+**2. In high contrast, a crew on its last life is shown three lives.**
+- Input: turn on forced colors, as Windows' contrast themes do, and drop the surfer twice. It was seen
+  with Chromium's `forced-colors: active`, both light and dark.
+- Right: one heart differs from the other two, as it does in the usual colors.
+- Seen: three identical full hearts, and no number beside them. "Posted weights" also says "Yours are
+  ringed.", but none has a ring, and the current one isn't marked.
+
+### For the owner to decide
+- **A mistyped password costs the account, and its record.** README.md says that there's no reset.
+  Signing up asks for the password just once, and a session ends 30 days after signing in, however
+  much it's used. So the player may only find out a month later. Should the form ask twice?
+- **A gig that's on can be said not to exist.** Paste the link from "Copy link" into "Gig code", or
+  open it with its code in lower case or a full stop after it. Each gives "There's no gig with that
+  code. It may have been called off." NOTES.md only promises to tidy a code that's typed by itself.
