@@ -1,6 +1,9 @@
 // Whether a player can see their hand, measured in Chromium.
+import random
 import test_tabs { BrowserTab, css }
 import server/scenarios { wait }
+import ../share/game { BottlesPerDrop, Venue }
+import ./gigs
 import ./helpers { Crew, four_friends, lined_up, shown }
 import ./lobby
 import ./stacked_deck { play }
@@ -18,18 +21,17 @@ fn shows_hand(tab: BrowserTab, width: Int, height: Int) -> Bool {
   })
 }
 
-// Scrolls from the top to past the hand, by less than a card at a time, and then back.
+// Scrolls from the top to past the hand, by less than a card at a time.
 fn ever_covers_a_card(tab: BrowserTab) -> Bool {
-  var is_covered = false
+  tab.scroll_by(css("html"), 0.0, -2000.0)
   for _ in 0..20 {
     cards = tab.bounding_boxes(css(".hand button"))
     buttons = tab.bounding_boxes(css("button:not(.hand button), a"))
-    if cards.any(card => buttons.any(it => it.overlaps(card))) { is_covered = true }
+    if cards.any(card => buttons.any(it => it.overlaps(card))) { return true }
     tab.scroll_by(css("html"), 0.0, 40.0)
   }
 
-  tab.scroll_by(css("html"), 0.0, -2000.0)
-  is_covered
+  false
 }
 
 test "a carrier sees the weight, five cards and four buttons, before and after a drink" {
@@ -52,12 +54,18 @@ test "a carrier sees the weight, five cards and four buttons, before and after a
   })
 }
 
+fn dealt_to_wide_names(crew_size: Int, venue: Venue, bottles: BottlesPerDrop) -> Crew {
+  names = ["WWWWWWWWWWWWWWWW", "MWWWWWWWWWWWWWWW", "MMWWWWWWWWWWWWWW", "MMMWWWWWWWWWWWWW"]
+  crew = lined_up(names[..crew_size])
+  crew.players[0].send(Server.lobby.choose_venue(crew.code, venue))
+  crew.players[0].send(Server.lobby.choose_water(crew.code, bottles))
+  crew.deal()
+  crew
+}
+
 // Everything that can make the screen longer is at its longest.
 fn twelve_cards_after_a_drink() -> Crew {
-  crew = lined_up(["WWWWWWWWWWWWWWWW", "MWWWWWWWWWWWWWWW", "MMWWWWWWWWWWWWWW"])
-  crew.players[0].send(Server.lobby.choose_venue(crew.code, :arena))
-  crew.players[0].send(Server.lobby.choose_water(crew.code, 3))
-  crew.deal()
+  crew = dealt_to_wide_names(3, :arena, 3)
   crew.lift([1, 1, 1])
   crew.players[0].send(crew.drinking())
   crew
@@ -83,5 +91,59 @@ test "on a sideways phone, no button is over any of twelve cards, wherever it's 
     tab = twelve_cards_after_a_drink().tab(0)
     tab.resize(640, 360)
     expect not ever_covers_a_card(tab)
+  })
+}
+
+// ## Any screen, at any point in a game
+
+// Upright phones from the smallest up, a window that's wide but as short, a tablet and a laptop.
+const whole_windows: List<(Int, Int)> = [
+  (360, 640), (390, 664), (360, 800), (430, 932), (600, 640), (768, 1024), (1280, 800),
+]
+
+type Players = Int where 3 <= it <= 4
+
+test "a carrier sees their whole hand all through any game" (
+  seed: Int,
+  crew_size: Players,
+  venue: Venue,
+  bottles: BottlesPerDrop,
+) {
+  set_time_limit(5m)
+  play(() => {
+    var rng = random.new(seed)
+    crew = dealt_to_wide_names(crew_size, venue, bottles)
+    tab = crew.tab(0)
+    for _ in 0..12 {
+      :riding(_, sight, _) = crew.players[0].send(Server.gigs.open(crew.code)) else return
+      if sight.may_drink() { crew.players[0].send(crew.drinking()) }
+      wait(1s)
+      for (width, height) in whole_windows {
+        if not sight.awaits(0) { break }
+        tab.resize(width, height)
+        expect shows_hand(tab, width, height) and tab.is_visible(css(".scene"))
+      }
+
+      seat = sight.awaited()[rng.below(sight.awaited().size)]
+      hand = crew.sight(seat).hand
+      crew.players[seat].send(crew.playing(hand[rng.below(hand.size)]))
+    }
+  })
+}
+
+test "no button of the page is over a card, in any window, even when a move has been refused" {
+  set_time_limit(5m)
+  (width, height) = each((320, 480), (360, 640), (568, 320), (844, 390), (1280, 500))
+  play(() => {
+    crew = twelve_cards_after_a_drink()
+    tab = crew.tab(0)
+    tab.resize(width, height)
+    expect not ever_covers_a_card(tab)
+
+    tab.set_network(:late_request(3s))
+    tab.click("I'm fresh")
+    crew.lift([2, 2, 2])
+    wait(5s)
+    expect tab.is_visible("Dismiss") and not ever_covers_a_card(tab)
   })
 }
