@@ -37,6 +37,7 @@ the back wall to the stage. An *attempt* is one try at a lift.
   deals.
 - Once the cards are dealt, the line, the weights and the bottles for each drop stay as they are,
   and there's no second deal.
+- No button ever lies over a card in a player's hand. Only a dialog, such as the rules, covers it.
 
 ## Who may do what
 - **A visitor** can read the rules, sign up and sign in.
@@ -64,6 +65,9 @@ the back wall to the stage. An *attempt* is one try at a lift.
   the surfer's slack, and at least 4.
 - The weights may hint at the hands, and a roadie's word may give its card away. Working that out is
   part of the game.
+- On an upright phone of 360 by 640 or more, a carrier sees the weight, their whole hand and its
+  buttons without scrolling, even with twelve cards. In a narrow window, the picture goes below them.
+- During a game the top bar scrolls with the page, and messages go under the hand's buttons.
 - After a drop, the same three try the same weight again, without the cards that they've just spent.
 - The crew start with no water. Each drop that doesn't end the game brings them the 0 to 3 bottles
   that the host picked. Those are the whole crew's, and keep until the game ends.

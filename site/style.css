@@ -42,6 +42,10 @@ h1 { font-size: clamp(1.6rem, 4vw, 2.3rem); font-style: italic; overflow-wrap: a
 .panels { display: grid; grid-template-columns: minmax(0, 1fr); gap: 1rem; align-items: start }
 @media (width > 52rem) { .panels { grid-template-columns: minmax(0, 3fr) minmax(0, 2fr) } }
 
+/* The top bar scrolls away during a game, so that its buttons never lie over a card. */
+.shell:has(.ride) > header { position: static }
+@media (width <= 52rem) { main:has(.ride) { padding-top: 0.5rem } }
+
 .rules { outline: none; scroll-margin-top: 2rem }
 .lineup li { align-items: center }
 .lineup strong { margin-inline: 0.3rem; overflow-wrap: anywhere }

@@ -147,3 +147,27 @@ test "no button of the page is over a card, in any window, even when a move has 
     expect tab.is_visible("Dismiss") and not ever_covers_a_card(tab)
   })
 }
+
+test "the lobby's toast doesn't stay over the hand" {
+  play(() => {
+    crew = lined_up(["Ann", "Bo", "Cy"])
+    ann = crew.tab(0)
+    ann.click("Copy link")
+    expect ann.is_visible("The link is ready to paste.")
+    ann.click("Deal the cards")
+    expect ann.is_visible("Your hand") and not ann.is_visible("The link is ready to paste.")
+  })
+}
+
+test "someone who had scrolled down the lobby sees their hand when it's dealt" {
+  set_time_limit(2m)
+  play(() => {
+    crew = lined_up(["Ann", "Bo", "Cy"])
+    bo = crew.tab(1)
+    bo.resize(360, 640)
+    bo.scroll_by(css("html"), 0.0, 500.0)
+    crew.deal()
+    wait(1s)
+    expect shows_hand(bo, 360, 640)
+  })
+}

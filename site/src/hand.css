@@ -1,20 +1,31 @@
 .hand { display: flex; flex-wrap: wrap; gap: 0.6rem 0.45rem }
 .hand button { width: auto; padding: 0; border-radius: 8px; transition: translate 0.12s }
 .hand button:disabled { opacity: 0.75 }
-.hand button:enabled:hover { translate: 0 -3px }
 .hand button[aria-pressed=true]:enabled { translate: 0 -8px; box-shadow: 0 0 0 3px var(--card), 0 0 0 6px #ff4fa3 }
 
-/* These stay in reach on a short screen. */
-.moves { position: sticky; bottom: 0; margin-block: -0.5rem; padding-block: 0.5rem; background: var(--card) }
+/* If the button itself rose, it would slip out from under the pointer at its edge, and flicker. */
+.hand :global(.playing-card) { transition: translate 0.12s }
+.hand button[aria-pressed=false]:enabled:hover :global(.playing-card) { translate: 0 -3px }
+
+.moves { flex-wrap: nowrap }
 .moves button { flex: 1; min-height: 2.75rem }
 .moves .primary { flex: 2 1 12rem }
 .moves :global(svg) { color: var(--mood) }
 .moves [aria-pressed=true] { opacity: 1; box-shadow: inset 0 0 0 2px var(--mood) }
 .moves .drink:enabled { box-shadow: inset 0 0 0 2px var(--water) }
 
-/* On a phone, the two words share one row, and the drink shares the next with the card. */
+@media (width > 64rem) {
+  .hand { flex-wrap: nowrap }
+  .hand button { flex: 0 1 auto; min-width: 0 }
+  .hand :global(.playing-card) { max-width: 100% }
+}
+
+@media (width <= 52rem) { .advice { font-size: 0.85rem; line-height: 1.3 } }
+
+/* On a phone, each icon goes above its words, so that one row still holds them all. */
 @media (width < 36rem) {
-  .moves :is(.fresh, .tired) { flex-basis: 40% }
-  .moves .drink { flex: 1 1 25% }
-  .moves .primary { flex-basis: 55% }
+  .moves { gap: 0.35rem }
+  .moves button { --bottle-height: 1.1rem; flex-direction: column; gap: 0.1rem; min-height: 3.25rem; padding: 0 0.2rem; font-size: 0.85rem }
+  .moves .drink { flex-grow: 0.8 }
+  .moves .primary { flex: 1.4; white-space: normal }
 }

@@ -1,7 +1,6 @@
 // What the screens share.
 import icons { Icon }
 import widgets/dialog
-import widgets/toasts
 import ./sign_in { SignInAgain }
 import ./welcome { HowToPlay }
 
@@ -36,7 +35,6 @@ pub view Layout(children: view()) {
       </dialog.Dialog>
     }
     <dialog.ConfirmDialog/>
-    <toasts.ToastList/>
   </div>
 
   // The last title wins, and the screen's may be private.

@@ -76,6 +76,8 @@ view Ticket(code: Str) {
       <p class="gig-code">{code}</p>
     </div>
     <button class="end" on.click={await copy_link()}><Icon name={icons.link}/>"Copy link"</button>
+    // A toast goes with the lobby, so that it can't lie over the hand.
+    <toasts.ToastList/>
   </div>
 }
 

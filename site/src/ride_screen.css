@@ -1,11 +1,9 @@
 header { flex-wrap: nowrap }
-hgroup { min-width: 0 }
+hgroup { min-width: 0; outline: none }
 .news { max-width: none }
 
 /* The picture gets what's left once the hand and its buttons are on the screen. */
-header + :global(.scene) { --room: calc(100vh - 37.5rem) }
-
-@media (width < 36rem) { .news { font-size: 0.85rem; line-height: 1.3 } }
+.ride > :global(.scene) { --room: calc(100vh - 37.5rem); grid-column: 1 / -1 }
 
 .supplies { display: grid; flex: none; gap: 0.25rem; justify-items: end }
 
@@ -44,3 +42,11 @@ header + :global(.scene) { --room: calc(100vh - 37.5rem) }
 .drank { position: absolute; top: calc(var(--card-height) - 1.9rem); left: calc(50% + var(--card-height) * 0.24); --bottle-height: 2rem }
 .operator { color: var(--muted-foreground); font-size: 1.5rem; line-height: var(--card-height) }
 .weight { color: var(--spotlight); font: 700 3.2rem/1 var(--font-heading) }
+
+/* In one column the hand comes before the picture, and twelve cards have to fit 360 by 640. */
+@media (width <= 52rem) {
+  .news { font-size: 0.85rem; line-height: 1.3 }
+  .own-panel { --gap: 0.6rem; --card-height: 3.5rem; order: -1; padding: 0.75rem }
+  .sum { --card-height: 2.75rem; padding-bottom: 0.25rem }
+  .weight { font-size: 2.75rem }
+}

@@ -1,5 +1,6 @@
 // A game that's under way, as one player sees it.
 import icons { Icon }
+import notices { Notices }
 import ../../share/game { starting_lives }
 import ../../share/sight { Sight }
 import ../../src/gigs { Bill }
@@ -17,7 +18,8 @@ pub view RideScreen(bill: Bill, sight: Sight, may_return: Bool) {
     if sight.awaits(sight.seat) { "Your lift!" } else { "{bill.host}'s gig" }
   </title>
   <header>
-    <hgroup>
+    // The focus brings the game into view, wherever the player had scrolled to in the lobby.
+    <hgroup tabindex="-1" autofocus>
       <h1>"Lift {sight.place + 1} of {sight.route.size}"</h1>
       <p role="status" class="news">
         match sight.outcomes.last()?.held {
@@ -38,9 +40,9 @@ pub view RideScreen(bill: Bill, sight: Sight, may_return: Bool) {
       if sight.bottles_per_drop > 0 { <Water sight={sight}/> }
     </div>
   </header>
-  <Scene bill={bill} sight={sight}/>
-  <div class="panels">
-    <div class="card stack">
+  <div class="panels ride">
+    <Scene bill={bill} sight={sight}/>
+    <div class="card stack own-panel">
       <CurrentLift bill={bill} sight={sight}/>
       if @is_here {
         // The key drops a card that was picked for an earlier attempt, or before a drink moved it.
@@ -52,6 +54,9 @@ pub view RideScreen(bill: Bill, sight: Sight, may_return: Bool) {
       } else {
         <Covered code={bill.code} may_return={may_return}/>
       }
+      // At the foot of the window, where they'd otherwise float, these could cover a card.
+      <Notices class="alert danger"/>
+      <Notices status class="alert"/>
     </div>
     // The buttons come before the lists, which can run off the screen.
     <div class="card stack">
