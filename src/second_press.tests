@@ -1,0 +1,71 @@
+// Pressing the same spot again. The figures come from the game in stacked_deck.tests.
+import test_tabs { BrowserTab, css }
+import server/scenarios { wait }
+import ./gigs
+import ./helpers { Crew, four_friends, shown }
+import ./stacked_deck { play }
+
+with scenarios, test_tabs
+
+// Clicks a button, and leaves the pointer there. Measuring it makes the test run in Chromium.
+fn press(tab: BrowserTab, target: Str) {
+  wait(1s)  // The page ignores a click on a button that has only just moved.
+  box = tab.bounding_box(target)
+  tab.point_at(target, box.width / 2.0, box.height / 2.0)
+  press_again(tab)
+}
+
+// Clicks whatever is under the pointer by now.
+fn press_again(tab: BrowserTab) {
+  tab.pointer_down()
+  tab.pointer_up()
+}
+
+fn play_and_press_again(tab: BrowserTab, card: Int, is_slow: Bool) {
+  press(tab, "Strength {card}")
+  if is_slow { tab.set_network(:late_request(800ms)) }
+  press(tab, "Play {card} face down")
+  for pause in [200ms, 1s, 3s] {
+    wait(pause)
+    press_again(tab)
+  }
+
+  wait(1s)
+}
+
+fn Crew.nobody_has_spoken(self) -> Bool { @sight(0).figures.all(figure => figure.mood is none) }
+
+const windows: List<(Int, Int)> = [(1280, 800), (360, 640), (390, 800)]
+
+test "pressing Play again does nothing, and a word can still be said" {
+  set_time_limit(2m)
+  ((width, height), is_slow) = (each(windows), each(false, true))
+  play(() => {
+    crew = four_friends()
+    ann = crew.tab(0)
+    ann.resize(width, height)
+    play_and_press_again(ann, 8, is_slow)
+    expect crew.sight(0).face_down == 8 and shown(ann, ".hand button") == "1 | 2 | 2 | 5"
+    expect crew.nobody_has_spoken() and not ann.is_visible("A roadie is covering for you")
+
+    press(ann, "I'm fresh")
+    wait(1s)
+    expect crew.sight(1).figures[0].mood == :fresh
+  })
+}
+
+test "pressing Play again after the third card does nothing in the next lift" {
+  set_time_limit(2m)
+  (width, height) = each(windows)
+  (others, seat, card, left) =
+    each(([(1, 3), (2, 3)], 0, 8, "1 | 2 | 2 | 5"), ([(0, 5), (2, 3)], 1, 6, "1 | 2 | 3 | 9"))
+  play(() => {
+    crew = four_friends()
+    for (other, strength) in others { crew.players[other].send(crew.playing(strength)) }
+    tab = crew.tab(seat)
+    tab.resize(width, height)
+    play_and_press_again(tab, card, false)
+    expect shown(tab, ".weight") == "17" and shown(tab, ".hand button") == left
+    expect crew.nobody_has_spoken() and crew.sight(seat).face_down is none
+  })
+}
