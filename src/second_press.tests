@@ -4,6 +4,7 @@ import server/scenarios { wait }
 import ./gigs
 import ./helpers { Crew, four_friends, shown }
 import ./stacked_deck { play }
+import ./covering
 
 with scenarios, test_tabs
 
@@ -68,4 +69,69 @@ test "pressing Play again after the third card does nothing in the next lift" {
     expect shown(tab, ".weight") == "17" and shown(tab, ".hand button") == left
     expect crew.nobody_has_spoken() and crew.sight(seat).face_down is none
   })
+}
+
+// ## Any button, whatever happens between the two presses
+
+table Button | selector: Str {
+  fresh      | ".moves .fresh"
+  tired      | ".moves .tired"
+  drink      | ".moves .drink"
+  play       | ".moves .primary"
+}
+
+type Meanwhile = nothing | held | dropped | roadie_sent
+
+// Ann may use another device, so she's among those who play.
+fn Crew.let_happen(self, meanwhile: Meanwhile) {
+  awaited = @sight(0).awaited()
+  match meanwhile {
+    :nothing => {}
+    :held | :dropped => for seat in awaited {
+      hand = @sight(seat).hand
+      @players[seat].send(@playing(hand[if meanwhile == :held { hand.size - 1 } else { 0 }]))
+    }
+    :roadie_sent => if awaited.has(0) { @players[3].send(Server.covering.send_roadie(@code, 0)) }
+  }
+}
+
+// On the last life, Ann presses a button twice. She may have scrolled it to a
+// `height` in the window, where the next screen could have a button of its own.
+fn check_second_press(window: (Int, Int), button: Button, meanwhile: Meanwhile, height: F64?) {
+  play(() => {
+    crew = four_friends()
+    for card in 1..=2 { crew.lift([card, card, card]) }
+    wait(1m)
+    (ann, target) = (crew.tab(0), css(button.selector))
+    ann.resize(window.0, window.1)
+    press(ann, "Strength 2")
+    if height is some(y) {
+      ann.scroll_by(css("html"), 0.0, ann.bounding_box(target).y - y)
+    }
+
+    press(ann, target)
+    crew.let_happen(meanwhile)
+    wait(2s)
+
+    before = crew.players[0].send(Server.gigs.open(crew.code))
+    press_again(ann)
+    wait(1s)
+    expect crew.players[0].send(Server.gigs.open(crew.code)) == before
+    expect ann.address() == "/gigs/{crew.code}"
+  })
+}
+
+test "no second press makes a move, on any button and whatever has happened" {
+  set_time_limit(5m)
+  check_second_press(each((1280, 800), (360, 640)), each(Button.all), each(Meanwhile.all), none)
+}
+
+test "no second press lands on the ending's buttons or a roadie's, however the page is scrolled" {
+  set_time_limit(5m)
+  (button, meanwhile) = each(
+    (Button.play, Meanwhile.dropped),
+    (Button.fresh, Meanwhile.dropped),
+    (Button.fresh, Meanwhile.roadie_sent),
+  )
+  check_second_press(each((360, 640), (640, 360)), button, meanwhile, F64(30 * each(1..=6)))
 }
