@@ -4,6 +4,9 @@ A *gig* is one game, its *crew* are the people in its line, and the *ride* is th
 the back wall to the stage. An *attempt* is one try at a lift.
 
 ## Open questions
+- Is the same word a "different move" once the lift has changed? It's taken to be, since a word can't
+  be taken back. So someone who says "I'm tired" just before a lift ends, and wants to say it for
+  the next one too, has to wait 5 seconds or press something else first.
 - Should a record leave out a game that's under way altogether? The ticket has it cover every attempt
   in any gig, but until a game ends, "Perfect" and "Wasted with you under" would tell a carrier what
   the other two cards add up to. So those two wait for the ending, and for good if the crew never
@@ -38,6 +41,7 @@ the back wall to the stage. An *attempt* is one try at a lift.
 - Once the cards are dealt, the line, the weights and the bottles for each drop stay as they are,
   and there's no second deal.
 - No button ever lies over a card in a player's hand. Only a dialog, such as the rules, covers it.
+- Pressing a button of the hand twice never makes a second, different move.
 
 ## Who may do what
 - **A visitor** can read the rules, sign up and sign in.
@@ -68,6 +72,11 @@ the back wall to the stage. An *attempt* is one try at a lift.
 - On an upright phone of 360 by 640 or more, a carrier sees the weight, their whole hand and its
   buttons without scrolling, even with twelve cards. In a narrow window, the picture goes below them.
 - During a game the top bar scrolls with the page, and messages go under the hand's buttons.
+- Each of the hand's moves keeps its own part of one row. With no card to play, "Play" is disabled,
+  and says "Card played" or "Not your lift".
+- Until 5 seconds after a move is answered, another press where its button was does nothing, even if
+  the next lift, a roadie or the ending has put a live button there. A card can still be picked, and
+  a press anywhere else ends the wait.
 - After a drop, the same three try the same weight again, without the cards that they've just spent.
 - The crew start with no water. Each drop that doesn't end the game brings them the 0 to 3 bottles
   that the host picked. Those are the whole crew's, and keep until the game ends.

@@ -36,6 +36,7 @@ test "the others see that a card is down and what was said, but not the card" {
     wait(1s)
     expect shown(bo, ".carrier") == "Ann | 9 You fresh | Cy"
     expect bo.is_disabled("I'm tired") and bo.is_disabled("Strength 6")
+    expect bo.is_disabled("Card played") and crew.tab(3).is_disabled("Not your lift")
     expect shown(ann, ".carrier") == "You | Played: Bo fresh | Cy"
     expect shown(ann, ".crew li") == "You 5 cards | Bo fresh 4 cards | Cy 5 cards | Di 5 cards"
     expect shown(ann, ".person:has(.face-down) text") == "fresh | Bo"

@@ -26,7 +26,9 @@ fn play_and_press_again(tab: BrowserTab, card: Int, is_slow: Bool) {
   press(tab, "Strength {card}")
   if is_slow { tab.set_network(:late_request(800ms)) }
   press(tab, "Play {card} face down")
-  for pause in [200ms, 1s, 3s] {
+
+  // By the last of these, the spot is live again.
+  for pause in [200ms, 1s, 3s, 10s] {
     wait(pause)
     press_again(tab)
   }
@@ -134,4 +136,37 @@ test "no second press lands on the ending's buttons or a roadie's, however the p
     (Button.fresh, Meanwhile.roadie_sent),
   )
   check_second_press(each((360, 640), (640, 360)), button, meanwhile, F64(30 * each(1..=6)))
+}
+
+test "a word can be said for the next lift a few seconds later, or at once after another press" {
+  set_time_limit(2m)
+  picks_a_card = each(false, true)
+  play(() => {
+    crew = four_friends()
+    di = crew.tab(3)
+    press(di, "I'm tired")
+    crew.lift([8, 3, 3])
+    if picks_a_card { press(di, "Strength 9") } else { wait(5s) }
+    press(di, "I'm tired")
+    expect crew.sight(0).figures[3].mood == :tired
+  })
+}
+
+test "pressing Enter on Play again does nothing, whether or not the card was the third" {
+  set_time_limit(2m)
+  is_third = each(false, true)
+  play(() => {
+    crew = four_friends()
+    if is_third { crew.players[0].send(crew.playing(5)) }
+    crew.players[2].send(crew.playing(3))
+    bo = crew.tab(1)
+    press(bo, "Strength 6")
+    bo.press_in("Play 6 face down", "enter")
+    wait(1s)
+    bo.press("enter")
+    wait(1s)
+    expect shown(bo, ".hand button") == "1 | 2 | 3 | 9" and crew.nobody_has_spoken()
+    bo.press_in("I'm fresh", "enter")
+    expect crew.sight(0).figures[1].mood == :fresh
+  })
 }

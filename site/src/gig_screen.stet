@@ -6,6 +6,7 @@ import ./ending_screen { Ending }
 import ./layout { Layout }
 import ./lobby_screen { Lobby }
 import ./ride_screen { RideScreen }
+import ./second_press { SecondPressGuard }
 
 view GigScreen(code: Text) at "/gigs/{code}" in Layout {
   live shown = await Server.gigs.open(code)
@@ -23,6 +24,7 @@ view GigScreen(code: Text) at "/gigs/{code}" in Layout {
     }
   }
 
+  <SecondPressGuard/>
   match @shown {
     :invitation(invitation) => <Invited code={code} invitation={invitation}/>
     :lobby(bill) => <Lobby bill={bill}/>

@@ -6,6 +6,7 @@ import ../../src/gigs { Bill }
 import ../../src/playing
 import ./bottle { Bottle }
 import ./pieces { StrengthCard, listed }
+import ./second_press { guard_spot }
 
 // A card can't be taken back, so it's picked first and then played.
 pub view Hand(bill: Bill, sight: Sight) {
@@ -43,7 +44,7 @@ pub view Hand(bill: Bill, sight: Sight) {
       <button
         class="drink"
         disabled={not sight.may_drink()}
-        on.click={await Server.playing.drink(bill.code, sight.outcomes.size)}
+        on.click={guard_spot(event); await Server.playing.drink(bill.code, sight.outcomes.size)}
       >
         <Bottle is_empty={not sight.may_drink()}/>
         "Drink"
@@ -52,14 +53,19 @@ pub view Hand(bill: Bill, sight: Sight) {
     if @picked is some(card) {
       <button
         class="primary"
-        on.click={await Server.playing.play_card(bill.code, sight.outcomes.size, card)}
+        on.click={guard_spot(event); await Server.playing.play_card(bill.code, sight.outcomes.size, card)}
       >
         "Play {card} face down"
       </button>
-    } else if @may_play {
-      <button class="primary" disabled>"Pick a card"</button>
+    } else {
+      <button class="primary" disabled>{why_no_play(sight)}</button>
     }
   </div>
+}
+
+fn why_no_play(sight: Sight) -> Str {
+  if sight.awaits(sight.seat) { return "Pick a card" }
+  if sight.face_down is none { "Not your lift" } else { "Card played" }
 }
 
 fn advice(sight: Sight) -> Text {
@@ -85,7 +91,7 @@ view MoodButton(code: Str, sight: Sight, mood: Mood) {
     class="{mood.name}"
     aria-pressed={@said == mood}
     disabled={@said is not none}
-    on.click={await Server.playing.announce(code, sight.outcomes.size, mood)}
+    on.click={guard_spot(event); await Server.playing.announce(code, sight.outcomes.size, mood)}
   >
     <Icon name={if mood == :fresh { icons.zap } else { icons.battery_low }}/>
     "I'm {mood.name}"
