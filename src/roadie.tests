@@ -1,6 +1,11 @@
+import server/scenarios { wait }
 import ../share/game { BottlesPerDrop, CrewSize, Lift, Surfer, Venue }
-import ./deal { seeded_draw }
+import ./deal { Deck, seeded_draw }
+import ./gigs
+import ./helpers { lined_up }
+import ./lobby
 import ./ride { Ride }
+import ./stacked_deck { play, usual_draw }
 
 fn roadies_win(take dealt: Ride, may_speak: Bool) -> Bool {
   while not dealt.is_over() {
@@ -69,4 +74,30 @@ test "each surfer is as hard as the lobby says, and speaking up helps" {
 test "water is a way back, and more of it helps more" {
   won = [0, 1, 2, 3].map(bottles => wins(4, :club, :big_lou, bottles: bottles))
   expect won[0] < won[1] < won[2] < won[3]
+}
+
+// Each holds 1 2 2 5 7 8, against 17, 8, 8 and 8.
+test "three roadies who say that they're fresh hold the lift, and reach the stage" with scenarios {
+  play(() => {
+    var draw = usual_draw()
+    for at in 0..4 {
+      draw.for_lifts[at] = if at == 0 { [7, 7, 7] } else { [8, 2, 2] }
+    }
+
+    for seat in 0..3 { draw.spares[seat] = [1, 5] }
+    Deck.draw.answer_next(draw)
+    crew = lined_up(["Ann", "Bo", "Cy"])
+    crew.players[0].send(Server.lobby.choose_venue(crew.code, :basement))
+    crew.deal()
+    for seat in 0..3 { expect crew.sight(seat).hand == [1, 2, 2, 5, 7, 8] }
+    expect crew.sight(0).route.map(lift => lift.weight) == [17, 8, 8, 8]
+
+    for player in crew.players { player.send(crew.stepping_away()) }
+    wait(1m)
+    :ended(_, sight, recap, _) =
+      crew.players[0].send(Server.gigs.open(crew.code)) else panic("it has ended")
+    expect recap.reviews[0].efforts.all(it => it.mood == :fresh and it.card >= 7)
+    expect recap.reviews.all(review => review.held or review.efforts.any(it => it.mood != :fresh))
+    expect sight.place == 4
+  })
 }
