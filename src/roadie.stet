@@ -33,6 +33,11 @@ fn margin(sight: Sight, strength: Strength) -> Int {
 
 // A roadie keeps quiet unless the card that it can spare is well off an even share.
 pub fn mood(sight: Sight) -> Mood? {
+  // It only says "fresh" if it can keep its word, so three who say it hold the lift.
+  claim if result == :fresh {
+    any held in sight.hand { 3 * held >= sight.route[sight.place].weight }
+  }
+
   own = margin(sight, try card_to_spare(sight))
   if own >= 5 { :fresh } else if own <= -3 { :tired } else { none }
 }
@@ -41,6 +46,12 @@ pub fn mood(sight: Sight) -> Mood? {
 // little or far too much.
 pub fn card(sight: Sight) -> Strength? {
   claim if result is some(chosen) { sight.hand.has(chosen) }
+
+  // Whoever said "fresh" for this seat, the others are counting on a third of the weight from it.
+  claim if result is some(chosen) and sight.figures.get(sight.seat)?.mood == :fresh {
+    weight = sight.route[sight.place].weight
+    3 * chosen >= weight or every held in sight.hand { 3 * held < weight }
+  }
 
   spare = try card_to_spare(sight)
   expected = margin(sight, spare) + margin_of_others(sight)

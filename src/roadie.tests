@@ -7,7 +7,7 @@ import ./lobby
 import ./ride { Ride }
 import ./stacked_deck { play, usual_draw }
 
-fn roadies_win(take dealt: Ride, may_speak: Bool) -> Bool {
+fn played_by_roadies(take dealt: Ride, may_speak: Bool) -> Ride {
   while not dealt.is_over() {
     carriers = copy dealt.route[dealt.place].carriers
     for seat in carriers {
@@ -20,7 +20,7 @@ fn roadies_win(take dealt: Ride, may_speak: Bool) -> Bool {
     }
   }
 
-  dealt.lives > 0
+  dealt
 }
 
 // How many of 200 games a crew of roadies wins.
@@ -33,7 +33,7 @@ fn wins(
 ) -> Int {
   List
     .filled_by(200, seed => seeded_draw(seed).deal(crew_size, venue, surfer, bottles))
-    .count(dealt => roadies_win(dealt, may_speak))
+    .count(dealt => played_by_roadies(dealt, may_speak).lives > 0)
 }
 
 test "a roadie saves its best card for a heavier lift, and listens to the others" {
@@ -61,7 +61,20 @@ test "roadies can finish any game" (
   surfer: Surfer,
   bottles: BottlesPerDrop,
 ) {
-  _ = roadies_win(seeded_draw(seed).deal(crew_size, venue, surfer, bottles), true)
+  _ = played_by_roadies(seeded_draw(seed).deal(crew_size, venue, surfer, bottles), true)
+}
+
+test "no lift is dropped by three roadies who all said that they were fresh" (
+  seed: Int,
+  crew_size: CrewSize,
+  venue: Venue,
+  surfer: Surfer,
+  bottles: BottlesPerDrop,
+) {
+  ended = played_by_roadies(seeded_draw(seed).deal(crew_size, venue, surfer, bottles), true)
+  for attempt in (ended.revealed() else panic("it has ended")).attempts {
+    expect attempt.held() or attempt.moods.any(said => said != :fresh)
+  }
 }
 
 test "each surfer is as hard as the lobby says, and speaking up helps" {
