@@ -98,6 +98,9 @@ the back wall to the stage. An *attempt* is one try at a lift.
   Cards that were never played are shown, but aren't waste.
 - A roadie knows only what a person in its place would. It speaks only while it's under the surfer,
   and plays after the people who are there with it.
+- A roadie whose seat has said "fresh" plays at least a third of the weight, whenever it holds such a
+  card, even if the word was its player's. It only chooses that word when it does hold one, so a lift
+  holds when three roadies have each chosen it.
 - A roadie, even one that's covering, drinks only as it's about to play, and then whenever it may,
   unless its seat has said "fresh" in this attempt. It chooses its card afterwards. The drink and
   the card are one turn, so nobody can speak or come back between them.

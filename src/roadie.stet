@@ -1,7 +1,7 @@
 // How a roadie plays. It decides from a Sight, so it knows no more than a person in its seat would.
 //
 // A margin is how far a card is above an even share of the weight, in thirds of a point. The
-// margins in this file are those that won the most simulated games.
+// margins in this file were chosen by how many simulated games they won.
 import ../share/game { Mood, Seat, Strength }
 import ../share/sight { Sight }
 import ./ride { Move }
@@ -31,6 +31,8 @@ fn margin(sight: Sight, strength: Strength) -> Int {
   3 * strength - sight.route[sight.place].weight
 }
 
+const tired_margin = -3
+
 // A roadie keeps quiet unless the card that it can spare is well off an even share.
 pub fn mood(sight: Sight) -> Mood? {
   // It only says "fresh" if it can keep its word, so three who say it hold the lift.
@@ -39,11 +41,9 @@ pub fn mood(sight: Sight) -> Mood? {
   }
 
   own = margin(sight, try card_to_spare(sight))
-  if own >= 5 { :fresh } else if own <= -3 { :tired } else { none }
+  if own >= 5 { :fresh } else if own <= tired_margin { :tired } else { none }
 }
 
-// It plays the card that it can spare, unless what the other two have said makes that look like too
-// little or far too much.
 pub fn card(sight: Sight) -> Strength? {
   claim if result is some(chosen) { sight.hand.has(chosen) }
 
@@ -53,15 +53,26 @@ pub fn card(sight: Sight) -> Strength? {
     3 * chosen >= weight or every held in sight.hand { 3 * held < weight }
   }
 
-  spare = try card_to_spare(sight)
-  expected = margin(sight, spare) + margin_of_others(sight)
-  if expected < -3 { return weakest_reaching(sight, -3) else sight.hand.max() }
-  if expected >= 9 { return weakest_reaching(sight, 9) }
-  spare
+  wanted = try card_for_words_heard(sight)
+  if sight.figures[sight.seat].mood != :fresh { return wanted }
+  max(wanted, weakest_with_margin(sight, 0) else wanted)
 }
 
-fn weakest_reaching(sight: Sight, wanted: Int) -> Strength? {
-  sight.hand.filter(strength => margin(sight, strength) + margin_of_others(sight) >= wanted).min()
+// The card that it can spare, unless what the other two have said makes that look like too little
+// or far too much.
+fn card_for_words_heard(sight: Sight) -> Strength? {
+  (spare, others) = (try card_to_spare(sight), margin_of_others(sight))
+  if margin(sight, spare) + others < -3 {
+    return weakest_with_margin(sight, -3 - others) else sight.hand.max()
+  }
+
+  // The others count on it too, so it doesn't cut back to a card that it would have called tired.
+  enough = max(6 - others, tired_margin + 1)
+  min(spare, weakest_with_margin(sight, enough) else spare)
+}
+
+fn weakest_with_margin(sight: Sight, least: Int) -> Strength? {
+  sight.hand.filter(strength => margin(sight, strength) >= least).min()
 }
 
 fn margin_of_others(sight: Sight) -> Int {
@@ -70,7 +81,7 @@ fn margin_of_others(sight: Sight) -> Int {
 }
 
 table likely_margin(said: Mood?) -> Int {
-  some(:fresh) => 6
+  some(:fresh) => 7
   none         => 2
   some(:tired) => -7
 }

@@ -64,7 +64,7 @@ test "roadies can finish any game" (
   _ = played_by_roadies(seeded_draw(seed).deal(crew_size, venue, surfer, bottles), true)
 }
 
-test "no lift is dropped by three roadies who all said that they were fresh" (
+test "roadies never drop a lift in which someone said fresh and nobody said tired" (
   seed: Int,
   crew_size: CrewSize,
   venue: Venue,
@@ -73,7 +73,7 @@ test "no lift is dropped by three roadies who all said that they were fresh" (
 ) {
   ended = played_by_roadies(seeded_draw(seed).deal(crew_size, venue, surfer, bottles), true)
   for attempt in (ended.revealed() else panic("it has ended")).attempts {
-    expect attempt.held() or attempt.moods.any(said => said != :fresh)
+    expect attempt.held() or attempt.moods.has(some(:tired)) or not attempt.moods.has(some(:fresh))
   }
 }
 
@@ -82,6 +82,30 @@ test "each surfer is as hard as the lobby says, and speaking up helps" {
   expect 70 < wins(4, :club, :dex) < 140
   expect 10 < wins(4, :club, :big_lou) < 70
   expect wins(4, :club, :dex) > wins(4, :club, :dex, may_speak: false)
+}
+
+// The least wins are from before a roadie had to keep its word, which by itself costs a few games.
+test "roadies win as often as they used to" {
+  (surfer, bottles, least) = each(
+    (Surfer.pixie, 0, [188, 177, 192]),
+    (Surfer.pixie, 2, [200, 194, 198]),
+    (Surfer.dex, 0, [138, 104, 134]),
+    (Surfer.dex, 2, [181, 176, 172]),
+    (Surfer.big_lou, 0, [91, 41, 58]),
+    (Surfer.big_lou, 2, [149, 98, 107]),
+  )
+  expect wins(3, :basement, surfer, bottles: bottles) >= least[0]
+  expect wins(4, :club, surfer, bottles: bottles) >= least[1]
+  expect wins(12, :arena, surfer, bottles: bottles) >= least[2]
+}
+
+test "a roadie that covers for someone who said fresh keeps their word, if the hand allows" {
+  (hand, played) =
+    each<(List<Strength>, Int)>(([1, 3, 5, 9], 5), ([1, 2, 3, 9], 9), ([1, 2, 3, 4], 3))
+  route: List<Lift> = [15, 24].map(weight => Lift { weight, carriers: [0, 1, 2] })
+  var dealt = Ride(route, [hand, hand, hand])
+  for seat in 0..3 { dealt.announce(seat, :fresh) }
+  expect card(dealt.sight(0)) == played
 }
 
 test "water is a way back, and more of it helps more" {
