@@ -44,7 +44,10 @@ pub view Hand(bill: Bill, sight: Sight) {
       <button
         class="drink"
         disabled={not sight.may_drink()}
-        on.click={guard_spot(event); await Server.playing.drink(bill.code, sight.outcomes.size)}
+        on.click={
+          guard_spot(event)
+          await Server.playing.drink(bill.code, sight.outcomes.size)
+        }
       >
         <Bottle is_empty={not sight.may_drink()}/>
         "Drink"
@@ -53,7 +56,10 @@ pub view Hand(bill: Bill, sight: Sight) {
     if @picked is some(card) {
       <button
         class="primary"
-        on.click={guard_spot(event); await Server.playing.play_card(bill.code, sight.outcomes.size, card)}
+        on.click={
+          guard_spot(event)
+          await Server.playing.play_card(bill.code, sight.outcomes.size, card)
+        }
       >
         "Play {card} face down"
       </button>
@@ -91,7 +97,10 @@ view MoodButton(code: Str, sight: Sight, mood: Mood) {
     class="{mood.name}"
     aria-pressed={@said == mood}
     disabled={@said is not none}
-    on.click={guard_spot(event); await Server.playing.announce(code, sight.outcomes.size, mood)}
+    on.click={
+      guard_spot(event)
+      await Server.playing.announce(code, sight.outcomes.size, mood)
+    }
   >
     <Icon name={if mood == :fresh { icons.zap } else { icons.battery_low }}/>
     "I'm {mood.name}"
