@@ -74,11 +74,14 @@ const stopped = once(chromium, "exit").catch(() => {})
 chromium.stdio[3].on("error", () => {})
 
 const waiting = new Map()
-let unread = "", sessionId
+let unread = "", is_live = false, sessionId
 chromium.stdio[4].setEncoding("utf8").on("data", text => {
   const messages = (unread + text).split("\0")
   unread = messages.pop()
-  for (const message of messages.map(it => JSON.parse(it))) waiting.get(message.id)?.(message)
+  for (const message of messages.map(it => JSON.parse(it))) {
+    waiting.get(message.id)?.(message)
+    if (message.params?.request?.url.endsWith("/_calls/live")) is_live = true
+  }
 })
 
 async function send(method, params = {}) {
@@ -96,6 +99,7 @@ if (!tab) {
 }
 
 sessionId = (await send("Target.attachToTarget", { targetId: tab.targetId, flatten: true })).sessionId
+await send("Network.enable")
 for (const cookie of ann.cookies) {
   const [name, value] = cookie.split("=")
   await send("Network.setCookie", { name, value, url: URL })
@@ -108,9 +112,11 @@ async function in_page(code, ...args) {
 
 const shows = selector => until(selector, () => in_page(it => !!document.querySelector(it), selector))
 
-async function visit(code, selector) {
+// The page's script replaces what the server drew, and then starts to follow changes.
+async function visit(code) {
   await send("Page.navigate", { url: `${URL}/gigs/${code}` })
-  await shows(selector)
+  is_live = false
+  await until("the page's script", async () => is_live)
 }
 
 // ## What a mark looks like
@@ -149,6 +155,15 @@ async function check_shapes(colors, selector, one, other) {
   }
 }
 
+// Whatever a screen reader is told is chosen or current has to look it too.
+async function check_states(colors) {
+  for (const state of ["aria-pressed", "aria-current"]) {
+    const names = await in_page(state => [...document.querySelectorAll(`[${state}]:not([${state}=false])`)]
+      .map(element => element.dataset.name = element.textContent), state)
+    for (const name of names) await check_shapes(colors, `[data-name="${name}"]`, [], [state])
+  }
+}
+
 async function set_colors(colors) {
   const features = {
     "forced-colors": colors == "usual" ? "none" : "active",
@@ -164,7 +179,7 @@ async function set_colors(colors) {
 for (const colors of ["usual", "forced light", "forced dark"]) {
   await set_colors(colors)
   const code = await on_last_life()
-  await visit(code, ".lives .spent")
+  await visit(code)
   const has = (selector, mark) => in_page((a, b) => [...document.querySelectorAll(a)].map(it => it.matches(b)), selector, mark)
   assert.deepEqual(await has(".lives span", ".spent"), [false, true, true])
   assert.deepEqual(await has(".weights li", ".yours"), [true, false, true, true])
@@ -177,6 +192,24 @@ for (const colors of ["usual", "forced light", "forced dark"]) {
   for (const [at, one] of looks.entries()) {
     for (const other of looks.slice(at + 1)) await check_shapes(colors, ".weights li", one, other)
   }
+
+  await ann.call("playing/announce", { code, attempts_seen: 2, mood: "fresh" })
+  await shows(".moves [aria-pressed=true]")
+  await in_page(() => document.querySelector(".hand button").click())
+  await shows(".hand [aria-pressed=true]")
+  await check_states(colors)
+
+  // The ending's words point to its bars' stripes and marks.
+  while ((await open(ann, code)).riding) {
+    const [, sight] = (await open(ann, code)).riding
+    for (const seat of sight.route[sight.place].carriers) await play_weakest(code, seat)
+  }
+
+  await shows(".bar")
+  for (const part of ["striped", "mark"]) await check_shapes(colors, `.bar .${part}`, [], [part])
+
+  await visit(await lined_up())
+  await check_states(colors)
 }
 
 console.log(faults.join("\n"))
