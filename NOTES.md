@@ -77,6 +77,8 @@ the back wall to the stage. An *attempt* is one try at a lift.
 - Until 5 seconds after a move is answered, another press where its button was does nothing, even if
   the next lift, a roadie or the ending has put a live button there. A card can still be picked, and
   a press anywhere else ends the wait.
+- A spent life is a hollow heart. With forced colors on, a player's own weights keep their rings,
+  the current weight is a filled disc, and the ending's bars keep their stripes and marks.
 - After a drop, the same three try the same weight again, without the cards that they've just spent.
 - The crew start with no water. Each drop that doesn't end the game brings them the 0 to 3 bottles
   that the host picked. Those are the whole crew's, and keep until the game ends.

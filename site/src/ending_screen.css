@@ -31,6 +31,12 @@ ol { margin: 0; padding: 0; list-style: none }
 .striped { background: repeating-linear-gradient(-45deg, currentColor 0 5px, transparent 0 8px) }
 .mark { position: absolute; inset-block: -3px; width: 3px; margin-left: -2px; background: #fff }
 
+@media (forced-colors: active) {
+  .bar { forced-color-adjust: none; background: none }
+  .bar, .mark { outline: 1px solid CanvasText }
+  .bar .striped { color: CanvasText }
+}
+
 /* The lifts are turned over one after another. */
 @media (prefers-reduced-motion: no-preference) {
   .review :global(.playing-card) { animation: turn-over 0.4s calc(var(--order) * 0.25s) backwards }

@@ -13,9 +13,20 @@ li { margin: 0 }
   font: 1.2rem var(--font-heading);
 }
 
-.weights .yours { box-shadow: inset 0 0 0 3px #ff4fa3 }
+.weights .yours { border: 3px solid #ff4fa3 }
 .weights .done { opacity: 0.35 }
 .weights [aria-current] { background: var(--spotlight); color: var(--ink) }
+
+/* The current weight stays a filled disc, with a gap between it and any ring. */
+@media (forced-colors: active) {
+  .weights [aria-current] {
+    forced-color-adjust: none;
+    border-color: CanvasText;
+    background: CanvasText;
+    box-shadow: inset 0 0 0 2px Canvas;
+    color: Canvas;
+  }
+}
 
 .notes { margin-top: -0.6rem }
 .notes li { display: flex; align-items: center; gap: 0.5rem; min-height: 1.8rem }

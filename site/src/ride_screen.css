@@ -9,7 +9,8 @@ hgroup { min-width: 0; outline: none }
 
 .lives { display: flex; gap: 0.2rem; color: #ff4fa3 }
 .lives :global(svg) { width: clamp(1.4rem, 4vw, 2rem); height: auto; fill: currentColor }
-.lives .spent { color: var(--border) }
+.lives .spent { color: #6d5a8c }
+.lives .spent :global(svg) { fill: none }
 
 .water { --bottle-height: clamp(1.6rem, 4vw, 2.1rem); display: grid; justify-items: end }
 .water p { margin: 0; font-size: 0.85rem; font-weight: 700 }
