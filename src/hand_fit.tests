@@ -1,6 +1,6 @@
 // Whether a player can see their hand, measured in Chromium.
 import random
-import test_tabs { BrowserTab, css }
+import test_tabs { BrowserTab, css, open_blank_tab }
 import server/scenarios { wait }
 import ../share/game { BottlesPerDrop, Venue }
 import ./gigs
@@ -74,7 +74,9 @@ fn twelve_cards_after_a_drink() -> Crew {
 test "twelve cards fit a small phone, and each can be picked by touch" {
   set_time_limit(2m)
   play(() => {
-    tab = twelve_cards_after_a_drink().tab(0)
+    crew = twelve_cards_after_a_drink()
+    open_blank_tab(browser: "WWWWWWWWWWWWWWWW").add_touch_screen()  // which makes the text larger
+    tab = crew.tab(0)
     tab.resize(360, 640)
     expect tab.count(css(".hand button")) == 12 and shows_hand(tab, 360, 640)
     for number in 1..=12 {

@@ -170,3 +170,30 @@ test "pressing Enter on Play again does nothing, whether or not the card was the
     expect crew.sight(0).figures[1].mood == :fresh
   })
 }
+
+test "a second tap does nothing either, even after a slow answer has ended the game" {
+  set_time_limit(2m)
+  play(() => {
+    crew = four_friends()
+    for card in 1..=2 { crew.lift([card, card, card]) }
+    for seat in 1..=2 { crew.players[seat].send(crew.playing(3)) }
+    ann = crew.tab(0)
+    ann.resize(360, 640)
+    ann.tap("Strength 2")
+    ann.scroll_by(css("html"), 0.0, ann.bounding_box("Play 2 face down").y - 150.0)
+    button = ann.bounding_box("Play 2 face down")
+    ann.set_network(:late_request(2s))
+    ann.tap("Play 2 face down")
+    wait(6s)  // which is 4 seconds after the answer
+
+    // Each tap is on a part of the encore's button that's where Play was.
+    encore = ann.bounding_box("Play an encore")
+    (x, y) = (max(button.x - encore.x, 0.0) + 4.0, max(button.y - encore.y, 0.0) + 4.0)
+    for hosts_encore in [false, true] {
+      ann.finger_down("Play an encore", x, y)
+      ann.finger_up()
+      wait(5s)
+      expect (ann.address() != "/gigs/{crew.code}") == hosts_encore
+    }
+  })
+}
