@@ -1,10 +1,11 @@
 import test_tabs { BrowserTab, css, open_tab }
-import server/scenarios { wait }
+import server/scenarios { kill, start, wait }
 import ./account { joined, sign_up_by_form }
 import ./helpers { lined_up, refusal }
 import ./main { play }
 import ./lobby
 import ./gigs
+import ./hosting
 
 with scenarios, test_tabs
 
@@ -75,6 +76,34 @@ test "a friend leaves, the host removes another, and then calls it off" {
     wait(1s)
     expect ann.address() == "/"
     expect cy.is_visible("There's no gig with that code. It may have been called off.")
+  })
+}
+
+test "someone who leaves just as the host removes them is barred, from that gig alone" {
+  leaves_before_confirming = each(false, true)
+  play(() => {
+    crew = lined_up(["Ann", "Bo", "Cy", "Di"])
+    [ann, bo, cy, _] = crew.players else panic("there are four")
+    (tab, code) = (crew.tab(0), crew.code)
+    tab.click("Remove Bo")
+    if leaves_before_confirming { bo.send(Server.lobby.leave(code)) }
+    wait(1s)
+    tab.set_network(:late_request(2s))
+    tab.click("Remove")
+    if not leaves_before_confirming { bo.send(Server.lobby.leave(code)) }
+    wait(5s)
+
+    told = "The host has taken you out of this line."
+    expect refusal(bo, Server.lobby.join(code)) == told
+    tab.close()
+    kill()
+    start([])
+    expect refusal(bo, Server.lobby.join(code)) == told
+    expect refusal(bo, Server.lobby.join(ann.send(Server.hosting.host()))) is none
+
+    cy.send(Server.lobby.leave(code))
+    cy.send(Server.lobby.join(code))
+    expect crew.names() == ["Ann", "Di", "Cy"]
   })
 }
 
