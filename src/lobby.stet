@@ -48,6 +48,13 @@ export mutation move(user: User, edit db: State, code: Text, fan_id: Text, befor
 
 // A person who is removed still has the code, so they're barred too.
 export mutation remove(user: User, edit db: State, code: Text, fan_id: Text) {
+  // A rule in state.stet then keeps them out for good.
+  claim if succeeds and db.names.has(fan_id) {
+    db.gigs.row(code) is some(saved)
+      and saved.barred_ids.has(fan_id)
+      and every fan in saved.line { fan.id != fan_id }
+  }
+
   set_up(edit db, user, code, it => {
     seat = it.seat_of(fan_id) else return
     if it.line[seat].presence != :roadie { it.barred_ids.push(fan_id) }

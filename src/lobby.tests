@@ -1,5 +1,5 @@
 import tasks
-import server/scenarios
+import server/scenarios { stored_rows }
 import ./account { joined }
 import ./gigs { Invitation }
 import ./helpers { lined_up, refusal }
@@ -73,6 +73,56 @@ test "someone who was removed sees only an invitation, and can't come back" {
     expect refusal(crew.players[1], Server.lobby.join(crew.code)) == told
     expect crew.players[1].send(Server.gigs.open(crew.code))
       == :invitation(Invitation { host: "Ann", crew_size: 1, refusal: told })
+  })
+}
+
+test "a removal that's repeated, names nobody real or isn't the host's changes nothing" {
+  play(() => {
+    crew = lined_up(["Ann", "Bo", "Cy", "Di"])
+    [ann, bo, cy, di] = crew.players else panic("there are four")
+    (code, ids) = (crew.code, crew.bill().line.map(member => member.id))
+    bo.send(Server.lobby.leave(code))
+    ann.send(Server.lobby.remove(code, ids[1]))
+
+    saved = stored_rows("gigs")
+    for id in [ids[1], "nobody", "", "roadie-Amp"] { ann.send(Server.lobby.remove(code, id)) }
+    expect refusal(ann, Server.lobby.remove(code, ids[0])) is not none
+    expect refusal(cy, Server.lobby.remove(code, ids[3])) == "Only the host can do that."
+    expect saved.size == 1 and stored_rows("gigs") == saved
+
+    di.send(Server.lobby.leave(code))
+    di.send(Server.lobby.join(code))
+    expect crew.names() == ["Ann", "Cy", "Di"]
+  })
+}
+
+test "a roadie that was removed can be added again" {
+  play(() => {
+    crew = lined_up(["Ann"])
+    for _ in 0..2 {
+      crew.players[0].send(Server.lobby.add_roadie(crew.code))
+      expect crew.names() == ["Ann", "Amp"]
+      crew.players[0].send(Server.lobby.remove(crew.code, "roadie-Amp"))
+    }
+  })
+}
+
+test "however a removal races with leaving and rejoining, the person ends up barred" {
+  play(() => {
+    crew = lined_up(["Ann", "Bo"])
+    (bo, code, id) = (crew.players[1], crew.code, crew.bill().line[1].id)
+    calls = [
+      (bo, Server.lobby.leave(code)),
+      (crew.players[0], Server.lobby.remove(code, id)),
+      (bo, Server.lobby.join(code)),
+    ]
+
+    simulate(only: [], () => {
+      expect tasks.map_index(3, at => refusal(calls[at].0, calls[at].1))[1] is none
+    })
+
+    expect crew.names() == ["Ann"]
+    expect refusal(bo, Server.lobby.join(code)) == "The host has taken you out of this line."
   })
 }
 

@@ -29,6 +29,15 @@ fn is_same_fan(a: Fan, b: Fan) -> Bool {
   a.id == b.id and a.name == b.name and (a.presence == :roadie) == (b.presence == :roadie)
 }
 
+// Nobody's bar is lifted, and nobody who is barred and out of the line gets into it.
+pub fn keeps_barred_out(was: Gig?, now: Gig?) -> Bool {
+  (some(before), some(after)) = (was, now) else return true
+  before.barred_ids.all(id => {
+    after.barred_ids.has(id)
+      and (after.line.all(fan => fan.id != id) or before.line.any(fan => fan.id == id))
+  })
+}
+
 pub fn deal_is_final(was: Gig?, now: Gig?) -> Bool {
   before = was else return true
   if not before.is_dealt { return true }

@@ -107,6 +107,10 @@ pub State is saved_state.Stored {
     )
     proved require kept_same_people
 
+    stays_out = gigs.all_changes(before.gigs, (_, was, now) => rules.keeps_barred_out(was, now))
+    kept_stays_out = tx.keeps_rule("someone who was removed is never in that line again", stays_out)
+    proved require kept_stays_out
+
     deal_is_final = gigs.all_changes(before.gigs, (_, was, now) => rules.deal_is_final(was, now))
     kept_deal_is_final = tx.keeps_rule("a gig stays as it was dealt", deal_is_final)
     proved require kept_deal_is_final

@@ -83,6 +83,22 @@ test "nobody else puts a person in line, renames them or makes them a roadie" {
   expect not may_edit(user_id, code, gig => { gig.line[1].presence = :roadie })
 }
 
+test "someone who was removed is never in that line again" {
+  (was, ed) = (Gig { ..anns_gig(), barred_ids: ["ed"] }, Fan { id: "ed", name: "Ed" })
+  (user_id, now, is_fair) = each(
+    ("ann", Gig { ..was, barred_ids: ["ed", "flo"] }, true),
+    ("ann", Gig { ..was, barred_ids: ["flo"] }, false),
+    ("ed", Gig { ..was, line: was.line + [ed] }, false),
+  )
+
+  var before = State {}
+  before.gigs.insert("LOBBY", was)
+  var after = copy before, tx = saved_state.fake_tx(user_id, Moment.epoch())
+  after.gigs.put("LOBBY", now)
+  saved_state.run_rules(before, after, edit tx)
+  expect (tx.broken_rule is none) == is_fair
+}
+
 test "a gig stays as it was dealt" {
   expect not may_edit("ann", "DEALT", gig => gig.line.swap(2, 3))
   expect not may_edit("ann", "DEALT", gig => { gig.surfer = :dex })
