@@ -33,6 +33,7 @@ the back wall to the stage. An *attempt* is one try at a lift.
 - All that a player can say is "fresh" or "tired", and each has one word for each attempt.
 - Nobody plays, speaks or drinks for another person, except a roadie who is covering for them.
 - Nobody puts another person in a line, renames them, or turns them into a roadie.
+- Once the host's removal of someone has succeeded, that person is never in that line again.
 - Nobody comes back twice in one attempt, so nobody restarts its minute twice.
 - No player can put off the roadies' turn.
 - No gig is started by someone who already hosts 100 from the last 24 hours.
@@ -58,7 +59,10 @@ the back wall to the stage. An *attempt* is one try at a lift.
 ## Other rules
 - Signing up refuses "You" and every roadie's name, in any mix of capitals and with any spaces around
   it. An account that already has such a name keeps it, even beside the roadie of that name.
-- A crew has 3 to 12 members, counting roadies. Someone whom the host removes can't rejoin that gig.
+- A crew has 3 to 12 members, counting roadies.
+- A removal bars a person from that gig alone, even if they've already left, and the host can still
+  confirm it if they leave while the question is open. Someone who only leaves can rejoin, and a
+  roadie can be added again. Removing the same person again, or naming nobody real, changes nothing.
 - Whoever joins goes to the stage end of the line, even if they had a place before they left.
 - A code can be typed in either case, and all but its letters and numbers is ignored.
 - A deal is refused if the line, venue, surfer or bottles aren't what the host's screen showed.

@@ -46,7 +46,7 @@ export mutation move(user: User, edit db: State, code: Text, fan_id: Text, befor
   set_up(edit db, user, code, it => it.move(fan_id, before_id))
 }
 
-// A person who is removed still has the code, so they're barred too.
+// A person who is removed still has the code, so they're barred too, even if they've just left.
 export mutation remove(user: User, edit db: State, code: Text, fan_id: Text) {
   // A rule in state.stet then keeps them out for good.
   claim if succeeds and db.names.has(fan_id) {
@@ -55,10 +55,10 @@ export mutation remove(user: User, edit db: State, code: Text, fan_id: Text) {
       and every fan in saved.line { fan.id != fan_id }
   }
 
+  is_person = db.names.has(fan_id)
   set_up(edit db, user, code, it => {
-    seat = it.seat_of(fan_id) else return
-    if it.line[seat].presence != :roadie { it.barred_ids.push(fan_id) }
     it.remove(fan_id)
+    if is_person and not it.barred_ids.has(fan_id) { it.barred_ids.push(fan_id) }
   })
 }
 

@@ -107,6 +107,25 @@ test "someone who leaves just as the host removes them is barred, from that gig 
   })
 }
 
+test "the host can think better of a removal, and is told if one comes too late" {
+  play(() => {
+    crew = lined_up(["Ann", "Bo", "Cy"])
+    crew.players[0].send(Server.lobby.add_roadie(crew.code))
+    ann = crew.tab(0)
+    for button in ["Remove Amp", "Remove Bo", "Cancel", "Remove Bo"] {
+      ann.click(button)
+      wait(1s)
+    }
+
+    expect crew.names() == ["Ann", "Bo", "Cy"]
+    ann.set_network(:late_request(2s))
+    ann.click("Remove")
+    crew.deal()
+    wait(5s)
+    expect ann.screen().contains("The cards have already been dealt.")
+  })
+}
+
 test "a stranger who slips in as the host presses Deal isn't dealt in" {
   play(() => {
     (crew, mal) = (lined_up(["Ann", "Bo", "Cy"]), joined("Mal"))

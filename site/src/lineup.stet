@@ -50,17 +50,29 @@ pub fn with_pending_moves(line: [Member]) -> List<Member> {
 }
 
 view HostsLine(bill: Bill) {
+  var asked_about: Member? = none
   live line = with_pending_moves(bill.line)
 
-  fn remove(member: Member) {
-    is_sure = member.presence == :roadie
-      or await dialog.confirm(
-        "Remove {member.name}?",
-        detail: "They won't be able to rejoin this gig.",
-        accept: "Remove",
-        is_destructive: true,
-      )
-    if is_sure { await Server.lobby.remove(bill.code, member.id) }
+  action remove(id: Text) {
+    skip if running for id
+
+    await Server.lobby.remove(bill.code, id)
+  }
+
+  // A row's own handler would lose this question if that person left while it was open.
+  task confirm_removal {
+    run while @asked_about is not none
+
+    member = @asked_about else return
+    is_sure = await dialog.confirm(
+      "Remove {member.name}?",
+      detail: "They won't be able to rejoin this gig.",
+      accept: "Remove",
+      is_destructive: true,
+    )
+
+    if is_sure { remove(member.id) }
+    @asked_about = none
   }
 
   <Sortable
@@ -76,7 +88,7 @@ view HostsLine(bill: Bill) {
         <button
           class="ghost icon end"
           aria-label="Remove {member.name}"
-          on.click={await remove(member)}
+          on.click={if member.presence == :roadie { remove(member.id) } else { @asked_about = member }}
         >
           <Icon name={icons.x}/>
         </button>
