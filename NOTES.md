@@ -7,10 +7,6 @@ the back wall to the stage. An *attempt* is one try at a lift.
 - Is the same word a "different move" once the lift has changed? It's taken to be, since a word can't
   be taken back. So someone who says "I'm tired" just before a lift ends, and wants to say it for
   the next one too, has to wait 5 seconds or press something else first.
-- Should a record leave out a game that's under way altogether? The ticket has it cover every attempt
-  in any gig, but until a game ends, "Perfect" and "Wasted with you under" would tell a carrier what
-  the other two cards add up to. So those two wait for the ending, and for good if the crew never
-  finish. The other three figures tell a player nothing new, so they count each attempt at once.
 
 ## Rules that always hold
 - A lift holds exactly when its three cards add up to at least its posted weight. Nothing left over
@@ -29,6 +25,8 @@ the back wall to the stage. An *attempt* is one try at a lift.
   held, how many bottles are left, and who drank in each attempt. That goes for the host too.
 - Until the game ends, nobody is told a drop's best total, or whether it was hopeless.
 - A record never counts an attempt twice, and never for anyone but its three carriers.
+- A record's attempts, held and strength spent count at once. Perfect and waste wait for the game's
+  ending, even if it never comes, since they'd tell a carrier what the other two cards add up to.
 - Each player is shown only their own record.
 - All that a player can say is "fresh" or "tired", and each has one word for each attempt.
 - Nobody plays, speaks or drinks for another person, except a roadie who is covering for them.
@@ -132,6 +130,6 @@ the back wall to the stage. An *attempt* is one try at a lift.
   all of their gigs, however old. It gives how many there were, how many held, how many totalled
   exactly their weight, the total of their own cards, and the total waste. Each of an attempt's three
   carriers counts all of its waste, and what a covering roadie played counts as the player's.
-- An attempt joins the record when its third card is down, but adds nothing to "Perfect" or "Wasted
-  with you under" until its game has ended. The screen says so while any attempt is waiting.
+- An attempt joins the record when its third card is down. While any is waiting for its game to end,
+  the screen says that "Perfect" and "Wasted with you under" leave it out.
 - Someone with no attempt sees "You haven't carried anyone yet." in place of the figures.
