@@ -28,6 +28,9 @@ The proofs are about the game's rules and what the server saves. That the server
 - Until the game ends, each player may speak once in each attempt. Everyone's view has that word as they said it, and nobody else's changes. The words are cleared exactly when the attempt's third card is played.
 - Each finished attempt is saved once, with the card and word of each of its carriers. No move loses a card, credits it to another player, or makes one up.
 
+**Roadies** (src/roadie.stet).
+- A roadie only chooses to say "fresh" when it holds a card of at least a third of the weight. Once its seat has said that, whichever card it chooses is at least a third, if it holds such a card. That it always finds a card, and that three fresh roadies then hold their lift in a real game, are only tested.
+
 **Secrets** (src/deal.stet, src/secrecy.stet and src/privacy.stet). These proofs allow for two hints. The weights are made from the hands, and a roadie chooses its word by the hand that it's playing, so either can give a card away (see NOTES.md).
 - A deal tells you nothing of the other hands beyond their sizes and the weights, and nothing of what's in the bottles.
 - Whichever card someone else plays, your view stays the same, unless it changes whether the lift holds.
@@ -56,6 +59,10 @@ The proofs are about the game's rules and what the server saves. That the server
 - Nobody comes back twice in one attempt, and coming back is the only way for a player to restart the timer during one. That each new attempt allows a return again, and that a bystander's return leaves the timer alone, are only tested.
 - Once the roadies' next turn is set, no player can put it off. That it's set and taken is only tested.
 - Nobody sets another person's name, puts them in a line, or turns them into a roadie.
+- No bar is ever lifted, and nobody who is barred from a gig gets back into its line.
+
+**Removing someone** (src/lobby.stet).
+- Whenever the removal of an account succeeds, that person is out of the line and barred, even if they had already left. That a repeated removal, or one of nobody, changes nothing is only tested.
 
 ## What's checked on every change
 The server saves nothing unless this holds, though it isn't proved.
@@ -64,7 +71,7 @@ The server saves nothing unless this holds, though it isn't proved.
 ## What's only tested
 - No route at all gives away a card. The same game is played twice with other hidden cards, and the replies are compared (src/privacy.tests and src/access.tests). That covers dealt hands in crews of 3, 4 and 12, played cards on a first try, a retry, the last life and the last lift, a drawn card, a hopeless drop, and a roadie that's playing, covering or drinking.
 - The routes follow the rules. Whole games of 3 to 7 people, with drinks, wrong moves and restarts, are compared with a plain model after every move, and so is each player's record (src/model.tests).
-- Each deal is shuffled and can be won without a drop, and roadies play sensibly.
+- Each deal is shuffled and can be won without a drop, and roadies play sensibly. Three of them never drop a lift in which one said "fresh" and none said "tired", and they have to win a set number of fixed deals with each surfer (src/roadie.tests).
 - A bottle is as likely to hold any card from 4 to 9, and roadies drink just when they should (src/deal.tests and src/water.tests).
 - A deal goes ahead only if the line, venue, surfer and bottles are as the host saw them.
 - An ending offers its encore exactly when joining would work, and otherwise says why.
@@ -73,9 +80,12 @@ The server saves nothing unless this holds, though it isn't proved.
 - Gigs, endings and accounts that older builds saved still work (src/old_data.tests).
 - Races, screens that are out of date, lost replies, crashes and restarts.
 - Everything on the page. Its figures are compared with a game that was worked out by hand, in src/stacked_deck.tests, and the signed-in screens are measured on a phone, and the game's buttons at 1280 by 800, in src/phone.tests.
+- A carrier's weight, cards and buttons show whole from 360 by 640 up, with as many as twelve cards, and no button is over a card wherever the page is scrolled to (src/hand_fit.tests). That's measured in Chromium, with text of the usual size.
+- A second press where a button of the hand was makes no move, even if the lift or the game has just ended, or a roadie has just taken over (src/second_press.tests).
+- With forced colors on, light or dark, spent lives, your weights, the current weight, chosen buttons and the ending's bars are marked by more than color (test/high_contrast.mjs, which `stet test --scripts` runs).
 
 ## Ready-made parts
-The page uses Stet's look, extra/sortable for the line, extra/data_table for the scoreboard and past gigs, and the dialog, toasts, relative time, avatars and icons. The ending's lifts are a list and not a data table, since each is a drawing and their order is the story. It leaves out widgets/shortcuts, since a move can't be undone and a stray key shouldn't make one, and tooltips, since most players are on phones. The bottle is a drawing of its own and not an icon, like the people and the cards, so that it can be full or empty.
+The page uses Stet's look, extra/sortable for the line, extra/data_table for the scoreboard and past gigs, and the dialog, toasts, notices, relative time, avatars and icons. The ending's lifts are a list and not a data table, since each is a drawing and their order is the story. It leaves out widgets/shortcuts, since a move can't be undone and a stray key shouldn't make one, and tooltips, since most players are on phones. The bottle is a drawing of its own and not an icon, like the people and the cards, so that it can be full or empty.
 
 ## Putting it online
 Stet's pages are experimental, and `stet doc KNOWN.pages` lists their known bugs.
