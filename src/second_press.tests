@@ -2,7 +2,7 @@
 import test_tabs { BrowserTab, css }
 import server/scenarios { wait }
 import ./gigs
-import ./helpers { Crew, four_friends, shown }
+import ./helpers { Crew, four_friends, lined_up, shown }
 import ./stacked_deck { play }
 import ./covering
 
@@ -136,6 +136,24 @@ test "no second press lands on the ending's buttons or a roadie's, however the p
     (Button.fresh, Meanwhile.roadie_sent),
   )
   check_second_press(each((360, 640), (640, 360)), button, meanwhile, F64(30 * each(1..=6)))
+}
+
+test "a second press on a card makes no move, though the news has shrunk and the buttons have risen" {
+  set_time_limit(2m)
+  play(() => {
+    crew = lined_up(["Ann", "W".repeat(16), "M".repeat(16)])
+    crew.deal()
+    crew.lift([1, 1, 1])
+    (ann, card) = (crew.tab(0), css(".hand button:last-child"))
+    ann.resize(360, 640)
+    ann.point_at(card, 10.0, 50.0)
+    press_again(ann)
+    for seat in 1..=2 { crew.players[seat].send(crew.playing(2)) }
+    wait(2s)
+    press_again(ann)
+    wait(1s)
+    expect crew.nobody_has_spoken() and crew.sight(0).awaits(0) and crew.sight(0).sips.is_empty()
+  })
 }
 
 test "a word can be said for the next lift a few seconds later, or at once after another press" {
