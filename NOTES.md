@@ -76,9 +76,9 @@ the back wall to the stage. An *attempt* is one try at a lift.
 - During a game the top bar scrolls with the page, and messages go under the hand's buttons.
 - Each of the hand's moves keeps its own part of one row. With no card to play, "Play" is disabled,
   and says "Card played" or "Not your lift".
-- Until 5 seconds after a move is answered, another press where its button was does nothing, even if
-  the next lift, a roadie or the ending has put a live button there. A card can still be picked, and
-  a press anywhere else ends the wait.
+- Until 5 seconds after a card is picked or a move is answered, another press where that card or
+  button was does nothing, even if the screen has since put a live button there. A card can still be
+  picked, and a press anywhere else ends the wait.
 - A spent life is a hollow heart. With forced colors on, a player's own weights keep their rings,
   the current weight is a filled disc, and the ending's bars keep their stripes and marks.
 - After a drop, the same three try the same weight again, without the cards that they've just spent.

@@ -12,7 +12,7 @@ fn Spot.has(self, x: F64, y: F64) -> Bool {
 
 var dead_spot: Spot? = none
 
-// Each button of the hand that makes a move calls this as it's pressed.
+// Each card and button of the hand calls this as it's pressed.
 pub fn guard_spot(press: PointerEvent) {
   @dead_spot = Spot {
     left: press.client_x - press.x,
@@ -29,6 +29,7 @@ live is_sending = not Server.playing.play_card.pending.is_empty()
 // The time counts from the answer, since that's when the screen changes.
 task expire {
   run while @dead_spot is not none and not @is_sending
+  restart on @dead_spot
 
   await sleep(5s)
   @dead_spot = none
