@@ -30,7 +30,10 @@ pub view Hand(bill: Bill, sight: Sight) {
         aria-label="Strength {strength}"
         aria-pressed={@may_play and @picked_at == at}
         disabled={not @may_play}
-        on.click={guard_spot(event); @picked_at = at}
+        on.click={
+          guard_spot(event)
+          @picked_at = at
+        }
       >
         <StrengthCard strength={strength}/>
       </button>

@@ -88,7 +88,9 @@ view HostsLine(bill: Bill) {
         <button
           class="ghost icon end"
           aria-label="Remove {member.name}"
-          on.click={if member.presence == :roadie { remove(member.id) } else { @asked_about = member }}
+          on.click={
+            if member.presence == :roadie { remove(member.id) } else { @asked_about = member }
+          }
         >
           <Icon name={icons.x}/>
         </button>
