@@ -2,8 +2,7 @@ import server/access_test { Customer }
 import server/request_search
 import server/scenarios { TestClient, anonymous, wait }
 import server/two_worlds
-import ./account { joined }
-import ./helpers { Crew, four_friends }
+import ./helpers { Crew, four_friends, joined }
 import ./lobby
 import ./playing
 import ./stacked_deck { play }
@@ -40,14 +39,14 @@ fn set_up_users(name: Str) -> Customer {
   wait(5s)
   user.send(thirsty.drinking())
 
-  abandoned = ready_gig(user, friend)
-  Crew { code: abandoned, players: [user, friend] }.deal()
-  user.send(Server.covering.set_away(abandoned, true))
+  abandoned = Crew { code: ready_gig(user, friend), players: [user, friend] }
+  abandoned.deal()
+  user.send(abandoned.stepping_away())
   wait(1m)
-  user.send(Server.covering.send_roadie(abandoned, 1))
+  user.send(Server.covering.send_roadie(abandoned.code, 1))
 
   wait(1m)
-  _ = user.send(Server.hosting.encore(abandoned))
+  _ = user.send(Server.hosting.encore(abandoned.code))
   user.send(Server.covering.send_roadie(code, 1))
   Customer { people: [user, friend], refused: [(signed_out, "/_calls/account/my_name")] }
 }

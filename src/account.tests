@@ -1,22 +1,10 @@
 import test_tabs { BrowserTab, css, open_tab }
 import server/scenarios { TestClient, anonymous, as_user, stored_rows }
-import ./helpers { lined_up, refusal }
+import ./helpers { joined, lined_up, refusal, sign_up_by_form }
 import ./lobby
 import ./main { play }
 
 with scenarios
-
-// Signs someone up, and returns their client.
-pub fn joined(name: Str) -> TestClient {
-  as_user(name).with_login(anonymous().post_call(Server.account.sign_up(name, "a-password")))
-}
-
-pub fn sign_up_by_form(tab: BrowserTab, name: Str) {
-  tab.click("I'm new here")
-  tab.type("Nickname", name)
-  tab.type("Password", "a-password")
-  tab.click("Sign up")
-}
 
 fn sign_in_by_form(tab: BrowserTab, name: Str, password: Str) {
   tab.type("Nickname", name)

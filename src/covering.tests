@@ -2,9 +2,7 @@ import random
 import tasks
 import test_tabs
 import server/scenarios { kill, start, stored_rows, wait }
-import ./account { joined }
-import ./gigs
-import ./helpers { four_friends, lined_up, refusal, shown }
+import ./helpers { four_friends, joined, lined_up, refusal, shown }
 import ./stacked_deck { play }
 import ./playing
 
@@ -54,11 +52,11 @@ test "someone who steps away can come back, and then has a whole minute" {
   play(() => {
     crew = four_friends()
     bo = crew.players[1]
-    bo.send(Server.covering.set_away(crew.code, true))
+    bo.send(crew.stepping_away())
     wait(5m)
     expect refusal(bo, crew.playing(9))
       == "A roadie is covering for you. Take your place back first."
-    bo.send(Server.covering.set_away(crew.code, false))
+    bo.send(crew.coming_back())
     expect refusal(crew.players[0], Server.covering.send_roadie(crew.code, 1)) == too_soon
     bo.send(crew.playing(9))
   })
@@ -67,10 +65,9 @@ test "someone who steps away can come back, and then has a whole minute" {
 test "roadies finish a game that everyone has left" {
   play(() => {
     crew = four_friends()
-    for player in crew.players { player.send(Server.covering.set_away(crew.code, true)) }
+    for player in crew.players { player.send(crew.stepping_away()) }
     wait(1m)
-    expect refusal(crew.players[0], Server.covering.set_away(crew.code, false))
-      == "The game is over."
+    expect refusal(crew.players[0], crew.coming_back()) == "The game is over."
   })
 }
 
@@ -97,13 +94,10 @@ test "the page offers a roadie for just those who are late, who can then come ba
 test "the roadies play on while someone keeps saying that they're back" {
   play(() => {
     crew = four_friends()
-    for seat in 0..3 {
-      crew.players[seat].send(Server.covering.set_away(crew.code, true))
-    }
-
+    for seat in 0..3 { crew.players[seat].send(crew.stepping_away()) }
     for _ in 0..20 {
       wait(500ms)
-      crew.players[3].send(Server.covering.set_away(crew.code, false))
+      crew.players[3].send(crew.coming_back())
     }
 
     expect not crew.sight(3).outcomes.is_empty()
@@ -114,10 +108,8 @@ test "a bystander who comes back doesn't buy a straggler another minute" {
   play(() => {
     crew = four_friends()
     wait(10m)
-    for is_away in [true, false] {
-      crew.players[3].send(Server.covering.set_away(crew.code, is_away))
-    }
-
+    crew.players[3].send(crew.stepping_away())
+    crew.players[3].send(crew.coming_back())
     expect refusal(crew.players[0], Server.covering.send_roadie(crew.code, 1)) is none
   })
 }
@@ -139,7 +131,7 @@ test "the minute only starts again when someone comes back who still has to play
           waited += 35s
         }
         :leave(seat) => {
-          crew.players[seat].send(Server.covering.set_away(crew.code, true))
+          crew.players[seat].send(crew.stepping_away())
           away.add(seat)
         }
         :come_back(seat) => {
@@ -259,7 +251,7 @@ test "all game long, a return is refused exactly when it's the second in its att
   play(() => {
     crew = four_friends()
     var rng = random.new(seed), returns = Set<(Int, Int)>()
-    while crew.players[0].send(Server.gigs.open(crew.code)) is :riding(bill, sight, _) {
+    while crew.page(0) is :riding(bill, sight, _) {
       seat = rng.below(4)
       (player, attempt) = (crew.players[seat], sight.outcomes.size)
       match rng.below(8) {

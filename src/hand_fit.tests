@@ -3,7 +3,6 @@ import random
 import test_tabs { BrowserTab, css, open_blank_tab }
 import server/scenarios { wait }
 import ../share/game { BottlesPerDrop, Venue }
-import ./gigs
 import ./helpers { Crew, four_friends, lined_up, shown }
 import ./lobby
 import ./stacked_deck { play }
@@ -117,7 +116,7 @@ test "a carrier sees their whole hand all through any game" (
     crew = dealt_to_wide_names(crew_size, venue, bottles)
     tab = crew.tab(0)
     for _ in 0..12 {
-      :riding(_, sight, _) = crew.players[0].send(Server.gigs.open(crew.code)) else return
+      :riding(_, sight, _) = crew.page(0) else return
       if sight.may_drink() { crew.players[0].send(crew.drinking()) }
       wait(1s)
       for (width, height) in whole_windows {

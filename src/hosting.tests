@@ -1,14 +1,11 @@
 import tasks
 import test_tabs
 import server/scenarios { TestClient, anonymous, checkpoint, kill, start, wait }
-import ./account { joined }
 import ./ending_page { lost_game }
-import ./helpers { Crew, four_friends, lined_up, refusal, shown }
+import ./helpers { Crew, four_friends, joined, lined_up, refusal, shown }
 import ./stacked_deck { play }
 import ./lobby
-import ./covering
 import ./my_gigs
-import ./gigs
 
 with scenarios
 
@@ -53,7 +50,7 @@ test "an encore keeps the surfer, water and roadies, and can be replaced if it's
     ann.send(Server.lobby.choose_surfer(crew.code, :dex))
     ann.send(Server.lobby.choose_water(crew.code, 0))
     crew.deal()
-    ann.send(Server.covering.set_away(crew.code, true))
+    ann.send(crew.stepping_away())
     wait(1m)
     ann.send(Server.lobby.call_off(ann.send(Server.hosting.encore(crew.code))))
     next = Crew { ..crew, code: ann.send(Server.hosting.encore(crew.code)) }
@@ -179,7 +176,7 @@ type Events = List<Event> where it.size <= 6
 fn check_offer_after(events: [Event]) {
   crew = lost_game()
   (ann, cy, tab) = (crew.players[0], crew.players[2], crew.tab(2))
-  :ended(bill, _, _, _) = cy.send(Server.gigs.open(crew.code)) else panic("it has ended")
+  bill = crew.ending().bill
   code = ann.send(Server.hosting.encore(crew.code))
   for _ in 0..3 { ann.send(Server.lobby.add_roadie(code)) }
   for event in events {

@@ -1,8 +1,7 @@
 import tasks
 import server/scenarios { stored_rows }
-import ./account { joined }
 import ./gigs { Invitation }
-import ./helpers { lined_up, refusal }
+import ./helpers { joined, lined_up, refusal }
 import ./main { play }
 
 with scenarios
@@ -71,8 +70,7 @@ test "someone who was removed sees only an invitation, and can't come back" {
     crew.players[0].send(Server.lobby.remove(crew.code, crew.bill().line[1].id))
     told = "The host has taken you out of this line."
     expect refusal(crew.players[1], Server.lobby.join(crew.code)) == told
-    expect crew.players[1].send(Server.gigs.open(crew.code))
-      == :invitation(Invitation { host: "Ann", crew_size: 1, refusal: told })
+    expect crew.page(1) == :invitation(Invitation { host: "Ann", crew_size: 1, refusal: told })
   })
 }
 

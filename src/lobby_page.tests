@@ -1,7 +1,6 @@
 import test_tabs { BrowserTab, css, open_tab }
 import server/scenarios { kill, start, wait }
-import ./account { joined, sign_up_by_form }
-import ./helpers { lined_up, refusal }
+import ./helpers { joined, lined_up, refusal, sign_up_by_form }
 import ./main { play }
 import ./lobby
 import ./gigs

@@ -1,6 +1,5 @@
 // Scenes run the real main on a simulated network, disk and clock.
 import server/scenarios
-import ./account { joined }  // so that stet eval has it
 import ./helpers { Crew, lined_up }
 import ./hosting
 import ./lobby

@@ -5,11 +5,9 @@ import random
 import server/scenarios { kill, start }
 import ../share/game { BottlesPerDrop, Mood, Strength }
 import ./deal { Deck, seeded_draw }
-import ./gigs
 import ./helpers { Crew, lined_up, refusal }
 import ./lobby
 import ./playing
-import ./record { figures }
 import ./stacked_deck { play }
 
 with scenarios
@@ -107,7 +105,7 @@ fn Model.settle(edit self) {
 }
 
 fn check_screen(crew: Crew, model: Model, seat: Int) {
-  page = crew.players[seat].send(Server.gigs.open(crew.code))
+  page = crew.page(seat)
   :riding(_, sight, _) | :ended(_, sight, _, _) = page else panic("it has been dealt")
   expect sight.place == model.place and sight.lives == 3 - model.drops
   expect sight.hand == model.hands[seat] and sight.face_down == model.down.get(seat)
@@ -124,7 +122,7 @@ fn check_screen(crew: Crew, model: Model, seat: Int) {
   }
 
   [attempts, held, perfect, spent, wasted] = (model.records.get(seat) else [0; 5])
-  expect figures(crew, seat)
+  expect crew.record(seat)
     == if model.is_over() {
       [attempts, held, perfect, spent, wasted]
     } else {

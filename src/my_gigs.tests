@@ -1,8 +1,7 @@
 import test_tabs { css }
 import server/scenarios { wait }
-import ./account { joined }
 import ./ending_page { lost_game, won_game }
-import ./helpers { four_friends, shown }
+import ./helpers { four_friends, joined, shown }
 import ./hosting
 import ./lobby
 import ./stacked_deck { play }

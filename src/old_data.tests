@@ -8,23 +8,16 @@
 // before_records/ has one whose types are those of saved/0006, with just the lost game.
 import test_tabs { css }
 import server/scenarios { TestClient, anonymous, as_user, start, wait, write_file }
-import ./account
-import ./helpers { Crew, refusal, shown }
+import ./helpers { Crew, refusal, shown, shows_water, signed_in }
 import ./hosting
 import ./lobby
 import ./main
-import ./record { figures }
-import ./ride_page { shows_water }
 
 with scenarios
 
 const saved_files = embed "old_data/"
 const files_before_water = embed "before_water/"
 const files_before_records = embed "before_records/"
-
-fn signed_in(name: Str) -> TestClient {
-  as_user(name).with_login(anonymous().post_call(Server.account.sign_in(name, "a-password")))
-}
 
 fn play(scene: fn(Crew)) {
   scenarios.run(main.main, autostart: false, settings: ["CALLS_PER_SECOND=100000"], () => {
@@ -107,11 +100,11 @@ test "an ending from before there was water gives each drop's best" with test_ta
 
 test "games from before there was water count toward a record, whether ended or under way" {
   play_before_water("V8GXJS", crew => {
-    expect figures(crew, 0) == [2, 1, 0, 3, 4] and figures(crew, 1) == [5, 1, 0, 23, 46]
-    expect figures(crew, 3) == [3, 0, 0, 20, 42]
+    expect crew.record(0) == [2, 1, 0, 3, 4] and crew.record(1) == [5, 1, 0, 23, 46]
+    expect crew.record(3) == [3, 0, 0, 20, 42]
     crew.lift([1, 1, 1])
     crew.lift([2, 2, 2])
-    expect figures(crew, 0) == [4, 1, 0, 6, 26] and figures(crew, 1) == [7, 1, 0, 26, 68]
+    expect crew.record(0) == [4, 1, 0, 6, 26] and crew.record(1) == [7, 1, 0, 26, 68]
   })
 }
 
@@ -132,6 +125,6 @@ test "a gig that was saved before there were records counts toward them" {
     wait(720h)
     start([])
     crew = Crew { code: "896R39", players: ["Ann", "Bo"].map(name => signed_in(name)) }
-    expect figures(crew, 0) == [1, 1, 0, 1, 4] and figures(crew, 1) == [4, 1, 0, 20, 46]
+    expect crew.record(0) == [1, 1, 0, 1, 4] and crew.record(1) == [4, 1, 0, 20, 46]
   })
 }

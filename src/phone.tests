@@ -1,8 +1,6 @@
 import test_tabs { BrowserTab, css }
 import server/scenarios { wait }
-import ./account { joined }
-import ./covering
-import ./helpers { four_friends, lined_up }
+import ./helpers { four_friends, joined, lined_up }
 import ./hosting
 import ./stacked_deck { play }
 import ./lobby
@@ -36,7 +34,7 @@ test "every screen fits a phone, with the widest nicknames" {
     wait(5s)
     check_fit(tab, "ride, with earlier drinks", edit too_wide)
 
-    for player in crew.players { player.send(Server.covering.set_away(crew.code, true)) }
+    for player in crew.players { player.send(crew.stepping_away()) }
     wait(1m)
     encore = crew.players[1].send(Server.hosting.encore(crew.code))
     wait(1s)

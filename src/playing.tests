@@ -1,7 +1,6 @@
 import tasks
 import server/scenarios { kill, start, wait }
-import ./account { joined }
-import ./helpers { four_friends, lined_up, refusal }
+import ./helpers { four_friends, joined, lined_up, refusal }
 import ./lobby
 import ./stacked_deck { play }
 

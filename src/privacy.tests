@@ -3,10 +3,9 @@
 import server/scenarios { anonymous, wait }
 import server/two_worlds { Worlds }
 import ../share/game { Strength }
-import ./account { joined }
 import ./covering
 import ./deal { Deck, Draw }
-import ./helpers { Crew, four_friends, lined_up, refusal }
+import ./helpers { Crew, four_friends, joined, lined_up, refusal }
 import ./gigs
 import ./lobby
 import ./playing
@@ -195,7 +194,7 @@ fn cards_with_the_same_words() -> Draw {
 
 // Bo leaves a roadie to cover, and Ann plays these cards. She looks between the roadies' moves too.
 fn play_beside_roadies(crew: Crew, cards: [Strength]) {
-  crew.players[1].send(Server.covering.set_away(crew.code, true))
+  crew.players[1].send(crew.stepping_away())
   wait(2s)
   for card in cards {
     crew.players[0].send(crew.playing(card))
@@ -230,10 +229,9 @@ test "both roadies play other cards in the second world" {
     Deck.draw.answer_next(draw)
     crew.deal()
     play_beside_roadies(crew, [5, 4])
-    crew.players[0].send(Server.covering.set_away(crew.code, true))
+    crew.players[0].send(crew.stepping_away())
     wait(1m)
-    :ended(_, _, recap, _) =
-      crew.players[0].send(Server.gigs.open(crew.code)) else panic("it has ended")
+    recap = crew.ending().recap
     for at, cards in played {
       expect recap.reviews[at].efforts.map(it => Int(it.card)) == cards
     }

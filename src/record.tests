@@ -1,24 +1,15 @@
 // The figures here come from the game that's set out in stacked_deck.tests.
 import tasks
 import server/scenarios { anonymous, kill, start, wait }
-import ./account { joined }
-import ./gigs
-import ./helpers { Crew, four_friends, lined_up, refusal }
-import ./hosting
+import ./helpers { Crew, four_friends, joined, lined_up, refusal }
 import ./lobby
 import ./my_gigs
 import ./stacked_deck { play }
 
 with scenarios
 
-// Attempts, held, perfect, spent and wasted.
-pub fn figures(crew: Crew, seat: Int) -> [Int; 5] {
-  own = crew.players[seat].send(Server.my_gigs.record())
-  [own.attempts, own.held, own.perfect, own.spent, own.wasted]
-}
-
 fn records(crew: Crew) -> List<[Int; 5]> {
-  List.filled_by(crew.players.size, seat => figures(crew, seat))
+  List.filled_by(crew.players.size, seat => crew.record(seat))
 }
 
 // Cy drinks twice. He plays the 8 that he draws, and keeps the 4.
@@ -45,20 +36,12 @@ pub fn lose_at_first_lift(crew: Crew) {
   crew.lift([2, 3, 3])
 }
 
-// The same line is dealt the same cards.
-pub fn encore(crew: Crew) -> Crew {
-  codes = crew.players.map(player => player.send(Server.hosting.encore(crew.code)))
-  next = Crew { ..crew, code: codes[0] }
-  next.deal()
-  next
-}
-
 test "a gig that's never dealt adds nothing, and a visitor has no record" {
   play(() => {
     crew = lined_up(["Ann"])
-    expect figures(crew, 0) == [0, 0, 0, 0, 0]
+    expect crew.record(0) == [0, 0, 0, 0, 0]
     crew.players[0].send(Server.lobby.call_off(crew.code))
-    expect figures(crew, 0) == [0, 0, 0, 0, 0]
+    expect crew.record(0) == [0, 0, 0, 0, 0]
     expect refusal(anonymous(), Server.my_gigs.record()) == "Please sign in."
   })
 }
@@ -70,7 +53,7 @@ test "a record adds up a player's attempts in each gig, and is the same after a 
     expect records(crew)
       == [[4, 3, 1, 16, 17], [4, 3, 2, 12, 16], [4, 3, 2, 24, 14], [3, 3, 1, 20, 4]]
 
-    lose_at_second_lift(encore(crew))
+    lose_at_second_lift(crew.encore())
     both = records(crew)
     expect both == [[5, 4, 1, 17, 21], [8, 4, 2, 32, 62], [8, 4, 2, 43, 60], [6, 3, 1, 40, 46]]
     kill()
@@ -92,7 +75,7 @@ test "each gig counts the seat that the player had in it" {
   play(() => {
     crew = four_friends()
     lose_at_first_lift(crew)
-    lose_at_first_lift(encore(Crew { ..crew, players: crew.players.reversed() }))
+    lose_at_first_lift(Crew { ..crew, players: crew.players.reversed() }.encore())
     expect records(crew)
       == [[3, 0, 0, 5, 17], [6, 0, 0, 12, 34], [6, 0, 0, 12, 34], [3, 0, 0, 5, 17]]
   })
@@ -103,9 +86,9 @@ test "an attempt counts once it's settled, but its waste and whether it was perf
     crew = four_friends()
     crew.players[0].send(crew.playing(5))
     crew.players[1].send(crew.playing(6))
-    expect figures(crew, 1) == [0, 0, 0, 0, 0]
+    expect crew.record(1) == [0, 0, 0, 0, 0]
     crew.players[2].send(crew.playing(3))
-    expect figures(crew, 1) == [1, 1, 0, 6, 0]
+    expect crew.record(1) == [1, 1, 0, 6, 0]
     crew.lift([1, 1, 1])
     crew.lift([2, 7, 7])
     expect crew.players[1].send(Server.my_gigs.record())
@@ -135,16 +118,15 @@ test "what a covering roadie plays counts as its player's" {
     crew = four_friends()
     for player in crew.players { player.send(crew.stepping_away()) }
     wait(2m)
-    :ended(_, _, ending, _) =
-      crew.players[0].send(Server.gigs.open(crew.code)) else panic("it has ended")
+    recap = crew.ending().recap
     for seat in 0..4 {
-      own = ending.reviews.filter(review => review.efforts.any(it => it.seat == seat))
+      own = recap.reviews.filter(review => review.efforts.any(it => it.seat == seat))
       expect not own.is_empty()
-      expect figures(crew, seat) == [
+      expect crew.record(seat) == [
         own.size,
         own.count(it => it.held),
         own.count(it => it.total == it.weight),
-        ending.tallies[seat].played.sum(),
+        recap.tallies[seat].played.sum(),
         own.sum(it => it.wasted),
       ]
     }
@@ -158,7 +140,7 @@ pub fn fifty_one_gigs() -> Crew {
   var crew = copy first
   for _ in 0..50 {
     wait(1s)
-    crew = encore(crew)
+    crew = crew.encore()
     lose_at_first_lift(crew)
   }
 
@@ -170,6 +152,6 @@ test "a gig that's too old to be listed still counts" {
   play(() => {
     crew = fifty_one_gigs()
     expect crew.players[0].send(Server.my_gigs.list()).all(it => it.code != crew.code)
-    expect figures(crew, 0) == [154, 3, 1, 266, 867] and figures(crew, 3) == [3, 3, 1, 20, 4]
+    expect crew.record(0) == [154, 3, 1, 266, 867] and crew.record(3) == [3, 3, 1, 20, 4]
   })
 }

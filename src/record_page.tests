@@ -1,11 +1,10 @@
 // The record on the home screen. Its figures are those of record.tests.
 import test_tabs { BrowserTab, css }
 import server/scenarios { wait }
-import ./account { joined }
-import ./helpers { four_friends, shown }
+import ./helpers { four_friends, joined, shown }
 import ./hosting
 import ./lobby
-import ./record { encore, fifty_one_gigs, lose_at_first_lift, lose_at_second_lift, win }
+import ./record { fifty_one_gigs, lose_at_first_lift, lose_at_second_lift, win }
 import ./stacked_deck { play }
 
 with scenarios, test_tabs
@@ -39,7 +38,7 @@ test "a record is above the past gigs, and keeps up without a reload" {
       == ["Attempts 4", "Held 3", "Perfect 1", "Strength spent 16", "Wasted with you under 17"]
     expect not ann.is_visible("You haven't carried anyone yet.")
 
-    lose_at_second_lift(encore(crew))
+    lose_at_second_lift(crew.encore())
     wait(1s)
     expect shown(ann, ".stats dd") == "5 | 4 | 1 | 17 | 21"
     expect shown(crew.players[1].open_tab("/"), ".stats dd") == "8 | 4 | 2 | 32 | 62"

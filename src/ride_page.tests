@@ -1,8 +1,7 @@
 // The figures here come from the game that's set out in stacked_deck.tests.
 import test_tabs { BrowserTab, css }
 import server/scenarios { wait }
-import ./account { joined }
-import ./helpers { four_friends, play_card, shown }
+import ./helpers { four_friends, joined, play_card, shown, shows_water }
 import ./stacked_deck { play }
 
 with scenarios, test_tabs
@@ -191,12 +190,6 @@ test "one press opens one bottle, whatever the network does" {
       and shown(cy, ".water") == "1 bottle left"
     expect not cy.screen().contains("already had a bottle")
   })
-}
-
-pub fn shows_water(tab: BrowserTab) -> Bool {
-  screen = tab.screen().lower_ascii()
-  tab.count(css(".bottle")) > 0
-    or ["water", "bottle", "drink", "drank"].any(it => screen.contains(it))
 }
 
 test "a game with no bottles for each drop shows nothing of water, and the rules explain it" {

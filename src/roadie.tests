@@ -1,8 +1,7 @@
 import server/scenarios { wait }
 import ../share/game { BottlesPerDrop, CrewSize, Lift, Surfer, Venue }
 import ./deal { Deck, seeded_draw }
-import ./gigs
-import ./helpers { lined_up }
+import ./helpers { Ending, lined_up }
 import ./lobby
 import ./ride { Ride }
 import ./stacked_deck { play, usual_draw }
@@ -131,8 +130,7 @@ test "three roadies who say that they're fresh hold the lift, and reach the stag
 
     for player in crew.players { player.send(crew.stepping_away()) }
     wait(1m)
-    :ended(_, sight, recap, _) =
-      crew.players[0].send(Server.gigs.open(crew.code)) else panic("it has ended")
+    Ending { sight, recap, .. } = crew.ending()
     expect recap.reviews[0].efforts.all(it => it.mood == :fresh and it.card >= 7)
     expect recap.reviews.all(review => review.held or review.efforts.any(it => it.mood != :fresh))
     expect sight.place == 4

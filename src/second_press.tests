@@ -1,7 +1,6 @@
 // Pressing the same spot again. The figures come from the game in stacked_deck.tests.
 import test_tabs { BrowserTab, css }
 import server/scenarios { wait }
-import ./gigs
 import ./helpers { Crew, four_friends, lined_up, shown }
 import ./stacked_deck { play }
 import ./covering
@@ -115,10 +114,10 @@ fn check_second_press(window: (Int, Int), button: Button, meanwhile: Meanwhile, 
     crew.let_happen(meanwhile)
     wait(2s)
 
-    before = crew.players[0].send(Server.gigs.open(crew.code))
+    before = crew.page(0)
     press_again(ann)
     wait(1s)
-    expect crew.players[0].send(Server.gigs.open(crew.code)) == before
+    expect crew.page(0) == before
     expect ann.address() == "/gigs/{crew.code}"
   })
 }

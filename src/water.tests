@@ -1,10 +1,9 @@
 // Drinking, in the game that's set out in stacked_deck.tests.
 import tasks
 import server/scenarios { kill, start, stored_rows, wait }
-import ./account { joined }
 import ./covering
 import ./deal { Deck }
-import ./helpers { Crew, four_friends, lined_up, refusal }
+import ./helpers { Crew, four_friends, joined, lined_up, refusal }
 import ./playing
 import ./stacked_deck { first_bottle_holding, play }
 
