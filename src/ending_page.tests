@@ -3,34 +3,17 @@ import test_tabs { css }
 import server/scenarios { wait }
 import ./deal { Deck }
 import ./helpers { Crew, four_friends, play_card, refusal, shown }
+import ./known_games { lose_after_a_perfect_lift, win_with_water, win_without_water }
 import ./stacked_deck { first_bottle_holding, play }
 import ./playing
 
 with scenarios, test_tabs
 
-pub fn won_game() -> Crew {
-  crew = four_friends()
-  crew.players[0].send(Server.playing.announce(crew.code, 0, :tired))
-  crew.lift([5, 6, 7])
-  crew.lift([3, 3, 4])
-  crew.lift([9, 8, 1])
-  crew.lift([2, 7, 2])
-  crew.lift([9, 8, 1])
-  crew
-}
-
-pub fn lost_game() -> Crew {
-  crew = four_friends()
-  crew.lift([5, 6, 3])
-  crew.lift([1, 1, 1])
-  crew.lift([2, 7, 7])
-  crew.lift([3, 2, 9])
-  crew
-}
-
 test "the ending shows every card, and adds up the waste" {
   play(() => {
-    bo = won_game().tab(1)
+    crew = four_friends()
+    win_without_water(crew)
+    bo = crew.tab(1)
     expect bo.is_visible("Pixie made the stage!") and bo.count(css(".pose.won")) == 1
     expect bo.is_visible("You finished with 2 lives left. Here's what it cost.")
     expect shown(bo, ".stats dt + dd") == "20 | 10 | 10 | 55 | 2 bottles"
@@ -67,7 +50,8 @@ test "the ending shows every card, and adds up the waste" {
 
 test "a third drop ends the game, and reveals it too" {
   play(() => {
-    crew = lost_game()
+    crew = four_friends()
+    lose_after_a_perfect_lift(crew)
     ann = crew.tab(0)
     expect ann.is_visible("Pixie hit the floor") and ann.count(css(".pose.lost")) == 1
     expect ann.has_text(css("main"), "You were 3 lifts from the stage.")
@@ -98,13 +82,7 @@ test "nothing is revealed until the last card is down" {
 test "the ending shows each drink with its attempt, and counts a drawn card like any other" {
   play(() => {
     crew = four_friends()
-    crew.lift([2, 3, 8])
-    crew.players[2].send(crew.drinking())
-    crew.lift([5, 1, 8])
-    crew.players[2].send(crew.drinking())
-    crew.lift([6, 7, 4])
-    crew.lift([1, 7, 1])
-    crew.lift([9, 8, 2])
+    win_with_water(crew)
     ann = crew.tab(0)
     expect ann.is_visible("Pixie made the stage!") and ann.is_visible("of 72 spent")
     expect shown(ann, ".stats dt + dd") == "17 | 4 | 13 | 55 | 0 bottles"

@@ -1,13 +1,19 @@
 import tasks
 import test_tabs
 import server/scenarios { TestClient, anonymous, checkpoint, kill, start, wait }
-import ./ending_page { lost_game }
 import ./helpers { Crew, four_friends, joined, lined_up, refusal, shown }
+import ./known_games { lose_after_a_perfect_lift }
 import ./stacked_deck { play }
 import ./lobby
 import ./my_gigs
 
 with scenarios
+
+fn ended_gig() -> Crew {
+  crew = four_friends()
+  lose_after_a_perfect_lift(crew)
+  crew
+}
 
 test "anyone who's signed in can host a gig, and each has its own code" {
   play(() => {
@@ -20,7 +26,7 @@ test "anyone who's signed in can host a gig, and each has its own code" {
 
 test "one player calls for an encore, and another follows them there" with test_tabs {
   play(() => {
-    crew = lost_game()
+    crew = ended_gig()
     (ann, cy) = (crew.tab(0), crew.tab(2))
     cy.click("Play an encore")
     wait(2s)
@@ -33,7 +39,7 @@ test "one player calls for an encore, and another follows them there" with test_
 
 test "if everyone calls for an encore at once, they all end up in the same one" {
   play(() => {
-    crew = lost_game()
+    crew = ended_gig()
     simulate(only: [], () => {
       codes = tasks.map_index(4, seat => crew.players[seat].send(Server.hosting.encore(crew.code)))
       expect codes.all(code => code == codes[0])
@@ -109,7 +115,7 @@ test "someone who hosts 100 gigs can't start another, until one is called off or
 
 test "someone who hosts 100 gigs can't call for an encore, but can join one" with test_tabs {
   play(() => {
-    crew = lost_game()
+    crew = ended_gig()
     _ = host_many(crew.players[1], 100)
     (ann, bo) = (crew.tab(0), crew.tab(1))
     bo.click("Play an encore")
@@ -125,7 +131,7 @@ test "someone who hosts 100 gigs can't call for an encore, but can join one" wit
 
 test "an encore counts, as does a gig that has ended, even after a restart" {
   play(() => {
-    crew = lost_game()
+    crew = ended_gig()
     (ann, calling) = (crew.players[0], Server.hosting.encore(crew.code))
     _ = host_many(ann, 98)
     code = ann.send(calling)
@@ -141,7 +147,7 @@ test "an encore counts, as does a gig that has ended, even after a restart" {
 test "an ending says why its encore is closed, and offers it again if a place opens"
     with test_tabs {
   play(() => {
-    crew = lost_game()
+    crew = ended_gig()
     (ann, bo, cy) = (crew.players[0], crew.tab(1), crew.tab(2))
     next = Crew { ..crew, code: ann.send(Server.hosting.encore(crew.code)) }
     _ = crew.players[1].send(Server.hosting.encore(crew.code))
@@ -174,7 +180,7 @@ type Events = List<Event> where it.size <= 6
 
 // It's Cy who joins, leaves or is removed. An event that's refused just changes nothing.
 fn check_offer_after(events: [Event]) {
-  crew = lost_game()
+  crew = ended_gig()
   (ann, cy, tab) = (crew.players[0], crew.players[2], crew.tab(2))
   bill = crew.ending().bill
   code = ann.send(Server.hosting.encore(crew.code))

@@ -1,8 +1,8 @@
 import test_tabs { css }
 import server/scenarios { wait }
-import ./ending_page { lost_game, won_game }
 import ./helpers { four_friends, joined, shown }
 import ./hosting
+import ./known_games { lose_after_a_perfect_lift, win_without_water }
 import ./lobby
 import ./stacked_deck { play }
 
@@ -45,7 +45,8 @@ test "there's no box under On now unless a gig is on" with test_tabs {
 test "a gig that has ended is listed with its result and its waste" with test_tabs {
   is_won = each(true, false)
   play(() => {
-    crew = if is_won { won_game() } else { lost_game() }
+    crew = four_friends()
+    if is_won { win_without_water(crew) } else { lose_after_a_perfect_lift(crew) }
     (ending, wasted, wins) = if is_won {
       ("Made the stage", 20, 1)
     } else {

@@ -2,6 +2,9 @@
 import tasks
 import server/scenarios { anonymous, kill, start, wait }
 import ./helpers { Crew, four_friends, joined, lined_up, refusal }
+import ./known_games {
+  lose_after_a_wasteful_lift, lose_at_first_lift, lose_fifty_encores, win_with_water,
+}
 import ./lobby
 import ./my_gigs
 import ./stacked_deck { play }
@@ -10,30 +13,6 @@ with scenarios
 
 fn records(crew: Crew) -> List<[Int; 5]> {
   List.filled_by(crew.players.size, seat => crew.record(seat))
-}
-
-// Cy drinks twice. He plays the 8 that he draws, and keeps the 4.
-pub fn win(crew: Crew) {
-  crew.lift([2, 3, 8])
-  crew.players[2].send(crew.drinking())
-  crew.lift([5, 1, 8])
-  crew.players[2].send(crew.drinking())
-  crew.lift([6, 7, 4])
-  crew.lift([1, 7, 1])
-  crew.lift([9, 8, 2])
-}
-
-pub fn lose_at_second_lift(crew: Crew) {
-  crew.lift([1, 9, 8])
-  crew.lift([6, 1, 9])
-  crew.lift([2, 7, 7])
-  crew.lift([3, 3, 4])
-}
-
-pub fn lose_at_first_lift(crew: Crew) {
-  crew.lift([1, 1, 1])
-  crew.lift([2, 2, 2])
-  crew.lift([2, 3, 3])
 }
 
 test "a gig that's never dealt adds nothing, and a visitor has no record" {
@@ -49,11 +28,11 @@ test "a gig that's never dealt adds nothing, and a visitor has no record" {
 test "a record adds up a player's attempts in each gig, and is the same after a restart" {
   play(() => {
     crew = four_friends()
-    win(crew)
+    win_with_water(crew)
     expect records(crew)
       == [[4, 3, 1, 16, 17], [4, 3, 2, 12, 16], [4, 3, 2, 24, 14], [3, 3, 1, 20, 4]]
 
-    lose_at_second_lift(crew.encore())
+    lose_after_a_wasteful_lift(crew.encore())
     both = records(crew)
     expect both == [[5, 4, 1, 17, 21], [8, 4, 2, 32, 62], [8, 4, 2, 43, 60], [6, 3, 1, 40, 46]]
     kill()
@@ -133,24 +112,12 @@ test "what a covering roadie plays counts as its player's" {
   })
 }
 
-// Wins one gig, and then loses enough to push it off the list. Returns the first.
-pub fn fifty_one_gigs() -> Crew {
-  first = four_friends()
-  win(first)
-  var crew = copy first
-  for _ in 0..50 {
-    wait(1s)
-    crew = crew.encore()
-    lose_at_first_lift(crew)
-  }
-
-  first
-}
-
 test "a gig that's too old to be listed still counts" {
   set_time_limit(2m)
   play(() => {
-    crew = fifty_one_gigs()
+    crew = four_friends()
+    win_with_water(crew)
+    lose_fifty_encores(crew)
     expect crew.players[0].send(Server.my_gigs.list()).all(it => it.code != crew.code)
     expect crew.record(0) == [154, 3, 1, 266, 867] and crew.record(3) == [3, 3, 1, 20, 4]
   })

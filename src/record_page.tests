@@ -3,8 +3,10 @@ import test_tabs { BrowserTab, css }
 import server/scenarios { wait }
 import ./helpers { four_friends, joined, shown }
 import ./hosting
+import ./known_games {
+  lose_after_a_wasteful_lift, lose_at_first_lift, lose_fifty_encores, win_with_water,
+}
 import ./lobby
-import ./record { fifty_one_gigs, lose_at_first_lift, lose_at_second_lift, win }
 import ./stacked_deck { play }
 
 with scenarios, test_tabs
@@ -31,14 +33,14 @@ test "a record is above the past gigs, and keeps up without a reload" {
   play(() => {
     crew = four_friends()
     ann = crew.players[0].open_tab("/")
-    win(crew)
+    win_with_water(crew)
     wait(1s)
     expect ann.texts(css("h2"))[2..] == ["On now", "Your record", "Past gigs"]
     expect ann.texts(css(".stats div"))
       == ["Attempts 4", "Held 3", "Perfect 1", "Strength spent 16", "Wasted with you under 17"]
     expect not ann.is_visible("You haven't carried anyone yet.")
 
-    lose_at_second_lift(crew.encore())
+    lose_after_a_wasteful_lift(crew.encore())
     wait(1s)
     expect shown(ann, ".stats dd") == "5 | 4 | 1 | 17 | 21"
     expect shown(crew.players[1].open_tab("/"), ".stats dd") == "8 | 4 | 2 | 32 | 62"
@@ -76,7 +78,10 @@ test "during a game, a record says how many attempts its secret figures leave ou
 test "a long record fits a phone" {
   set_time_limit(2m)
   play(() => {
-    ann = fifty_one_gigs().players[0].open_tab("/")
+    crew = four_friends()
+    win_with_water(crew)
+    lose_fifty_encores(crew)
+    ann = crew.players[0].open_tab("/")
     ann.resize(360, 800)
     expect shown(ann, ".stats dd") == "154 | 3 | 1 | 266 | 867"
     expect not ann.overflows_horizontally(css("html, main, .stats, .stats div"))
