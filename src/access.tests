@@ -5,7 +5,7 @@ import server/two_worlds
 import ./helpers { Crew, four_friends, joined }
 import ./lobby
 import ./playing
-import ./stacked_deck { play }
+import ./stacked_deck { play_stacked }
 import ./covering
 import ./hosting
 
@@ -14,7 +14,7 @@ with scenarios
 // This fails if a player can see or change what's another's. It finds each export by itself.
 test "each route keeps users apart" {
   set_time_limit(5m)
-  access_test.run(play, set_up_users, [
+  access_test.run(play_stacked, set_up_users, [
     :shared("/_calls/account/sign_up"),
     // A gig's code is an invitation, which works for whoever has it.
     :shared_input("/_calls/gigs/open /_calls/lobby/join", "code"),
@@ -64,7 +64,7 @@ fn ready_gig(host: TestClient, friend: TestClient) -> Text {
 test "nobody can tell which card someone else has played" {
   set_time_limit(5m)
   others_cards: List<(Int, Int)> = each([(0, 5)], [(0, 5), (2, 7)], [(0, 1), (2, 1)])
-  two_worlds.run(play, worlds => {
+  two_worlds.run(play_stacked, worlds => {
     crew = four_friends()
     [ann, bo, cy, di] = crew.players else panic("there are four")
     _ = worlds.secretly_either(
@@ -80,7 +80,7 @@ test "nobody can tell which card someone else has played" {
 
 test "someone who only has the code learns nothing of a game, even once it has ended" {
   set_time_limit(5m)
-  two_worlds.run(play, worlds => {
+  two_worlds.run(play_stacked, worlds => {
     crew = four_friends()
     _ = worlds.secretly(owner: crew.players[0], outsiders: [joined("Mal"), anonymous()], () => {
       crew.lift([1, 1, 1])
@@ -93,5 +93,5 @@ test "someone who only has the code learns nothing of a game, even once it has e
 
 test "no request breaks a rule or panics" (seed: request_search.Seed) {
   set_time_limit(5m)
-  request_search.run(play, seed, set_up_users)
+  request_search.run(play_stacked, seed, set_up_users)
 }

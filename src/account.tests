@@ -2,7 +2,7 @@ import test_tabs { BrowserTab, css, open_tab }
 import server/scenarios { TestClient, anonymous, as_user, stored_rows }
 import ./helpers { joined, lined_up, refusal, sign_up_by_form }
 import ./lobby
-import ./main { play }
+import ./main { play_shuffled }
 
 with scenarios
 
@@ -13,7 +13,7 @@ fn sign_in_by_form(tab: BrowserTab, name: Str, password: Str) {
 }
 
 test "signing in takes the right password, which its owner can change" with test_tabs {
-  play(() => {
+  play_shuffled(() => {
     (_, tab) = (joined("Ann"), open_tab("/account"))
     sign_in_by_form(tab, "Ann", "a-wrong-one")
     expect tab.is_visible("Those details don't match an account.")
@@ -30,7 +30,7 @@ test "signing in takes the right password, which its owner can change" with test
 }
 
 test "nobody can sign up under a nickname that's taken" with test_tabs {
-  play(() => {
+  play_shuffled(() => {
     (_, tab) = (joined("Ann"), open_tab("/"))
     sign_up_by_form(tab, each("Ann", "ANN", " Ann "))
     expect tab.is_visible("That nickname is taken. If it's yours, sign in.")
@@ -38,7 +38,7 @@ test "nobody can sign up under a nickname that's taken" with test_tabs {
 }
 
 test "a nickname can't be blank or over 16 characters" with test_tabs {
-  play(() => {
+  play_shuffled(() => {
     tab = open_tab("/")
     sign_up_by_form(tab, each(" ", "Seventeen letters"))
     expect tab.is_visible("Enter a nickname of up to 16 characters.")
@@ -49,7 +49,7 @@ const games_name = "The game uses that name. Pick another."
 
 test "nobody can sign up as You or as a roadie" with test_tabs {
   name = each("You", " yOU ", "Amp", "riff")
-  play(() => {
+  play_shuffled(() => {
     tab = open_tab("/")
     sign_up_by_form(tab, name)
     expect tab.is_visible(games_name)
@@ -76,7 +76,7 @@ test "each name that the game gives is refused, whatever its capitals and spaces
   after: Gap,
 ) {
   set_time_limit(2m)
-  play(() => {
+  play_shuffled(() => {
     crew = lined_up(["Ann"])
     while refusal(crew.players[0], Server.lobby.add_roadie(crew.code)) is none {}
     names = crew.bill().line.map(member => if member.is_you { "You" } else { member.name })
@@ -99,11 +99,11 @@ test "each name that the game gives is refused, whatever its capitals and spaces
 
 test "a nickname may begin with one of the game's, or look like it" {
   name = each("Young", "Ampere", "Y0u", "Y ou", "\u{410}mp")  // The last has a Cyrillic A.
-  play(() => { expect joined(name).send(Server.account.my_name()) == name })
+  play_shuffled(() => { expect joined(name).send(Server.account.my_name()) == name })
 }
 
 test "a visitor can read the rules" with test_tabs {
-  play(() => {
+  play_shuffled(() => {
     tab = open_tab("/")
     tab.click("Rules")
     expect tab.has_text(css("dialog"), "A drop costs one of your three lives")

@@ -3,7 +3,7 @@ import tasks
 import test_tabs
 import server/scenarios { kill, start, stored_rows, wait }
 import ./helpers { four_friends, joined, lined_up, refusal, shown }
-import ./stacked_deck { play }
+import ./stacked_deck { play_stacked }
 import ./playing
 
 with scenarios
@@ -12,7 +12,7 @@ const too_soon = "A roadie can only cover for someone who has held up a lift for
 const already_back = "You've already come back once during this lift."
 
 test "after a minute, any of the crew can send a roadie, even to the host" {
-  play(() => {
+  play_stacked(() => {
     crew = four_friends()
     (di, cover_ann) = (crew.players[3], Server.covering.send_roadie(crew.code, 0))
     wait(55s)
@@ -40,7 +40,7 @@ test "after a minute, any of the crew can send a roadie, even to the host" {
 }
 
 test "time in the lobby doesn't count as keeping anyone waiting" {
-  play(() => {
+  play_stacked(() => {
     crew = lined_up(["Ann", "Bo", "Cy"])
     wait(10m)
     crew.deal()
@@ -49,7 +49,7 @@ test "time in the lobby doesn't count as keeping anyone waiting" {
 }
 
 test "someone who steps away can come back, and then has a whole minute" {
-  play(() => {
+  play_stacked(() => {
     crew = four_friends()
     bo = crew.players[1]
     bo.send(crew.stepping_away())
@@ -63,7 +63,7 @@ test "someone who steps away can come back, and then has a whole minute" {
 }
 
 test "roadies finish a game that everyone has left" {
-  play(() => {
+  play_stacked(() => {
     crew = four_friends()
     for player in crew.players { player.send(crew.stepping_away()) }
     wait(1m)
@@ -72,7 +72,7 @@ test "roadies finish a game that everyone has left" {
 }
 
 test "the page offers a roadie for just those who are late, who can then come back" with test_tabs {
-  play(() => {
+  play_stacked(() => {
     crew = four_friends()
     (ann, bo) = (crew.tab(0), crew.tab(1))
     crew.players[2].send(crew.playing(7))
@@ -92,7 +92,7 @@ test "the page offers a roadie for just those who are late, who can then come ba
 }
 
 test "the roadies play on while someone keeps saying that they're back" {
-  play(() => {
+  play_stacked(() => {
     crew = four_friends()
     for seat in 0..3 { crew.players[seat].send(crew.stepping_away()) }
     for _ in 0..20 {
@@ -105,7 +105,7 @@ test "the roadies play on while someone keeps saying that they're back" {
 }
 
 test "a bystander who comes back doesn't buy a straggler another minute" {
-  play(() => {
+  play_stacked(() => {
     crew = four_friends()
     wait(10m)
     crew.players[3].send(crew.stepping_away())
@@ -121,7 +121,7 @@ type Steps = List<Step> where it.size <= 30
 // Ann's phone is dead, so the first lift waits for her whatever Bo, Cy and Di do.
 test "the minute only starts again when someone comes back who still has to play" (steps: Steps) {
   set_time_limit(2m)
-  play(() => {
+  play_stacked(() => {
     crew = four_friends()
     var away = Set<Int>(), returned = Set<Int>(), to_play = Set.of([1, 2]), waited = 0s
     for step in steps {
@@ -161,7 +161,7 @@ test "the minute only starts again when someone comes back who still has to play
 
 test "a carrier can't stall a lift by stepping away and coming back" {
   (anns_card, cys_card, holds) = each((8, 8, true), (1, 1, false))
-  play(() => {
+  play_stacked(() => {
     crew = four_friends()
     [ann, bo, cy, di] = crew.players else panic("there are four")
     wait(45s)
@@ -186,7 +186,7 @@ test "a carrier can't stall a lift by stepping away and coming back" {
 }
 
 test "a bystander has one return too, and a restart doesn't give them another" with test_tabs {
-  play(() => {
+  play_stacked(() => {
     crew = four_friends()
     di = crew.players[3]
     for _ in 0..2 { di.send(crew.coming_back()) }  // She hasn't left, so these aren't returns.
@@ -209,7 +209,7 @@ test "a bystander has one return too, and a restart doesn't give them another" w
 }
 
 test "someone who is sent a second roadie can't come back or play, and trying changes nothing" {
-  play(() => {
+  play_stacked(() => {
     crew = four_friends()
     (bo, di) = (crew.players[1], crew.players[3])
     wait(1m)
@@ -230,7 +230,7 @@ test "someone who is sent a second roadie can't come back or play, and trying ch
 }
 
 test "three who come back at the same moment each use up their return" {
-  play(() => {
+  play_stacked(() => {
     crew = four_friends()
     simulate(only: [], () => {
       told = tasks.map_index(3, at => {
@@ -248,7 +248,7 @@ test "three who come back at the same moment each use up their return" {
 // People come and go, are sent roadies and play, and the roadies settle some of the attempts.
 test "all game long, a return is refused exactly when it's the second in its attempt" (seed: Int) {
   set_time_limit(2m)
-  play(() => {
+  play_stacked(() => {
     crew = four_friends()
     var rng = random.new(seed), returns = Set<(Int, Int)>()
     while crew.page(0) is :riding(bill, sight, _) {

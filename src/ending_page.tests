@@ -4,13 +4,13 @@ import server/scenarios { wait }
 import ./deal { Deck }
 import ./helpers { Crew, four_friends, play_card, refusal, shown }
 import ./known_games { lose_after_a_perfect_lift, win_with_water, win_without_water }
-import ./stacked_deck { first_bottle_holding, play }
+import ./stacked_deck { first_bottle_holding, play_stacked }
 import ./playing
 
 with scenarios, test_tabs
 
 test "the ending shows every card, and adds up the waste" {
-  play(() => {
+  play_stacked(() => {
     crew = four_friends()
     win_without_water(crew)
     bo = crew.tab(1)
@@ -49,7 +49,7 @@ test "the ending shows every card, and adds up the waste" {
 }
 
 test "a third drop ends the game, and reveals it too" {
-  play(() => {
+  play_stacked(() => {
     crew = four_friends()
     lose_after_a_perfect_lift(crew)
     ann = crew.tab(0)
@@ -63,7 +63,7 @@ test "a third drop ends the game, and reveals it too" {
 }
 
 test "nothing is revealed until the last card is down" {
-  play(() => {
+  play_stacked(() => {
     crew = four_friends()
     (ann, di) = (crew.tab(0), crew.tab(3))
     crew.lift([1, 1, 1])
@@ -80,7 +80,7 @@ test "nothing is revealed until the last card is down" {
 // ## Water
 
 test "the ending shows each drink with its attempt, and counts a drawn card like any other" {
-  play(() => {
+  play_stacked(() => {
     crew = four_friends()
     win_with_water(crew)
     ann = crew.tab(0)
@@ -94,7 +94,7 @@ test "the ending shows each drink with its attempt, and counts a drawn card like
 }
 
 test "a drop's best counts a card drawn in its attempt, but no later one and no unopened bottle" {
-  play(() => {
+  play_stacked(() => {
     Deck.draw.answer_next(first_bottle_holding(9))
     crew = four_friends()
     crew.lift([1, 9, 8])

@@ -5,7 +5,7 @@ import server/scenarios { wait }
 import ../share/game { BottlesPerDrop, Venue }
 import ./helpers { Crew, four_friends, lined_up, shown }
 import ./lobby
-import ./stacked_deck { play }
+import ./stacked_deck { play_stacked }
 
 with scenarios, test_tabs
 
@@ -36,7 +36,7 @@ fn ever_covers_a_card(tab: BrowserTab) -> Bool {
 test "a carrier sees the weight, five cards and four buttons, before and after a drink" {
   set_time_limit(2m)
   (width, height) = each((360, 640), (390, 664), (360, 740), (1280, 800))
-  play(() => {
+  play_stacked(() => {
     crew = four_friends()
     cy = crew.tab(2)
     cy.resize(width, height)
@@ -72,7 +72,7 @@ fn twelve_cards_after_a_drink() -> Crew {
 
 test "twelve cards fit a small phone, and each can be picked by touch" {
   set_time_limit(2m)
-  play(() => {
+  play_stacked(() => {
     crew = twelve_cards_after_a_drink()
     open_blank_tab(browser: "WWWWWWWWWWWWWWWW").add_touch_screen()  // which makes the text larger
     tab = crew.tab(0)
@@ -88,7 +88,7 @@ test "twelve cards fit a small phone, and each can be picked by touch" {
 
 test "on a sideways phone, no button is over any of twelve cards, wherever it's scrolled to" {
   set_time_limit(2m)
-  play(() => {
+  play_stacked(() => {
     tab = twelve_cards_after_a_drink().tab(0)
     tab.resize(640, 360)
     expect not ever_covers_a_card(tab)
@@ -111,7 +111,7 @@ test "a carrier sees their whole hand all through any game" (
   bottles: BottlesPerDrop,
 ) {
   set_time_limit(5m)
-  play(() => {
+  play_stacked(() => {
     var rng = random.new(seed)
     crew = dealt_to_wide_names(crew_size, venue, bottles)
     tab = crew.tab(0)
@@ -135,7 +135,7 @@ test "a carrier sees their whole hand all through any game" (
 test "no button of the page is over a card, in any window, even when a move has been refused" {
   set_time_limit(5m)
   (width, height) = each((320, 480), (360, 640), (568, 320), (844, 390), (1280, 500))
-  play(() => {
+  play_stacked(() => {
     crew = twelve_cards_after_a_drink()
     tab = crew.tab(0)
     tab.resize(width, height)
@@ -150,7 +150,7 @@ test "no button of the page is over a card, in any window, even when a move has 
 }
 
 test "the lobby's toast doesn't stay over the hand" {
-  play(() => {
+  play_stacked(() => {
     crew = lined_up(["Ann", "Bo", "Cy"])
     ann = crew.tab(0)
     ann.click("Copy link")
@@ -162,7 +162,7 @@ test "the lobby's toast doesn't stay over the hand" {
 
 test "someone who had scrolled down the lobby sees their hand when it's dealt" {
   set_time_limit(2m)
-  play(() => {
+  play_stacked(() => {
     crew = lined_up(["Ann", "Bo", "Cy"])
     bo = crew.tab(1)
     bo.resize(360, 640)

@@ -42,7 +42,7 @@ pub fn lined_up(names: [Str]) -> Crew {
   Crew { code, players }
 }
 
-// With a StackedDeck, this is the game that's set out in stacked_deck.tests.
+// In `play_stacked`, this is the game that's set out in stacked_deck.tests.
 pub fn four_friends(bottles_per_drop: BottlesPerDrop = 2) -> Crew {
   crew = lined_up(["Ann", "Bo", "Cy", "Di"])
   crew.players[0].send(Server.lobby.choose_venue(crew.code, :basement))

@@ -3,7 +3,7 @@ import test_tabs
 import server/scenarios { TestClient, anonymous, checkpoint, kill, start, wait }
 import ./helpers { Crew, four_friends, joined, lined_up, refusal, shown }
 import ./known_games { lose_after_a_perfect_lift }
-import ./stacked_deck { play }
+import ./stacked_deck { play_stacked }
 import ./lobby
 import ./my_gigs
 
@@ -16,7 +16,7 @@ fn ended_gig() -> Crew {
 }
 
 test "anyone who's signed in can host a gig, and each has its own code" {
-  play(() => {
+  play_stacked(() => {
     ann = joined("Ann")
     code = ann.send(Server.hosting.host())
     expect code.size == 6 and ann.send(Server.hosting.host()) != code
@@ -25,7 +25,7 @@ test "anyone who's signed in can host a gig, and each has its own code" {
 }
 
 test "one player calls for an encore, and another follows them there" with test_tabs {
-  play(() => {
+  play_stacked(() => {
     crew = ended_gig()
     (ann, cy) = (crew.tab(0), crew.tab(2))
     cy.click("Play an encore")
@@ -38,7 +38,7 @@ test "one player calls for an encore, and another follows them there" with test_
 }
 
 test "if everyone calls for an encore at once, they all end up in the same one" {
-  play(() => {
+  play_stacked(() => {
     crew = ended_gig()
     simulate(only: [], () => {
       codes = tasks.map_index(4, seat => crew.players[seat].send(Server.hosting.encore(crew.code)))
@@ -49,7 +49,7 @@ test "if everyone calls for an encore at once, they all end up in the same one" 
 }
 
 test "an encore keeps the surfer, water and roadies, and can be replaced if it's called off" {
-  play(() => {
+  play_stacked(() => {
     crew = lined_up(["Ann"])
     ann = crew.players[0]
     for _ in 0..2 { ann.send(Server.lobby.add_roadie(crew.code)) }
@@ -68,7 +68,7 @@ test "an encore keeps the surfer, water and roadies, and can be replaced if it's
 }
 
 test "only the crew can call for an encore, and only at the end" {
-  play(() => {
+  play_stacked(() => {
     crew = four_friends()
     calling = Server.hosting.encore(crew.code)
     expect refusal(crew.players[0], calling) == "This game hasn't ended yet."
@@ -88,7 +88,7 @@ fn wait_until(moment: Moment) { wait(Duration.from_ms(moment.ms() - checkpoint()
 
 test "someone who hosts 100 gigs can't start another, until one is called off or a day old" {
   set_time_limit(2m)
-  play(() => {
+  play_stacked(() => {
     (ed, anns) = (joined("Ed"), lined_up(["Ann"]))
     wait(3h)
     first = ed.send(Server.hosting.host())
@@ -114,7 +114,7 @@ test "someone who hosts 100 gigs can't start another, until one is called off or
 }
 
 test "someone who hosts 100 gigs can't call for an encore, but can join one" with test_tabs {
-  play(() => {
+  play_stacked(() => {
     crew = ended_gig()
     _ = host_many(crew.players[1], 100)
     (ann, bo) = (crew.tab(0), crew.tab(1))
@@ -130,7 +130,7 @@ test "someone who hosts 100 gigs can't call for an encore, but can join one" wit
 }
 
 test "an encore counts, as does a gig that has ended, even after a restart" {
-  play(() => {
+  play_stacked(() => {
     crew = ended_gig()
     (ann, calling) = (crew.players[0], Server.hosting.encore(crew.code))
     _ = host_many(ann, 98)
@@ -146,7 +146,7 @@ test "an encore counts, as does a gig that has ended, even after a restart" {
 
 test "an ending says why its encore is closed, and offers it again if a place opens"
     with test_tabs {
-  play(() => {
+  play_stacked(() => {
     crew = ended_gig()
     (ann, bo, cy) = (crew.players[0], crew.tab(1), crew.tab(2))
     next = Crew { ..crew, code: ann.send(Server.hosting.encore(crew.code)) }
@@ -212,10 +212,10 @@ fn check_offer_after(events: [Event]) {
 test "an ending offers an encore exactly when that would work, or else says why" (events: Events)
     with test_tabs {
   set_time_limit(2m)
-  play(() => check_offer_after(events))
+  play_stacked(() => check_offer_after(events))
 }
 
 test "an encore is closed to someone who was removed, but not to one who left or is in it"
     with test_tabs {
-  play(() => check_offer_after([:join, each(:remove, :leave, :fill, :deal)]))
+  play_stacked(() => check_offer_after([:join, each(:remove, :leave, :fill, :deal)]))
 }

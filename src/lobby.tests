@@ -2,12 +2,12 @@ import tasks
 import server/scenarios { stored_rows }
 import ./gigs { Invitation }
 import ./helpers { joined, lined_up, refusal }
-import ./main { play }
+import ./main { play_shuffled }
 
 with scenarios
 
 test "friends join once each, and the host puts them in order" {
-  play(() => {
+  play_shuffled(() => {
     crew = lined_up(["Ann", "Bo", "Cy"])
     (ann, code) = (crew.players[0], crew.code)
     crew.players[1].send(Server.lobby.join(code))
@@ -28,7 +28,7 @@ test "friends join once each, and the host puts them in order" {
 }
 
 test "only the host sets a gig up, and the host can't leave it" {
-  play(() => {
+  play_shuffled(() => {
     (crew, stranger) = (lined_up(["Ann", "Bo", "Cy"]), joined("Mal"))
     (code, cy_id) = (crew.code, crew.bill().line[2].id)
     for call in [
@@ -51,7 +51,7 @@ test "only the host sets a gig up, and the host can't leave it" {
 
 test "a new gig has 2 bottles for each drop, and its host may pick from 0 to 3" {
   bottles = each(-1..=4)
-  play(() => {
+  play_shuffled(() => {
     crew = lined_up(["Ann"])
     expect crew.bill().bottles_per_drop == 2
 
@@ -65,7 +65,7 @@ test "a new gig has 2 bottles for each drop, and its host may pick from 0 to 3" 
 }
 
 test "someone who was removed sees only an invitation, and can't come back" {
-  play(() => {
+  play_shuffled(() => {
     crew = lined_up(["Ann", "Bo"])
     crew.players[0].send(Server.lobby.remove(crew.code, crew.bill().line[1].id))
     told = "The host has taken you out of this line."
@@ -75,7 +75,7 @@ test "someone who was removed sees only an invitation, and can't come back" {
 }
 
 test "a removal that's repeated, names nobody real or isn't the host's changes nothing" {
-  play(() => {
+  play_shuffled(() => {
     crew = lined_up(["Ann", "Bo", "Cy", "Di"])
     [ann, bo, cy, di] = crew.players else panic("there are four")
     (code, ids) = (crew.code, crew.bill().line.map(member => member.id))
@@ -95,7 +95,7 @@ test "a removal that's repeated, names nobody real or isn't the host's changes n
 }
 
 test "a roadie that was removed can be added again" {
-  play(() => {
+  play_shuffled(() => {
     crew = lined_up(["Ann"])
     for _ in 0..2 {
       crew.players[0].send(Server.lobby.add_roadie(crew.code))
@@ -106,7 +106,7 @@ test "a roadie that was removed can be added again" {
 }
 
 test "however a removal races with leaving and rejoining, the person ends up barred" {
-  play(() => {
+  play_shuffled(() => {
     crew = lined_up(["Ann", "Bo"])
     (bo, code, id) = (crew.players[1], crew.code, crew.bill().line[1].id)
     calls = [
@@ -125,7 +125,7 @@ test "however a removal races with leaving and rejoining, the person ends up bar
 }
 
 test "four people race for the last two places, and two get in" {
-  play(() => {
+  play_shuffled(() => {
     crew = lined_up(["Ann"])
     for _ in 0..9 { crew.players[0].send(Server.lobby.add_roadie(crew.code)) }
     friends = ["Bo", "Cy", "Di", "Ed"].map(name => joined(name))
@@ -140,7 +140,7 @@ test "four people race for the last two places, and two get in" {
 }
 
 test "someone who guesses at codes is slowed down" {
-  play(() => {
+  play_shuffled(() => {
     mal = joined("Mal")
     statuses = List.filled_by(200, n => mal.post_call(Server.lobby.join("{n}")).status())
     expect statuses[0] == 404 and statuses.has(429)
@@ -148,7 +148,7 @@ test "someone who guesses at codes is slowed down" {
 }
 
 test "the real deck is shuffled for each gig" {
-  play(() => {
+  play_shuffled(() => {
     crews = [lined_up(["Ann", "Bo", "Cy"]), lined_up(["Di", "Ed", "Flo"])]
     for crew in crews { crew.deal() }
     expect crews[0].sight(0).hand != crews[1].sight(0).hand

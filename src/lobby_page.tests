@@ -1,7 +1,7 @@
 import test_tabs { BrowserTab, css, open_tab }
 import server/scenarios { kill, start, wait }
 import ./helpers { joined, lined_up, refusal, sign_up_by_form }
-import ./main { play }
+import ./main { play_shuffled }
 import ./lobby
 import ./gigs
 import ./hosting
@@ -11,7 +11,7 @@ with scenarios, test_tabs
 fn line(tab: BrowserTab) -> List<Text> { tab.texts(css(".lineup strong")) }
 
 test "one friend follows the host's link and signs up, and another types the code" {
-  play(() => {
+  play_shuffled(() => {
     ann = joined("Ann").open_tab("/")
     ann.click("Host a gig")
     code = ann.texts(css(".gig-code"))[0]
@@ -39,7 +39,7 @@ test "one friend follows the host's link and signs up, and another types the cod
 }
 
 test "everyone sees the host's order, venue, surfer and water" {
-  play(() => {
+  play_shuffled(() => {
     crew = lined_up(["Ann", "Bo"])
     (ann, bo) = (crew.tab(0), crew.tab(1))
     ann.click("Add a roadie")
@@ -59,7 +59,7 @@ test "everyone sees the host's order, venue, surfer and water" {
 }
 
 test "a friend leaves, the host removes another, and then calls it off" {
-  play(() => {
+  play_shuffled(() => {
     crew = lined_up(["Ann", "Bo", "Cy"])
     (ann, bo, cy) = (crew.tab(0), crew.tab(1), crew.tab(2))
     cy.click("Leave the line")
@@ -80,7 +80,7 @@ test "a friend leaves, the host removes another, and then calls it off" {
 
 test "someone who leaves just as the host removes them is barred, from that gig alone" {
   leaves_before_confirming = each(false, true)
-  play(() => {
+  play_shuffled(() => {
     crew = lined_up(["Ann", "Bo", "Cy", "Di"])
     [ann, bo, cy, _] = crew.players else panic("there are four")
     (tab, code) = (crew.tab(0), crew.code)
@@ -107,7 +107,7 @@ test "someone who leaves just as the host removes them is barred, from that gig 
 }
 
 test "the host can think better of a removal, and is told if one comes too late" {
-  play(() => {
+  play_shuffled(() => {
     crew = lined_up(["Ann", "Bo", "Cy"])
     crew.players[0].send(Server.lobby.add_roadie(crew.code))
     ann = crew.tab(0)
@@ -126,7 +126,7 @@ test "the host can think better of a removal, and is told if one comes too late"
 }
 
 test "a stranger who slips in as the host presses Deal isn't dealt in" {
-  play(() => {
+  play_shuffled(() => {
     (crew, mal) = (lined_up(["Ann", "Bo", "Cy"]), joined("Mal"))
     ann = crew.tab(0)
     ann.set_network(:late_request(3s))
@@ -143,7 +143,7 @@ test "a stranger who slips in as the host presses Deal isn't dealt in" {
 }
 
 test "the cards aren't dealt in the old order while the host's move is on its way" {
-  play(() => {
+  play_shuffled(() => {
     crew = lined_up(["Ann", "Bo", "Cy"])
     ann = crew.tab(0)
     ann.press_in("Move Ann", "space")
@@ -162,7 +162,7 @@ type Changes = List<Change> where it.size <= 3
 // The host's own changes come from another device. One that's refused just changes nothing.
 test "a late deal goes ahead exactly when the gig is as the host saw it" (changes: Changes) {
   set_time_limit(2m)
-  play(() => {
+  play_shuffled(() => {
     (crew, mal) = (lined_up(["Ann", "Bo", "Cy", "Di", "Ed"]), joined("Mal"))
     (ann, bo, code) = (crew.players[0], crew.players[1], crew.code)
     (tab, seen) = (crew.tab(0), crew.bill())
@@ -189,7 +189,7 @@ test "a late deal goes ahead exactly when the gig is as the host saw it" (change
 }
 
 test "a code that's only a space doesn't break the page" {
-  play(() => {
+  play_shuffled(() => {
     bo = joined("Bo").open_tab("/")
     bo.type("Gig code", " ")
     bo.click("Find the gig")
@@ -202,7 +202,7 @@ const keys = [" ", ".", "/", "%", "?", "#", "\\", "b", "7", "é", "\u{a0}"]
 
 test "whichever two keys are typed as a code, the player is told why it finds no gig" {
   typed = "{keys[each(0..keys.size)]}{keys[each(0..keys.size)]}"
-  play(() => {
+  play_shuffled(() => {
     bo = joined("Bo").open_tab("/")
     bo.type("Gig code", typed)
     bo.click("Find the gig")
@@ -217,7 +217,7 @@ test "whichever two keys are typed as a code, the player is told why it finds no
 }
 
 test "a host on a phone can reach the button that removes someone with a wide name" {
-  play(() => {
+  play_shuffled(() => {
     wide = "W".repeat(16)
     ann = lined_up(["Ann", wide]).tab(0)
     ann.resize(360, 800)

@@ -4,12 +4,12 @@ import ./helpers { Crew, lined_up }
 import ./hosting
 import ./lobby
 
-// Starts the server, with no settings and no data, and runs a scene.
-pub fn play(scene: fn()) { scenarios.run(main, scene) }
+// Runs a scene on the server as it ships, with its shuffled deck and its usual limit on calls.
+pub fn play_shuffled(scene: fn()) { scenarios.run(main, scene) }
 
 // The other scenes stack the deck. If the real one repeated itself, everyone would know the hands.
 test "the real server shuffles for each deal" with scenarios {
-  play(() => {
+  play_shuffled(() => {
     players = lined_up(["Ann", "Bo", "Cy"]).players
     var hands = Set<List<Int>>()
     for _ in 0..3 {

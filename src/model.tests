@@ -8,7 +8,7 @@ import ./deal { Deck, seeded_draw }
 import ./helpers { Crew, lined_up, refusal }
 import ./lobby
 import ./playing
-import ./stacked_deck { play }
+import ./stacked_deck { play_stacked }
 
 with scenarios
 
@@ -216,19 +216,19 @@ test "the server agrees with a plain model of the game" (
   bottles_per_drop: BottlesPerDrop,
 ) {
   set_time_limit(2m)
-  play(() => { _ = compare_a_game(seed, crew_size, bottles_per_drop) })
+  play_stacked(() => { _ = compare_a_game(seed, crew_size, bottles_per_drop) })
 }
 
 test "the games that are compared include a clean win, a win after a drop, and a loss" {
   set_time_limit(2m)
   (seed, drops) = each((4, 0), (12, 1), (1, 3))
-  play(() => { expect compare_a_game(seed, 4, 0).drops == drops })
+  play_stacked(() => { expect compare_a_game(seed, 4, 0).drops == drops })
 }
 
 test "they also include a win and a loss in which someone drinks after a second drop" {
   set_time_limit(2m)
   (seed, drops) = each((20, 2), (15, 3))
-  play(() => {
+  play_stacked(() => {
     model = compare_a_game(seed, 4, 3)
     expect model.drops == drops and model.sips.size > 3
   })

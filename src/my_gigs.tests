@@ -4,12 +4,12 @@ import ./helpers { four_friends, joined, shown }
 import ./hosting
 import ./known_games { lose_after_a_perfect_lift, win_without_water }
 import ./lobby
-import ./stacked_deck { play }
+import ./stacked_deck { play_stacked }
 
 with scenarios
 
 test "each player's home lists their own gigs, newest first, and whose lift it is" with test_tabs {
-  play(() => {
+  play_stacked(() => {
     crew = four_friends()
     wait(1m)
     _ = crew.players[0].send(Server.hosting.host())
@@ -26,7 +26,7 @@ test "each player's home lists their own gigs, newest first, and whose lift it i
 }
 
 test "there's no box under On now unless a gig is on" with test_tabs {
-  play(() => {
+  play_stacked(() => {
     ann = joined("Ann")
     home = ann.open_tab("/")
     no_line = "You aren't in a line. Host a gig, or ask a friend for their code."
@@ -44,7 +44,7 @@ test "there's no box under On now unless a gig is on" with test_tabs {
 
 test "a gig that has ended is listed with its result and its waste" with test_tabs {
   is_won = each(true, false)
-  play(() => {
+  play_stacked(() => {
     crew = four_friends()
     if is_won { win_without_water(crew) } else { lose_after_a_perfect_lift(crew) }
     (ending, wasted, wins) = if is_won {
@@ -65,7 +65,7 @@ test "a gig that has ended is listed with its result and its waste" with test_ta
 }
 
 test "only the newest fifty are listed" {
-  play(() => {
+  play_stacked(() => {
     ann = joined("Ann")
     codes = List.filled_by(51, _ => {
       wait(1s)

@@ -2,7 +2,7 @@ import test_tabs { BrowserTab, css }
 import server/scenarios { wait }
 import ./helpers { four_friends, joined, lined_up }
 import ./hosting
-import ./stacked_deck { play }
+import ./stacked_deck { play_stacked }
 import ./lobby
 
 with scenarios, test_tabs
@@ -13,7 +13,7 @@ fn check_fit(tab: BrowserTab, screen: Str, edit too_wide: List<Text>) {
 
 test "every screen fits a phone, with the widest nicknames" {
   set_time_limit(2m)
-  play(() => {
+  play_stacked(() => {
     crew = lined_up(["WWWWWWWWWWWWWWWW", "MWWWWWWWWWWWWWWW", "MMWWWWWWWWWWWWWW"])
     (tab, stranger) = (crew.tab(0), joined("Mal").open_tab("/gigs/{crew.code}"))
     for phone in [tab, stranger] { phone.resize(360, 800) }
@@ -71,7 +71,7 @@ fn check_hand_shows(tab: BrowserTab) {
 test "a hand of five, the water and its buttons show whole, on a laptop and on a phone" {
   set_time_limit(2m)
   width = each(1280, 390, 360)
-  play(() => {
+  play_stacked(() => {
     crew = four_friends(bottles_per_drop: 3)
     cy = crew.tab(2)
     cy.resize(width, 800)
@@ -91,7 +91,7 @@ test "a hand of five, the water and its buttons show whole, on a laptop and on a
 
 test "every button shows whole on a laptop, with a full line and three stragglers" {
   set_time_limit(2m)
-  play(() => {
+  play_stacked(() => {
     crew = lined_up(["Annabel Lee", "Bartholomew", "Cyrus the Great", "Di"])
     for _ in 0..8 { crew.players[0].send(Server.lobby.add_roadie(crew.code)) }
     crew.deal()
@@ -105,7 +105,7 @@ test "every button shows whole on a laptop, with a full line and three straggler
 
 test "the rules open at their start on a short phone" {
   set_time_limit(2m)
-  play(() => {
+  play_stacked(() => {
     ann = joined("Ann").open_tab("/")
     ann.resize(360, 600)
     ann.click("Rules")

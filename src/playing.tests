@@ -2,12 +2,12 @@ import tasks
 import server/scenarios { kill, start, wait }
 import ./helpers { four_friends, joined, lined_up, refusal }
 import ./lobby
-import ./stacked_deck { play }
+import ./stacked_deck { play_stacked }
 
 with scenarios
 
 test "only the host deals, to three or more, and only once" {
-  play(() => {
+  play_stacked(() => {
     crew = lined_up(["Ann", "Bo"])
     ann = crew.players[0]
     expect refusal(ann, Server.playing.play_card(crew.code, 0, 1))
@@ -23,7 +23,7 @@ test "only the host deals, to three or more, and only once" {
 }
 
 test "the deal follows the host's venue and surfer" {
-  play(() => {
+  play_stacked(() => {
     crew = lined_up(["Ann", "Bo", "Cy"])
     crew.players[0].send(Server.lobby.choose_venue(crew.code, :arena))
     crew.players[0].send(Server.lobby.choose_surfer(crew.code, :big_lou))
@@ -33,7 +33,7 @@ test "the deal follows the host's venue and surfer" {
 }
 
 test "a deal from a screen that still shows the old number of bottles is refused" {
-  play(() => {
+  play_stacked(() => {
     crew = lined_up(["Ann", "Bo", "Cy"])
     (ann, stale) = (crew.players[0], crew.dealing())
     ann.send(Server.lobby.choose_water(crew.code, 0))
@@ -44,7 +44,7 @@ test "a deal from a screen that still shows the old number of bottles is refused
 }
 
 test "the line can't change after the deal" {
-  play(() => {
+  play_stacked(() => {
     crew = lined_up(["Ann", "Bo", "Cy"])
     (code, bo_id) = (crew.code, crew.bill().line[1].id)
     crew.deal()
@@ -67,7 +67,7 @@ test "the line can't change after the deal" {
 }
 
 test "each wrong move is explained, and costs nothing" {
-  play(() => {
+  play_stacked(() => {
     crew = four_friends()
     (ann, di) = (crew.players[0], crew.players[3])
     expect refusal(joined("Mal"), crew.playing(1)) == "You aren't in this gig's line."
@@ -84,7 +84,7 @@ test "each wrong move is explained, and costs nothing" {
 }
 
 test "a card from a screen that's behind isn't spent on the next attempt" {
-  play(() => {
+  play_stacked(() => {
     crew = four_friends()
     late = crew.playing(9)
     crew.lift(each([5, 6, 7], [1, 1, 1]))
@@ -94,7 +94,7 @@ test "a card from a screen that's behind isn't spent on the next attempt" {
 }
 
 test "three play at once, one of them from two devices, and the lift is settled once" {
-  play(() => {
+  play_stacked(() => {
     crew = four_friends()
     moves = [(0, 5), (0, 8), (1, 6), (2, 7)]
     simulate(only: [], () => {
@@ -113,7 +113,7 @@ test "three play at once, one of them from two devices, and the lift is settled 
 }
 
 test "a restart in the middle of a lift gives no card back" {
-  play(() => {
+  play_stacked(() => {
     crew = four_friends()
     crew.lift([1, 1, 1])
     crew.players[0].send(crew.playing(8))
@@ -125,7 +125,7 @@ test "a restart in the middle of a lift gives no card back" {
 }
 
 test "a drop costs one life, even if the server crashes or its disk fails" {
-  play(() => {
+  play_stacked(() => {
     crew = four_friends()
     for seat in 0..2 { crew.players[seat + 1].send(crew.playing(1)) }
     (ann, last_card) = (crew.players[0].with_header("idempotency-key", "last"), crew.playing(2))
@@ -136,7 +136,7 @@ test "a drop costs one life, even if the server crashes or its disk fails" {
 }
 
 test "roadies speak first, wait for the people, and carry on after a restart" {
-  play(() => {
+  play_stacked(() => {
     crew = lined_up(["Ann"])
     for _ in 0..2 { crew.players[0].send(Server.lobby.add_roadie(crew.code)) }
     crew.deal()

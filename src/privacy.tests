@@ -9,7 +9,7 @@ import ./helpers { Crew, four_friends, joined, lined_up, refusal }
 import ./gigs
 import ./lobby
 import ./playing
-import ./stacked_deck { first_bottle_holding, play, usual_draw }
+import ./stacked_deck { first_bottle_holding, play_stacked, usual_draw }
 
 with scenarios
 
@@ -68,7 +68,7 @@ fn other_hands(crew_size: Int, viewer: Int) -> Draw {
 test "nobody can tell what the others were dealt, whether or not they host or are lifting" {
   set_time_limit(5m)
   (crew_size, viewer) = each((3, 1), (4, 0), (4, 3), (12, 2))
-  two_worlds.run(play, worlds => {
+  two_worlds.run(play_stacked, worlds => {
     crew = lined_up(names[..crew_size])
     deal_either(edit worlds, crew, viewer, other_hands(crew_size, viewer))
     pry(crew, viewer)
@@ -94,7 +94,7 @@ test "a played card stays secret on a retry, on the last life and on the last li
 
   // When a lift has two cards down, the third rightly tells whether they were enough.
   except: List<Str> = if move_count % 3 == 2 { ["POST /_calls/playing/play_card"] } else { [] }
-  two_worlds.run(play, worlds => {
+  two_worlds.run(play_stacked, worlds => {
     crew = four_friends()
     [ann, bo, cy, di] = crew.players else panic("there are four")
     _ = worlds.secretly_either(
@@ -122,7 +122,7 @@ test "a played card stays secret on a retry, on the last life and on the last li
 test "nobody can tell what's in a bottle, or what someone else drew from it and played" {
   set_time_limit(5m)
   move_count = each(0, 1, 3)
-  two_worlds.run(play, worlds => {
+  two_worlds.run(play_stacked, worlds => {
     (crew, mal) = (lined_up(names[..4]), joined("Mal"))
     [ann, bo, cy, di] = crew.players else panic("there are four")
     ann.send(Server.lobby.choose_venue(crew.code, :basement))
@@ -157,7 +157,7 @@ test "nobody can tell what's in a bottle, or what someone else drew from it and 
 // At the second drop, the three could have lifted 15 in one world and 21 in the other, against 17.
 test "nobody can tell a drop's best, or whether it was hopeless, while the game goes on" {
   set_time_limit(5m)
-  two_worlds.run(play, worlds => {
+  two_worlds.run(play_stacked, worlds => {
     crew = four_friends()
     [ann, bo, cy, di] = crew.players else panic("there are four")
     _ = worlds.secretly_either(
@@ -210,7 +210,7 @@ fn play_beside_roadies(crew: Crew, cards: [Strength]) {
 test "a roadie's cards stay secret, whether they're its own or it's covering" {
   set_time_limit(5m)
   anns_cards: List<Strength> = each([], [1], [5, 4])  // no lift yet, a drop, and two that hold
-  two_worlds.run(play, worlds => {
+  two_worlds.run(play_stacked, worlds => {
     crew = two_friends_and_a_roadie()
     deal_either(edit worlds, crew, 0, cards_with_the_same_words())
     play_beside_roadies(crew, anns_cards)
@@ -224,7 +224,7 @@ test "both roadies play other cards in the second world" {
     (usual_draw(), [[5, 6, 3], [8, 7, 4]]),
     (cards_with_the_same_words(), [[5, 8, 3], [9, 8, 4]]),
   )
-  play(() => {
+  play_stacked(() => {
     crew = two_friends_and_a_roadie()
     Deck.draw.answer_next(draw)
     crew.deal()
@@ -241,7 +241,7 @@ test "both roadies play other cards in the second world" {
 // Bo's roadie draws an 8 and plays a 6 in one world. In the other, it draws a 4 and plays that.
 test "a roadie gives away nothing of the card that it draws" {
   set_time_limit(5m)
-  two_worlds.run(play, worlds => {
+  two_worlds.run(play_stacked, worlds => {
     crew = lined_up(names[..4])
     crew.players[0].send(Server.lobby.choose_venue(crew.code, :basement))
     deal_either(edit worlds, crew, 0, first_bottle_holding(4))

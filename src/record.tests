@@ -7,7 +7,7 @@ import ./known_games {
 }
 import ./lobby
 import ./my_gigs
-import ./stacked_deck { play }
+import ./stacked_deck { play_stacked }
 
 with scenarios
 
@@ -16,7 +16,7 @@ fn records(crew: Crew) -> List<[Int; 5]> {
 }
 
 test "a gig that's never dealt adds nothing, and a visitor has no record" {
-  play(() => {
+  play_stacked(() => {
     crew = lined_up(["Ann"])
     expect crew.record(0) == [0, 0, 0, 0, 0]
     crew.players[0].send(Server.lobby.call_off(crew.code))
@@ -26,7 +26,7 @@ test "a gig that's never dealt adds nothing, and a visitor has no record" {
 }
 
 test "a record adds up a player's attempts in each gig, and is the same after a restart" {
-  play(() => {
+  play_stacked(() => {
     crew = four_friends()
     win_with_water(crew)
     expect records(crew)
@@ -42,7 +42,7 @@ test "a record adds up a player's attempts in each gig, and is the same after a 
 }
 
 test "an attempt counts only for its three carriers" {
-  play(() => {
+  play_stacked(() => {
     crew = four_friends()
     lose_at_first_lift(crew)
     expect records(crew) == [[3, 0, 0, 5, 17], [3, 0, 0, 6, 17], [3, 0, 0, 6, 17], [0, 0, 0, 0, 0]]
@@ -51,7 +51,7 @@ test "an attempt counts only for its three carriers" {
 }
 
 test "each gig counts the seat that the player had in it" {
-  play(() => {
+  play_stacked(() => {
     crew = four_friends()
     lose_at_first_lift(crew)
     lose_at_first_lift(Crew { ..crew, players: crew.players.reversed() }.encore())
@@ -61,7 +61,7 @@ test "each gig counts the seat that the player had in it" {
 }
 
 test "an attempt counts once it's settled, but its waste and whether it was perfect wait for the end" {
-  play(() => {
+  play_stacked(() => {
     crew = four_friends()
     crew.players[0].send(crew.playing(5))
     crew.players[1].send(crew.playing(6))
@@ -80,7 +80,7 @@ test "an attempt counts once it's settled, but its waste and whether it was perf
 }
 
 test "an attempt counts once, though its cards race, are sent twice, or meet a crash" {
-  play(() => {
+  play_stacked(() => {
     crew = four_friends()
     crew.lift([1, 1, 1])
     crew.lift([2, 2, 2])
@@ -93,7 +93,7 @@ test "an attempt counts once, though its cards race, are sent twice, or meet a c
 }
 
 test "what a covering roadie plays counts as its player's" {
-  play(() => {
+  play_stacked(() => {
     crew = four_friends()
     for player in crew.players { player.send(crew.stepping_away()) }
     wait(2m)
@@ -114,7 +114,7 @@ test "what a covering roadie plays counts as its player's" {
 
 test "a gig that's too old to be listed still counts" {
   set_time_limit(2m)
-  play(() => {
+  play_stacked(() => {
     crew = four_friends()
     win_with_water(crew)
     lose_fifty_encores(crew)

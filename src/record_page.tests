@@ -7,7 +7,7 @@ import ./known_games {
   lose_after_a_wasteful_lift, lose_at_first_lift, lose_fifty_encores, win_with_water,
 }
 import ./lobby
-import ./stacked_deck { play }
+import ./stacked_deck { play_stacked }
 
 with scenarios, test_tabs
 
@@ -16,7 +16,7 @@ fn has_no_record(home: BrowserTab) -> Bool {
 }
 
 test "a new player has no record, whether or not they host a gig" {
-  play(() => {
+  play_stacked(() => {
     ann = joined("Ann")
     home = ann.open_tab("/")
     expect home.is_visible("Your record") and has_no_record(home)
@@ -30,7 +30,7 @@ test "a new player has no record, whether or not they host a gig" {
 }
 
 test "a record is above the past gigs, and keeps up without a reload" {
-  play(() => {
+  play_stacked(() => {
     crew = four_friends()
     ann = crew.players[0].open_tab("/")
     win_with_water(crew)
@@ -48,7 +48,7 @@ test "a record is above the past gigs, and keeps up without a reload" {
 }
 
 test "someone who was never under the surfer has the past gig, and no record" {
-  play(() => {
+  play_stacked(() => {
     crew = four_friends()
     lose_at_first_lift(crew)
     di = crew.players[3].open_tab("/")
@@ -58,7 +58,7 @@ test "someone who was never under the surfer has the past gig, and no record" {
 }
 
 test "during a game, a record says how many attempts its secret figures leave out" {
-  play(() => {
+  play_stacked(() => {
     crew = four_friends()
     ann = crew.players[0].open_tab("/")
     crew.lift([5, 6, 3])
@@ -77,7 +77,7 @@ test "during a game, a record says how many attempts its secret figures leave ou
 
 test "a long record fits a phone" {
   set_time_limit(2m)
-  play(() => {
+  play_stacked(() => {
     crew = four_friends()
     win_with_water(crew)
     lose_fifty_encores(crew)

@@ -2,7 +2,7 @@
 import test_tabs { BrowserTab, css }
 import server/scenarios { wait }
 import ./helpers { four_friends, joined, play_card, shown, shows_water }
-import ./stacked_deck { play }
+import ./stacked_deck { play_stacked }
 
 with scenarios, test_tabs
 
@@ -12,7 +12,7 @@ fn positions(tab: BrowserTab) -> List<Text> {
 }
 
 test "each player sees their own hand, the weights, and when they're up" {
-  play(() => {
+  play_stacked(() => {
     crew = four_friends()
     (ann, di) = (crew.tab(0), crew.tab(3))
     expect shown(ann, ".hand button") == "1 | 2 | 2 | 5 | 8"
@@ -27,7 +27,7 @@ test "each player sees their own hand, the weights, and when they're up" {
 }
 
 test "the others see that a card is down and what was said, but not the card" {
-  play(() => {
+  play_stacked(() => {
     crew = four_friends()
     (ann, bo) = (crew.tab(0), crew.tab(1))
     bo.click("I'm fresh")
@@ -44,7 +44,7 @@ test "the others see that a card is down and what was said, but not the card" {
 }
 
 test "a lift that holds moves the surfer, and a drop costs a life" {
-  play(() => {
+  play_stacked(() => {
     crew = four_friends()
     bo = crew.tab(1)
     crew.lift([8, 3, 3])
@@ -71,7 +71,7 @@ test "a lift that holds moves the surfer, and a drop costs a life" {
 }
 
 test "a card is spent once, whatever the network does" {
-  play(() => {
+  play_stacked(() => {
     crew = four_friends()
     for seat in 1..=2 { crew.players[seat].send(crew.playing(1)) }
     ann = crew.tab(0)
@@ -85,7 +85,7 @@ test "a card is spent once, whatever the network does" {
 }
 
 test "a card that arrives after the lift is over stays in the hand, and the player is told" {
-  play(() => {
+  play_stacked(() => {
     crew = four_friends()
     bo = crew.tab(1)
     bo.set_network(:late_request(3s))
@@ -98,7 +98,7 @@ test "a card that arrives after the lift is over stays in the hand, and the play
 }
 
 test "a hidden tab's title says when it's the player's lift" {
-  play(() => {
+  play_stacked(() => {
     crew = four_friends()
     di = crew.tab(3)
     di.hide()
@@ -109,7 +109,7 @@ test "a hidden tab's title says when it's the player's lift" {
 }
 
 test "one person plays a whole game with two roadies" {
-  play(() => {
+  play_stacked(() => {
     ann = joined("Ann").open_tab("/")
     for button in [
       "Host a gig", "Add a roadie", "Add a roadie", "Basement 4 lifts", "Deal the cards",
@@ -132,7 +132,7 @@ test "one person plays a whole game with two roadies" {
 // ## Water
 
 test "everyone sees the bottles arrive and who drinks, and only the drinker sees the card" {
-  play(() => {
+  play_stacked(() => {
     crew = four_friends()
     (ann, cy, di) = (crew.tab(0), crew.tab(2), crew.tab(3))
     expect shown(cy, ".water") == "No water" and cy.is_disabled("Drink")
@@ -166,7 +166,7 @@ test "everyone sees the bottles arrive and who drinks, and only the drinker sees
 }
 
 test "a drink doesn't swap a card that was picked for another" {
-  play(() => {
+  play_stacked(() => {
     crew = four_friends()
     crew.lift([2, 3, 8])
     bo = crew.tab(1)
@@ -179,7 +179,7 @@ test "a drink doesn't swap a card that was picked for another" {
 }
 
 test "one press opens one bottle, whatever the network does" {
-  play(() => {
+  play_stacked(() => {
     crew = four_friends()
     crew.lift([2, 3, 8])
     cy = crew.tab(2)
@@ -194,7 +194,7 @@ test "one press opens one bottle, whatever the network does" {
 
 test "a game with no bottles for each drop shows nothing of water, and the rules explain it" {
   bottles = each(0, 1)
-  play(() => {
+  play_stacked(() => {
     crew = four_friends(bottles_per_drop: bottles)
     ann = crew.tab(0)
     for card in 1..=3 {

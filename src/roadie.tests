@@ -4,7 +4,7 @@ import ./deal { Deck, seeded_draw }
 import ./helpers { Ending, lined_up }
 import ./lobby
 import ./ride { Ride }
-import ./stacked_deck { play, usual_draw }
+import ./stacked_deck { play_stacked, usual_draw }
 
 fn played_by_roadies(take dealt: Ride, may_speak: Bool) -> Ride {
   while not dealt.is_over() {
@@ -114,7 +114,7 @@ test "water is a way back, and more of it helps more" {
 
 // Each holds 1 2 2 5 7 8, against 17, 8, 8 and 8.
 test "three roadies who say that they're fresh hold the lift, and reach the stage" with scenarios {
-  play(() => {
+  play_stacked(() => {
     var draw = usual_draw()
     for at in 0..4 {
       draw.for_lifts[at] = if at == 0 { [7, 7, 7] } else { [8, 2, 2] }

@@ -2,7 +2,7 @@
 import test_tabs { BrowserTab, css }
 import server/scenarios { wait }
 import ./helpers { Crew, four_friends, lined_up, shown }
-import ./stacked_deck { play }
+import ./stacked_deck { play_stacked }
 import ./covering
 
 with scenarios, test_tabs
@@ -42,7 +42,7 @@ const windows: List<(Int, Int)> = [(1280, 800), (360, 640), (390, 800)]
 test "pressing Play again does nothing, and a word can still be said" {
   set_time_limit(2m)
   ((width, height), is_slow) = (each(windows), each(false, true))
-  play(() => {
+  play_stacked(() => {
     crew = four_friends()
     ann = crew.tab(0)
     ann.resize(width, height)
@@ -61,7 +61,7 @@ test "pressing Play again after the third card does nothing in the next lift" {
   (width, height) = each(windows)
   (others, seat, card, left) =
     each(([(1, 3), (2, 3)], 0, 8, "1 | 2 | 2 | 5"), ([(0, 5), (2, 3)], 1, 6, "1 | 2 | 3 | 9"))
-  play(() => {
+  play_stacked(() => {
     crew = four_friends()
     for (other, strength) in others { crew.players[other].send(crew.playing(strength)) }
     tab = crew.tab(seat)
@@ -99,7 +99,7 @@ fn Crew.let_happen(self, meanwhile: Meanwhile) {
 // On the last life, Ann presses a button twice. She may have scrolled it to a
 // `height` in the window, where the next screen could have a button of its own.
 fn check_second_press(window: (Int, Int), button: Button, meanwhile: Meanwhile, height: F64?) {
-  play(() => {
+  play_stacked(() => {
     crew = four_friends()
     for card in 1..=2 { crew.lift([card, card, card]) }
     wait(1m)
@@ -139,7 +139,7 @@ test "no second press lands on the ending's buttons or a roadie's, however the p
 
 test "a second press on a card makes no move, though the news has shrunk and the buttons have risen" {
   set_time_limit(2m)
-  play(() => {
+  play_stacked(() => {
     crew = lined_up(["Ann", "W".repeat(16), "M".repeat(16)])
     crew.deal()
     crew.lift([1, 1, 1])
@@ -158,7 +158,7 @@ test "a second press on a card makes no move, though the news has shrunk and the
 test "a word can be said for the next lift a few seconds later, or at once after another press" {
   set_time_limit(2m)
   picks_a_card = each(false, true)
-  play(() => {
+  play_stacked(() => {
     crew = four_friends()
     di = crew.tab(3)
     press(di, "I'm tired")
@@ -172,7 +172,7 @@ test "a word can be said for the next lift a few seconds later, or at once after
 test "pressing Enter on Play again does nothing, whether or not the card was the third" {
   set_time_limit(2m)
   is_third = each(false, true)
-  play(() => {
+  play_stacked(() => {
     crew = four_friends()
     if is_third { crew.players[0].send(crew.playing(5)) }
     crew.players[2].send(crew.playing(3))
@@ -190,7 +190,7 @@ test "pressing Enter on Play again does nothing, whether or not the card was the
 
 test "a second tap does nothing either, even after a slow answer has ended the game" {
   set_time_limit(2m)
-  play(() => {
+  play_stacked(() => {
     crew = four_friends()
     for card in 1..=2 { crew.lift([card, card, card]) }
     for seat in 1..=2 { crew.players[seat].send(crew.playing(3)) }

@@ -37,9 +37,9 @@ StackedDeck is Deck {
 
 fn main() { serve() }
 
-// A scene can have other cards dealt, with `Deck.draw.answer_next`.
-// The tests that try every route make calls far faster than a player may.
-pub fn play(scene: fn()) {
+// Runs a scene on a server that deals the usual cards, or those given to `Deck.draw.answer_next`.
+// It has no real limit on calls, since the tests that try every route are far faster than a player.
+pub fn play_stacked(scene: fn()) {
   with Deck = StackedDeck {} {
     scenarios.run(main, settings: ["CALLS_PER_SECOND=100000"], scene)
   }

@@ -5,7 +5,7 @@ import ./covering
 import ./deal { Deck }
 import ./helpers { Crew, four_friends, joined, lined_up, refusal }
 import ./playing
-import ./stacked_deck { first_bottle_holding, play }
+import ./stacked_deck { first_bottle_holding, play_stacked }
 
 with scenarios
 
@@ -21,7 +21,7 @@ fn refused_drink(crew: Crew, seat: Int) -> Text? {
 }
 
 test "a drop brings water, and each carrier may drink once in each attempt" {
-  play(() => {
+  play_stacked(() => {
     crew = four_friends()
     [ann, bo, cy, _] = crew.players else panic("there are four")
     expect refused_drink(crew, 0) == no_water
@@ -52,7 +52,7 @@ test "a drop brings water, and each carrier may drink once in each attempt" {
 }
 
 test "a drink is refused in a card's words before the deal, for a stranger, and at the end" {
-  play(() => {
+  play_stacked(() => {
     lobby = lined_up(["Ed"])
     expect refusal(lobby.players[0], Server.playing.drink(lobby.code, 0))
       == "The cards haven't been dealt yet."
@@ -67,7 +67,7 @@ test "a drink is refused in a card's words before the deal, for a stranger, and 
 }
 
 test "two reach for the last bottle, one gets it, and the minute runs on" {
-  play(() => {
+  play_stacked(() => {
     crew = four_friends(bottles_per_drop: 1)
     late = crew.drinking()
     crew.lift([2, 3, 8])
@@ -94,7 +94,7 @@ test "two reach for the last bottle, one gets it, and the minute runs on" {
 }
 
 test "a drink opens one bottle, even if the server crashes or its disk fails" {
-  play(() => {
+  play_stacked(() => {
     crew = four_friends()
     crew.lift([2, 3, 8])
     (cy, drinking) = (crew.players[2].with_header("idempotency-key", "sip"), crew.drinking())
@@ -105,7 +105,7 @@ test "a drink opens one bottle, even if the server crashes or its disk fails" {
 }
 
 test "a drink doesn't put off the roadies" {
-  play(() => {
+  play_stacked(() => {
     crew = four_friends()
     crew.lift([1, 1, 1])
     crew.players[1].send(crew.stepping_away())
@@ -117,7 +117,7 @@ test "a drink doesn't put off the roadies" {
 }
 
 test "with no bottles for each drop, a drop brings none" {
-  play(() => {
+  play_stacked(() => {
     crew = four_friends(bottles_per_drop: 0)
     crew.lift([2, 3, 8])
     expect crew.sight(0).bottles_left == 0 and refused_drink(crew, 0) == no_water
@@ -129,7 +129,7 @@ test "with no bottles for each drop, a drop brings none" {
 fn drinkers(crew: Crew) -> List<Int> { crew.sight(0).sips.map(sip => Int(sip.seat)) }
 
 test "a roadie waits for the people, and then drinks unless it has said that it's fresh" {
-  play(() => {
+  play_stacked(() => {
     crew = four_friends()
     crew.lift([1, 1, 1])
     for seat in 1..=2 { crew.players[seat].send(crew.stepping_away()) }
@@ -154,7 +154,7 @@ test "a roadie waits for the people, and then drinks unless it has said that it'
 // Bo holds 2 3 6 9, and saves his best two for heavier lifts.
 test "a roadie chooses its card after it drinks" {
   (drawn, played) = each((4, 4), (5, 5), (9, 6))
-  play(() => {
+  play_stacked(() => {
     Deck.draw.answer_next(first_bottle_holding(drawn))
     crew = four_friends()
     crew.lift([1, 1, 1])
@@ -170,7 +170,7 @@ type Reason = drunk | fresh | gone
 
 test "a roadie goes without if its player has drunk or said fresh, or the last bottle has gone" {
   reason = each(Reason.all)
-  play(() => {
+  play_stacked(() => {
     crew = four_friends(bottles_per_drop: if reason == :gone { 1 } else { 2 })
     [ann, bo, cy, _] = crew.players else panic("there are four")
     crew.lift([1, 1, 1])
