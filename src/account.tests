@@ -1,8 +1,9 @@
 import test_tabs { BrowserTab, css, open_tab }
-import server/scenarios { TestClient, anonymous, as_user, stored_rows }
-import ./helpers { joined, lined_up, refusal, sign_up_by_form }
+import server/scenarios { TestClient, anonymous, as_user, stored_rows, wait }
+import ./helpers { four_friends, joined, lined_up, refusal, shown, sign_up_by_form, signed_in }
 import ./lobby
 import ./main { play_shuffled }
+import ./stacked_deck { play_stacked }
 
 with scenarios
 
@@ -26,6 +27,23 @@ test "signing in takes the right password, which its owner can change" with test
     tab.click("Sign out")
     sign_in_by_form(tab, "Ann", "another-password")
     expect tab.is_visible("Hey, Ann")
+  })
+}
+
+test "a new password hides the game on another device, until its player signs in again"
+    with test_tabs {
+  play_stacked(() => {
+    crew = four_friends()
+    ann = crew.tab(0)
+    signed_in("Ann").send(Server.account.change_password("a-password", "another-password"))
+    wait(40s)
+    expect ann.is_visible("Your session has ended.") and ann.title() == "Sign in again"
+    expect not ann.is_visible(css(".playing-card"))
+
+    sign_in_by_form(ann, "Ann", "another-password")
+    expect ann.address() == "/gigs/{crew.code}"
+      and shown(ann, ".hand button") == "1 | 2 | 2 | 5 | 8"
+    expect ann.is_visible(css(".playing-card"))
   })
 }
 

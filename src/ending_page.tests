@@ -48,6 +48,27 @@ test "the ending shows every card, and adds up the waste" {
   })
 }
 
+test "four perfect lifts waste nothing, though the shares weren't even" {
+  play_stacked(() => {
+    crew = four_friends()
+    crew.lift([5, 6, 3])
+    crew.lift([9, 7, 1])
+    crew.lift([2, 4, 2])
+    crew.lift([7, 8, 1])
+    ann = crew.tab(0)
+    expect ann.is_visible("You finished with 3 lives left. Here's what it cost.")
+    expect shown(ann, ".result strong") == "Perfect! | Perfect! | Perfect! | Perfect!"
+    expect shown(ann, ".stats .waste") == "0" and ann.is_visible("of 55 spent")
+    expect ann.texts(css("tbody tr")) == [
+      "You Show-off 5 2 8 1 2 15 +2",
+      "Bo 6 9 1 2 3 16 0",
+      "Cy 3 7 2 1 8 12 -1",
+      "Di Passenger 1 4 7 2 9 12 -2",
+    ]
+    expect crew.record(0) == [3, 3, 3, 15, 0]
+  })
+}
+
 test "a third drop ends the game, and reveals it too" {
   play_stacked(() => {
     crew = four_friends()

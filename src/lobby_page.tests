@@ -58,6 +58,22 @@ test "everyone sees the host's order, venue, surfer and water" {
   })
 }
 
+test "a roadie that's added again goes to the end, while a friend waits and a visitor is invited" {
+  play_shuffled(() => {
+    crew = lined_up(["Ann", "Bo"])
+    (ann, bo) = (crew.tab(0), crew.tab(1))
+    for button in ["Add a roadie", "Add a roadie", "Add a roadie", "Remove Fuzz", "Add a roadie"] {
+      ann.click(button)
+      wait(1s)
+    }
+
+    expect line(bo) == ["Ann", "Bo", "Amp", "Gaffer", "Fuzz"]
+    expect bo.is_visible("Waiting for Ann to deal.")
+    expect open_tab("/gigs/{crew.code}", browser: "Cy's")
+      .is_visible("You've been invited to a gig. Sign in, or pick a nickname, to get in line.")
+  })
+}
+
 test "a friend leaves, the host removes another, and then calls it off" {
   play_shuffled(() => {
     crew = lined_up(["Ann", "Bo", "Cy"])

@@ -1,7 +1,8 @@
 // The figures here come from the game that's set out in stacked_deck.tests.
 import test_tabs { BrowserTab, css }
 import server/scenarios { wait }
-import ./helpers { four_friends, joined, play_card, shown, shows_water }
+import ./helpers { four_friends, joined, lined_up, play_card, shown, shows_water }
+import ./lobby
 import ./stacked_deck { play_stacked }
 
 with scenarios, test_tabs
@@ -67,6 +68,34 @@ test "a lift that holds moves the surfer, and a drop costs a life" {
     expect shown(bo, ".history li") == "Dropped 17 You played 6 | Held 14 You played 3"
     expect shown(bo, ".hand button") == "1 | 2 | 9"
     expect bo.is_visible("Yours are ringed. You have 2 lifts to go.")
+  })
+}
+
+test "near the stage, each player is told what's left for them to do" {
+  play_stacked(() => {
+    crew = four_friends()
+    crew.lift([5, 6, 3])
+    crew.lift([9, 7, 1])
+    crew.lift([2, 4, 2])
+    expect shown(crew.tab(0), ".advice") == "You're lifting! This is your last lift."
+    expect shown(crew.tab(2), ".advice") == "Your lifting is done. Cheer them on!"
+
+    di = crew.tab(3)
+    play_card(di, 7)
+    expect shown(di, ".advice") == "Your 7 is down. Only you can see it."
+  })
+}
+
+test "the end of a longer line is told when it's up, and only the picture cuts a name short" {
+  play_stacked(() => {
+    crew = lined_up(["Ann", "Bo", "Cy", "Di", "Annabelle", "Bartholomew"])
+    crew.players[0].send(Server.lobby.choose_venue(crew.code, :basement))
+    crew.deal()
+    (ann, last) = (crew.tab(0), crew.tab(5))
+    expect shown(last, ".advice") == "You're up in 3 lifts."
+      and last.count(css(".hand button")) == 3
+    expect shown(ann, ".person .name") == "You | Bo | Cy | Di | Annabelle | Bartholo…"
+    expect shown(ann, ".crew strong") == "You | Bo | Cy | Di | Annabelle | Bartholomew"
   })
 }
 

@@ -1,7 +1,7 @@
 import server/scenarios { wait }
 import ../share/game { BottlesPerDrop, CrewSize, Lift, Surfer, Venue }
 import ./deal { Deck, seeded_draw }
-import ./helpers { Ending, lined_up }
+import ./helpers { Crew, Ending, four_friends, lined_up }
 import ./lobby
 import ./ride { Ride }
 import ./stacked_deck { play_stacked, usual_draw }
@@ -112,6 +112,40 @@ test "water is a way back, and more of it helps more" {
   expect won[0] < won[1] < won[2] < won[3]
 }
 
+// ## Whole games on the server
+
+fn left_to_roadies(crew: Crew) -> Ending {
+  for player in crew.players { player.send(crew.stepping_away()) }
+  wait(1m)
+  crew.ending()
+}
+
+fn cards_played(crew: Crew) -> List<List<Int>> {
+  crew.ending().recap.reviews.map(review => review.efforts.map(it => Int(it.card)))
+}
+
+test "four roadies carry the surfer from the deal to the stage" with scenarios {
+  play_stacked(() => {
+    crew = four_friends()
+    Ending { sight, recap, .. } = left_to_roadies(crew)
+    expect cards_played(crew) == [[5, 3, 7], [6, 8, 7], [3, 4, 2], [9, 8, 9]]
+    expect recap.reviews.map(review => review.efforts.map(it => it.mood?.name else "-").join(" "))
+      == ["- tired fresh", "fresh fresh fresh", "- - -", "fresh fresh fresh"]
+    expect sight.place == 4 and sight.lives == 3 and recap.wasted == 16 and recap.spent == 71
+  })
+}
+
+test "four roadies take over after a drop, and the first two drink" with scenarios {
+  play_stacked(() => {
+    crew = four_friends()
+    crew.lift([2, 3, 8])
+    Ending { sight, recap, .. } = left_to_roadies(crew)
+    expect cards_played(crew) == [[2, 3, 8], [8, 6, 7], [9, 3, 9], [2, 2, 5], [7, 8, 4]]
+    expect recap.reviews[1].efforts.map(it => it.drawn) == [some(8), some(4), none]
+    expect sight.place == 4 and sight.lives == 2 and recap.wasted == 28 and recap.spent == 83
+  })
+}
+
 // Each holds 1 2 2 5 7 8, against 17, 8, 8 and 8.
 test "three roadies who say that they're fresh hold the lift, and reach the stage" with scenarios {
   play_stacked(() => {
@@ -128,9 +162,7 @@ test "three roadies who say that they're fresh hold the lift, and reach the stag
     for seat in 0..3 { expect crew.sight(seat).hand == [1, 2, 2, 5, 7, 8] }
     expect crew.sight(0).route.map(lift => lift.weight) == [17, 8, 8, 8]
 
-    for player in crew.players { player.send(crew.stepping_away()) }
-    wait(1m)
-    Ending { sight, recap, .. } = crew.ending()
+    Ending { sight, recap, .. } = left_to_roadies(crew)
     expect recap.reviews[0].efforts.all(it => it.mood == :fresh and it.card >= 7)
     expect recap.reviews.all(review => review.held or review.efforts.any(it => it.mood != :fresh))
     expect sight.place == 4
