@@ -3,21 +3,14 @@ import random
 import test_tabs { BrowserTab, css, open_blank_tab }
 import server/scenarios { wait }
 import ../share/game { BottlesPerDrop, Venue }
-import ./helpers { Crew, four_friends, lined_up, shown }
+import ./helpers { Crew, four_friends, lined_up, shown, shows_whole }
 import ./lobby
 import ./stacked_deck { play_stacked }
 
 with scenarios, test_tabs
 
-// Whether the weight, every card and every button of the hand are whole and apart, in a window of
-// this size that hasn't been scrolled.
 fn shows_hand(tab: BrowserTab, width: Int, height: Int) -> Bool {
-  boxes = tab.bounding_boxes(css(".weight, .hand button, .moves button"))
-  tab.bounding_box(css("html")).y == 0.0 and boxes.all(box => {
-    0.0 <= box.x <= F64(width) - box.width
-      and 0.0 <= box.y <= F64(height) - box.height
-      and boxes.count(it => it.overlaps(box)) == 1
-  })
+  shows_whole(tab, ".weight, .hand button, .moves button", width, height)
 }
 
 // Scrolls from the top to past the hand, by less than a card at a time.
@@ -33,23 +26,34 @@ fn ever_covers_a_card(tab: BrowserTab) -> Bool {
   false
 }
 
-test "a carrier sees the weight, five cards and four buttons, before and after a drink" {
+fn check_cys_five_cards(cy: BrowserTab, width: Int, height: Int) {
+  expect shown(cy, ".weight") == "14" and shown(cy, ".hand button") == "1 | 2 | 3 | 7 | 8"
+  expect cy.count(css(".moves button")) == 4 and shows_hand(cy, width, height)
+  expect shows_whole(cy, ".water, .hand button, .moves", width, height)
+  expect cy.is_visible(css(".scene"))
+}
+
+test "a carrier sees the weight, the water, five cards and four buttons, before and after a drink" {
   set_time_limit(2m)
-  (width, height) = each((360, 640), (390, 664), (360, 740), (1280, 800))
+  (width, height) = each((360, 640), (390, 664), (360, 740), (360, 800), (390, 800), (1280, 800))
+  bottles = each(2, 3)
   play_stacked(() => {
-    crew = four_friends()
+    crew = four_friends(bottles_per_drop: bottles)
     cy = crew.tab(2)
     cy.resize(width, height)
-    expect shown(cy, ".weight") == "14" and shown(cy, ".hand button") == "1 | 2 | 3 | 7 | 8"
-    expect cy.count(css(".moves button")) == 4 and shows_hand(cy, width, height)
+    check_cys_five_cards(cy, width, height)
 
     crew.lift([2, 3, 8])
     wait(5s)
+    drink = cy.bounding_box("Drink")
+    expect drink.width >= 44.0 and drink.height >= 44.0
     cy.click("Drink")
     wait(1s)
-    expect shown(cy, ".hand button") == "1 | 2 | 3 | 7 | 8"
-    expect cy.count(css(".moves button")) == 4 and shows_hand(cy, width, height)
-    expect cy.is_visible(css(".scene"))
+    check_cys_five_cards(cy, width, height)
+
+    cy.click("Strength 8")
+    check_cys_five_cards(cy, width, height)
+    if width == 1280 { expect shows_whole(cy, "button", width, height) }
   })
 }
 

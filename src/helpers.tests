@@ -139,3 +139,13 @@ pub fn shows_water(tab: BrowserTab) -> Bool {
   tab.count(css(".bottle")) > 0
     or ["water", "bottle", "drink", "drank"].any(it => screen.contains(it))
 }
+
+// Whether these are all whole and apart, in a window of this size that hasn't been scrolled.
+pub fn shows_whole(tab: BrowserTab, selector: Str, width: Int, height: Int) -> Bool {
+  boxes = tab.bounding_boxes(css(selector))
+  tab.bounding_box(css("html")).y == 0.0 and boxes.all(box => {
+    0.0 <= box.x <= F64(width) - box.width
+      and 0.0 <= box.y <= F64(height) - box.height
+      and boxes.count(it => it.overlaps(box)) == 1
+  })
+}

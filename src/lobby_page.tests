@@ -231,13 +231,3 @@ test "whichever two keys are typed as a code, the player is told why it finds no
     )
   })
 }
-
-test "a host on a phone can reach the button that removes someone with a wide name" {
-  play_shuffled(() => {
-    wide = "W".repeat(16)
-    ann = lined_up(["Ann", wide]).tab(0)
-    ann.resize(360, 800)
-    button = ann.bounding_box("Remove {wide}")
-    expect button.x + button.width <= 360.0
-  })
-}

@@ -74,16 +74,3 @@ test "during a game, a record says how many attempts its secret figures leave ou
     expect shown(ann, ".stats dd") == "1 | 1 | 1 | 5 | 0" and shown(ann, ".stats + p") == ""
   })
 }
-
-test "a long record fits a phone" {
-  set_time_limit(2m)
-  play_stacked(() => {
-    crew = four_friends()
-    win_with_water(crew)
-    lose_fifty_encores(crew)
-    ann = crew.players[0].open_tab("/")
-    ann.resize(360, 800)
-    expect shown(ann, ".stats dd") == "154 | 3 | 1 | 266 | 867"
-    expect not ann.overflows_horizontally(css("html, main, .stats, .stats div"))
-  })
-}

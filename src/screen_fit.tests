@@ -1,7 +1,10 @@
+// Whether each screen fits a phone or a laptop, measured in Chromium. The hand has hand_fit.tests.
 import test_tabs { BrowserTab, css }
 import server/scenarios { wait }
-import ./helpers { four_friends, joined, lined_up }
+import ./helpers { four_friends, joined, lined_up, shown, shows_whole }
 import ./hosting
+import ./known_games { lose_fifty_encores, win_with_water }
+import ./main { play_shuffled }
 import ./stacked_deck { play_stacked }
 import ./lobby
 
@@ -54,41 +57,6 @@ test "every screen fits a phone, with the widest nicknames" {
   })
 }
 
-// Whether these are all within a window that's 800 high, with none over another.
-fn show_whole(tab: BrowserTab, selector: Str) -> Bool {
-  boxes = tab.bounding_boxes(css(selector))
-  boxes.all(box => {
-    box.y >= 0.0 and box.y + box.height <= 800.0 and boxes.count(it => it.overlaps(box)) == 1
-  })
-}
-
-// The row of buttons has a background, so it hides any card that it's over.
-fn check_hand_shows(tab: BrowserTab) {
-  expect tab.count(css(".hand button")) == 5 and tab.count(css(".moves button")) == 4
-  expect show_whole(tab, ".hand button, .moves") and show_whole(tab, ".water, .moves button")
-}
-
-test "a hand of five, the water and its buttons show whole, on a laptop and on a phone" {
-  set_time_limit(2m)
-  width = each(1280, 390, 360)
-  play_stacked(() => {
-    crew = four_friends(bottles_per_drop: 3)
-    cy = crew.tab(2)
-    cy.resize(width, 800)
-    check_hand_shows(cy)
-
-    crew.lift([2, 3, 8])
-    wait(5s)
-    drink = cy.bounding_box("Drink")
-    expect drink.width >= 44.0 and drink.height >= 44.0
-    cy.click("Drink")
-    wait(1s)
-    cy.click("Strength 8")
-    check_hand_shows(cy)
-    if width == 1280 { expect show_whole(cy, "button") }
-  })
-}
-
 test "every button shows whole on a laptop, with a full line and three stragglers" {
   set_time_limit(2m)
   play_stacked(() => {
@@ -99,7 +67,30 @@ test "every button shows whole on a laptop, with a full line and three straggler
     wait(65s)
     di = crew.tab(3)
     di.resize(1280, 800)
-    expect di.count(css(".alert button")) == 3 and show_whole(di, "button")
+    expect di.count(css(".alert button")) == 3 and shows_whole(di, "button", 1280, 800)
+  })
+}
+
+test "a host on a phone can reach the button that removes someone with a wide name" {
+  play_shuffled(() => {
+    wide = "W".repeat(16)
+    ann = lined_up(["Ann", wide]).tab(0)
+    ann.resize(360, 800)
+    button = ann.bounding_box("Remove {wide}")
+    expect button.x + button.width <= 360.0
+  })
+}
+
+test "a long record fits a phone" {
+  set_time_limit(2m)
+  play_stacked(() => {
+    crew = four_friends()
+    win_with_water(crew)
+    lose_fifty_encores(crew)
+    ann = crew.players[0].open_tab("/")
+    ann.resize(360, 800)
+    expect shown(ann, ".stats dd") == "154 | 3 | 1 | 266 | 867"
+    expect not ann.overflows_horizontally(css("html, main, .stats, .stats div"))
   })
 }
 
