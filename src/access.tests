@@ -1,3 +1,5 @@
+// These try every route, for a way into another's data or a way to break a rule. The tests that no
+// card is given away are in privacy.tests.
 import server/access_test { Customer }
 import server/request_search
 import server/scenarios { TestClient, anonymous, wait }
@@ -57,38 +59,6 @@ fn ready_gig(host: TestClient, friend: TestClient) -> Text {
   host.send(Server.lobby.add_roadie(code))
   host.send(Server.lobby.move(code, "roadie-Amp", none))
   code
-}
-
-// This plays a scene twice, changing only Bo's card. Then the others make every call that the
-// server has, and it fails if any reply differs. The lift is unfinished, or held, or was dropped.
-test "nobody can tell which card someone else has played" {
-  set_time_limit(5m)
-  others_cards: List<(Int, Int)> = each([(0, 5)], [(0, 5), (2, 7)], [(0, 1), (2, 1)])
-  two_worlds.run(play_stacked, worlds => {
-    crew = four_friends()
-    [ann, bo, cy, di] = crew.players else panic("there are four")
-    _ = worlds.secretly_either(
-      owner: bo,
-      outsiders: [ann, cy, di, joined("Mal"), anonymous()],
-      () => bo.post_call(crew.playing(3)),
-      () => bo.post_call(crew.playing(9)),
-    )
-
-    for (seat, card) in others_cards { crew.players[seat].send(crew.playing(card)) }
-  })
-}
-
-test "someone who only has the code learns nothing of a game, even once it has ended" {
-  set_time_limit(5m)
-  two_worlds.run(play_stacked, worlds => {
-    crew = four_friends()
-    _ = worlds.secretly(owner: crew.players[0], outsiders: [joined("Mal"), anonymous()], () => {
-      crew.lift([1, 1, 1])
-      crew.lift([2, 2, 2])
-      for seat in 1..=2 { crew.players[seat].send(crew.playing(3)) }
-      crew.players[0].post_call(crew.playing(5))
-    })
-  })
 }
 
 test "no request breaks a rule or panics" (seed: request_search.Seed) {

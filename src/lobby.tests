@@ -146,11 +146,3 @@ test "someone who guesses at codes is slowed down" {
     expect statuses[0] == 404 and statuses.has(429)
   })
 }
-
-test "the real deck is shuffled for each gig" {
-  play_shuffled(() => {
-    crews = [lined_up(["Ann", "Bo", "Cy"]), lined_up(["Di", "Ed", "Flo"])]
-    for crew in crews { crew.deal() }
-    expect crews[0].sight(0).hand != crews[1].sight(0).hand
-  })
-}

@@ -75,6 +75,24 @@ test "nobody can tell what the others were dealt, whether or not they host or ar
   })
 }
 
+// Only Bo's card differs. The lift is unfinished, or held, or was dropped.
+test "nobody can tell which card someone else has played" {
+  set_time_limit(5m)
+  others_cards: List<(Int, Int)> = each([(0, 5)], [(0, 5), (2, 7)], [(0, 1), (2, 1)])
+  two_worlds.run(play_stacked, worlds => {
+    crew = four_friends()
+    [ann, bo, cy, di] = crew.players else panic("there are four")
+    _ = worlds.secretly_either(
+      owner: bo,
+      outsiders: [ann, cy, di, joined("Mal"), anonymous()],
+      () => bo.post_call(crew.playing(3)),
+      () => bo.post_call(crew.playing(9)),
+    )
+
+    for (seat, card) in others_cards { crew.players[seat].send(crew.playing(card)) }
+  })
+}
+
 // The game in stacked_deck.tests, down to its last card. Each move is a seat, and its card in each
 // world. Bo's always differ, and each lift turns out the same.
 const moves: List<(Int, [Strength; 2])> = [
@@ -115,6 +133,19 @@ test "a played card stays secret on a retry, on the last life and on the last li
     expect crew.sight(0).outcomes.map(it => it.held)
       == [false, true, false, true, true][..move_count / 3]
   }, except: except)
+}
+
+test "someone who only has the code learns nothing of a game, even once it has ended" {
+  set_time_limit(5m)
+  two_worlds.run(play_stacked, worlds => {
+    crew = four_friends()
+    _ = worlds.secretly(owner: crew.players[0], outsiders: [joined("Mal"), anonymous()], () => {
+      crew.lift([1, 1, 1])
+      crew.lift([2, 2, 2])
+      for seat in 1..=2 { crew.players[seat].send(crew.playing(3)) }
+      crew.players[0].post_call(crew.playing(5))
+    })
+  })
 }
 
 // ## Water
