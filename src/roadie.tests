@@ -6,34 +6,7 @@ import ./lobby
 import ./ride { Ride }
 import ./stacked_deck { play_stacked, usual_draw }
 
-fn played_by_roadies(take dealt: Ride, may_speak: Bool) -> Ride {
-  while not dealt.is_over() {
-    carriers = copy dealt.route[dealt.place].carriers
-    for seat in carriers {
-      if may_speak and mood(dealt.sight(seat)) is some(said) { dealt.announce(seat, said) }
-    }
-
-    for seat in carriers {
-      if wants_water(dealt.sight(seat)) { dealt.drink(seat) }
-      dealt.play(seat, card(dealt.sight(seat)) else panic("it has a card"))
-    }
-  }
-
-  dealt
-}
-
-// How many of 200 games a crew of roadies wins.
-fn wins(
-  crew_size: CrewSize,
-  venue: Venue,
-  surfer: Surfer,
-  may_speak: Bool = true,
-  bottles: BottlesPerDrop = 0,
-) -> Int {
-  List
-    .filled_by(200, seed => seeded_draw(seed).deal(crew_size, venue, surfer, bottles))
-    .count(dealt => played_by_roadies(dealt, may_speak).lives > 0)
-}
+// ## One choice
 
 test "a roadie saves its best card for a heavier lift, and listens to the others" {
   hand: List<Strength> = [1, 3, 5, 9]
@@ -51,6 +24,33 @@ test "a roadie says whether the card that it can spare is strong or weak" {
   expect mood(dealt.sight(0)) == :fresh
   expect mood(dealt.sight(1)) == :tired
   expect mood(dealt.sight(2)) is none
+}
+
+test "a roadie that covers for someone who said fresh keeps their word, if the hand allows" {
+  (hand, played) =
+    each<(List<Strength>, Int)>(([1, 3, 5, 9], 5), ([1, 2, 3, 9], 9), ([1, 2, 3, 4], 3))
+  route: List<Lift> = [15, 24].map(weight => Lift { weight, carriers: [0, 1, 2] })
+  var dealt = Ride(route, [hand, hand, hand])
+  for seat in 0..3 { dealt.announce(seat, :fresh) }
+  expect card(dealt.sight(0)) == played
+}
+
+// ## Many deals
+
+fn played_by_roadies(take dealt: Ride, may_speak: Bool) -> Ride {
+  while not dealt.is_over() {
+    carriers = copy dealt.route[dealt.place].carriers
+    for seat in carriers {
+      if may_speak and mood(dealt.sight(seat)) is some(said) { dealt.announce(seat, said) }
+    }
+
+    for seat in carriers {
+      if wants_water(dealt.sight(seat)) { dealt.drink(seat) }
+      dealt.play(seat, card(dealt.sight(seat)) else panic("it has a card"))
+    }
+  }
+
+  dealt
 }
 
 test "roadies can finish any game" (
@@ -76,40 +76,42 @@ test "roadies never drop a lift in which someone said fresh and nobody said tire
   }
 }
 
-test "each surfer is as hard as the lobby says, and speaking up helps" {
-  expect wins(4, :club, :pixie) > 160
-  expect 70 < wins(4, :club, :dex) < 140
-  expect 10 < wins(4, :club, :big_lou) < 70
-  expect wins(4, :club, :dex) > wins(4, :club, :dex, may_speak: false)
+// How many of 200 fixed deals a crew of roadies wins.
+fn wins(
+  crew_size: CrewSize,
+  venue: Venue,
+  surfer: Surfer,
+  bottles: BottlesPerDrop,
+  may_speak: Bool = true,
+) -> Int {
+  List
+    .filled_by(200, seed => seeded_draw(seed).deal(crew_size, venue, surfer, bottles))
+    .count(dealt => played_by_roadies(dealt, may_speak).lives > 0)
 }
 
-// The least wins are from before a roadie had to keep its word, which by itself costs a few games.
-test "roadies win as often as they used to" {
-  (surfer, bottles, least) = each(
-    (Surfer.pixie, 0, [188, 177, 192]),
-    (Surfer.pixie, 2, [200, 194, 198]),
-    (Surfer.dex, 0, [138, 104, 134]),
-    (Surfer.dex, 2, [181, 176, 172]),
-    (Surfer.big_lou, 0, [91, 41, 58]),
-    (Surfer.big_lou, 2, [149, 98, 107]),
-  )
-  expect wins(3, :basement, surfer, bottles: bottles) >= least[0]
-  expect wins(4, :club, surfer, bottles: bottles) >= least[1]
-  expect wins(12, :arena, surfer, bottles: bottles) >= least[2]
+// With no water and with 2 bottles, the least wins are for three in the Basement, four in the Club
+// and twelve in the Arena. The most is for four in the Club, with no water.
+table Target | surfer: Surfer | least_dry: [Int; 3] | least_wet: [Int; 3] | most: Int {
+  forgiving  | :pixie         | [188, 177, 192]     | [200, 194, 198]     | 200
+  tight      | :dex           | [138, 104, 134]     | [181, 176, 172]     | 139
+  brutal     | :big_lou       | [91, 41, 58]        | [149, 98, 107]      | 69
 }
 
-test "a roadie that covers for someone who said fresh keeps their word, if the hand allows" {
-  (hand, played) =
-    each<(List<Strength>, Int)>(([1, 3, 5, 9], 5), ([1, 2, 3, 9], 9), ([1, 2, 3, 4], 3))
-  route: List<Lift> = [15, 24].map(weight => Lift { weight, carriers: [0, 1, 2] })
-  var dealt = Ride(route, [hand, hand, hand])
-  for seat in 0..3 { dealt.announce(seat, :fresh) }
-  expect card(dealt.sight(0)) == played
-}
+test "each surfer is as hard for roadies as the lobby says, and both words and water help" {
+  target = each(Target.all)
+  for (bottles, least) in [(0, target.least_dry), (2, target.least_wet)] {
+    expect wins(3, :basement, target.surfer, bottles) >= least[0]
+    expect wins(4, :club, target.surfer, bottles) >= least[1]
+    expect wins(12, :arena, target.surfer, bottles) >= least[2]
+  }
 
-test "water is a way back, and more of it helps more" {
-  won = [0, 1, 2, 3].map(bottles => wins(4, :club, :big_lou, bottles: bottles))
-  expect won[0] < won[1] < won[2] < won[3]
+  by_bottles = [0, 1, 2, 3].map(bottles => wins(4, :club, target.surfer, bottles))
+  expect wins(4, :club, target.surfer, 0, may_speak: false) < by_bottles[0] <= target.most
+
+  // With Pixie, two bottles already win every game.
+  if target != :forgiving {
+    expect by_bottles[0] < by_bottles[1] < by_bottles[2] < by_bottles[3]
+  }
 }
 
 // ## Whole games on the server
