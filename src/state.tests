@@ -13,25 +13,38 @@ fn anns_gig() -> Gig {
 // Ann has played a 9.
 fn ride_so_far() -> Ride { sample_ride().after(0, :play(9)) }
 
-// The edit starts from two of Ann's gigs. One is in its LOBBY, and the other has been DEALT.
-fn broken_rule(user_id: Str, make_edit: fn(edit State)) -> Text? {
-  var before = State {}
-  before.gigs.insert("LOBBY", anns_gig())
-  before.gigs.insert("DEALT", Gig {
-    ..anns_gig(),
-    is_dealt: true,
-    roadies_due: Moment.epoch() + 1s,
-  })
-
-  before.rides.insert("DEALT", Private("DEALT", ride_so_far()))
-  var after = copy before, tx = saved_state.fake_tx(user_id, Moment.epoch())
+// Returns the first rule that a user breaks by making this edit to `before`.
+fn broken_rule(
+  before: State,
+  user_id: Str,
+  make_edit: fn(edit State),
+  time: Moment = Moment.epoch(),
+) -> Text? {
+  var after = copy before, tx = saved_state.fake_tx(user_id, time)
   make_edit(edit after)
   saved_state.run_rules(before, after, edit tx)
   "{try tx.broken_rule}"
 }
 
+fn State.put_ride(edit self, code: Str, ride: Ride) { @rides.put(code, Private(code, ride)) }
+
+// Has just this gig, under the code DEALT.
+fn dealt(gig: Gig, ride: Ride) -> State {
+  var db = State {}
+  db.gigs.insert("DEALT", Gig { ..gig, is_dealt: true })
+  db.put_ride("DEALT", ride)
+  db
+}
+
+// Most edits start from two of Ann's gigs. One is in its LOBBY, and the other has been DEALT.
+fn two_gigs() -> State {
+  var db = dealt(Gig { ..anns_gig(), roadies_due: Moment.epoch() + 1s }, ride_so_far())
+  db.gigs.insert("LOBBY", anns_gig())
+  db
+}
+
 fn is_allowed(user_id: Str, make_edit: fn(edit State)) -> Bool {
-  broken_rule(user_id, make_edit) is none
+  broken_rule(two_gigs(), user_id, make_edit) is none
 }
 
 fn may_edit(user_id: Str, code: Str, change: fn(edit Gig)) -> Bool {
@@ -39,7 +52,7 @@ fn may_edit(user_id: Str, code: Str, change: fn(edit Gig)) -> Bool {
 }
 
 fn may_save(user_id: Str, code: Str, ride: Ride) -> Bool {
-  is_allowed(user_id, db => db.rides.put(code, Private(code, ride)))
+  is_allowed(user_id, db => db.put_ride(code, ride))
 }
 
 fn may_move(user_id: Str, seat: Seat, move: Move) -> Bool {
@@ -93,10 +106,7 @@ test "someone who was removed is never in that line again" {
 
   var before = State {}
   before.gigs.insert("LOBBY", was)
-  var after = copy before, tx = saved_state.fake_tx(user_id, Moment.epoch())
-  after.gigs.put("LOBBY", now)
-  saved_state.run_rules(before, after, edit tx)
-  expect (tx.broken_rule is none) == is_fair
+  expect (broken_rule(before, user_id, db => db.gigs.put("LOBBY", now)) is none) == is_fair
 }
 
 test "a gig stays as it was dealt" {
@@ -113,17 +123,11 @@ test "nobody plays or speaks for another person" {
   expect not may_move(each("ann", "mal", ""), 1, move)
 }
 
-// Returns the rule that's broken by saving `now` over `was`. Cy is away.
+// Returns the rule that's broken by saving the ride `now` over `was`. Cy is away.
 fn rule_broken_by(user_id: Str, was: Ride, now: Ride) -> Text? {
-  var gig = Gig { ..anns_gig(), is_dealt: true }, before = State {}
+  var gig = anns_gig()
   gig.line[2].presence = :away
-  before.gigs.insert("DEALT", gig)
-  before.rides.insert("DEALT", Private("DEALT", was))
-
-  var after = copy before, tx = saved_state.fake_tx(user_id, Moment.epoch())
-  after.rides.put("DEALT", Private("DEALT", now))
-  saved_state.run_rules(before, after, edit tx)
-  "{try tx.broken_rule}"
+  broken_rule(dealt(gig, was), user_id, db => db.put_ride("DEALT", now))
 }
 
 test "nobody drinks for another person, or undoes a drink" {
@@ -161,9 +165,13 @@ test "a card isn't taken back, and there's no second deal" {
 test "a spent card never returns, and the weights never change" {
   rule = "a spent card never returns, and the weights never change"
   ride = each(sample_ride(), sample_ride(last_weight: 14).after(0, :play(9)))
-  expect broken_rule("ann", db => db.rides.put("DEALT", Private("DEALT", ride))) == rule
-  expect broken_rule("ann", db => db.rides.put("DEALT", Private("LOBBY", ride_so_far()))) == rule
-  expect broken_rule("ann", db => db.rides.remove("DEALT")) == rule
+  expect broken_rule(two_gigs(), "ann", db => db.put_ride("DEALT", ride)) == rule
+  expect broken_rule(
+    two_gigs(),
+    "ann",
+    db => db.rides.put("DEALT", Private("LOBBY", ride_so_far())),
+  ) == rule
+  expect broken_rule(two_gigs(), "ann", db => db.rides.remove("DEALT")) == rule
 }
 
 test "nobody is covered for unasked until a lift has waited a minute" {
@@ -187,17 +195,14 @@ test "nobody puts off the roadies' turn" {
 // Bo is away from a gig that was dealt a minute ago. Returns whether he may save `change`, along
 // with `ride`.
 fn away_bo_may(returned_seats: List<Seat>, ride: Ride, change: fn(edit Gig)) -> Bool {
-  var gig = Gig { ..anns_gig(), is_dealt: true, returned_seats }, before = State {}
+  var gig = Gig { ..anns_gig(), returned_seats }
   gig.line[1].presence = :away
-  before.gigs.insert("DEALT", gig)
-  before.rides.insert("DEALT", Private("DEALT", waiting_for_bo()))
+  rule = broken_rule(dealt(gig, waiting_for_bo()), "bo", db => {
+    _ = db.gigs.update("DEALT", it => change(edit it))
+    db.put_ride("DEALT", ride)
+  }, time: Moment.epoch() + 1m)
 
-  var after = copy before, tx = saved_state.fake_tx("bo", Moment.epoch() + 1m)
-  change(edit gig)
-  after.gigs.put("DEALT", gig)
-  after.rides.put("DEALT", Private("DEALT", ride))
-  saved_state.run_rules(before, after, edit tx)
-  tx.broken_rule is none
+  rule is none
 }
 
 fn waiting_for_bo() -> Ride { ride_so_far().after(2, :play(2)) }
@@ -268,8 +273,6 @@ test "a gig may be started exactly when its host has under 100 from the last day
   recent = gigs.count(((host, age)) => host == :ann and age.is_recent)
   expect before.hosted_in_last_day("ann", now) == recent
 
-  var after = copy before, tx = saved_state.fake_tx("ann", now)
-  after.gigs.insert("NEW", gig_of("ann", now))
-  saved_state.run_rules(before, after, edit tx)
-  expect (tx.broken_rule is none) == (recent < 100)
+  rule = broken_rule(before, "ann", db => db.gigs.insert("NEW", gig_of("ann", now)), time: now)
+  expect (rule is none) == (recent < 100)
 }
