@@ -48,13 +48,6 @@ pub fn State.hosted_in_last_day(self, host_id: Str, now: Moment) -> Int {
   @gigs.all_by(it => it.host).under(host_id).after((host_id, now - 24h)).count()
 }
 
-// How many of a gig's attempts are finished. It has no ride until it's dealt.
-fn State.attempt_count(self, code: Str, reader: private_rows.Reader) -> Int {
-  stored = @rides.get(code) else return 0
-  ride = stored.read(reader) else panic("a ride's owner is its code")
-  ride.attempt_count()
-}
-
 pub const database = saved_state.Database<State>.new()
 
 pub const store_options: saved_state.Options = saved_state.Options {
@@ -65,97 +58,89 @@ pub State is saved_state.Stored {
   keeps_members = true
 
   // If a change breaks one of these, nothing is saved. Those with `keeps_rule` are also proved for
-  // every mutation, and for the roadies' moves.
+  // every mutation, and for the roadies' moves. Each is worked out in rules.stet, under its name.
   fn rules(before: State, after: State, edit tx: saved_state.Tx) {
     State { names, gigs, rides } = after
 
-    only_own_name = names.all_changes(before.names, (id, _, _) => id == tx.user_id)
-    kept_only_own_name = tx.keeps_rule("nobody sets someone else's name", only_own_name)
-    proved require kept_only_own_name
-
-    host_decides =
-      gigs.all_changes(before.gigs, (_, was, now) => rules.host_decides(was, now, tx.user_id))
-    kept_host_decides = tx.keeps_rule("only the host sets a gig up, and deals", host_decides)
-    proved require kept_host_decides
-
-    within_limit = gigs.all_changes(before.gigs, (_, was, now) => {
-      gig = now else return true
-
-      // Backdating a gig would take it out of the count.
-      if was is some(old_gig) { return gig.created == old_gig.created }
-      gig.created == tx.now and before.hosted_in_last_day(gig.host_id, tx.now) < 100
-    })
-
-    kept_within_limit =
-      tx.keeps_rule("nobody starts a gig who hosts 100 from the last day", within_limit)
-    proved require kept_within_limit
-
-    own_place = gigs.all_changes(
-      before.gigs,
-      (_, was, now) => rules.leaves_others_in_line(was, now, tx.user_id),
+    only_own_name = tx.keeps_rule(
+      "nobody sets someone else's name",
+      names.all_changes(before.names, (id, _, _) => rules.only_own_name(id, tx.user_id)),
     )
-    kept_own_place = tx.keeps_rule("only the host moves anyone else in the line", own_place)
-    proved require kept_own_place
+    proved require only_own_name
 
-    same_people = gigs.all_changes(
-      before.gigs,
-      (_, was, now) => rules.leaves_others_themselves(was, now, tx.user_id),
+    host_decides = tx.keeps_rule(
+      "only the host sets a gig up, and deals",
+      gigs.all_changes(before.gigs, (_, was, now) => rules.host_decides(was, now, tx.user_id)),
     )
-    kept_same_people = tx.keeps_rule(
+    proved require host_decides
+
+    within_limit = tx.keeps_rule(
+      "nobody starts a gig who hosts 100 from the last day",
+      gigs.all_changes(before.gigs, (_, was, now) => rules.within_limit(was, now, before, tx.now)),
+    )
+    proved require within_limit
+
+    keeps_order = tx.keeps_rule(
+      "only the host moves anyone else in the line",
+      gigs.all_changes(before.gigs, (_, was, now) => rules.keeps_order(was, now, tx.user_id)),
+    )
+    proved require keeps_order
+
+    same_people = tx.keeps_rule(
       "nobody else puts a person in line, renames them or makes them a roadie",
-      same_people,
+      gigs.all_changes(before.gigs, (_, was, now) => rules.same_people(was, now, tx.user_id)),
     )
-    proved require kept_same_people
+    proved require same_people
 
-    stays_out = gigs.all_changes(before.gigs, (_, was, now) => rules.keeps_barred_out(was, now))
-    kept_stays_out = tx.keeps_rule("someone who was removed is never in that line again", stays_out)
-    proved require kept_stays_out
-
-    deal_is_final = gigs.all_changes(before.gigs, (_, was, now) => rules.deal_is_final(was, now))
-    kept_deal_is_final = tx.keeps_rule("a gig stays as it was dealt", deal_is_final)
-    proved require kept_deal_is_final
-
-    is_patient = gigs.all_changes(
-      before.gigs,
-      (_, was, now) => rules.waits_before_covering(was, now, tx.user_id, tx.now),
+    stays_barred = tx.keeps_rule(
+      "someone who was removed is never in that line again",
+      gigs.all_changes(before.gigs, (_, was, now) => rules.stays_barred(was, now)),
     )
-    kept_is_patient =
-      tx.keeps_rule("nobody is covered for unasked until a lift has waited a minute", is_patient)
-    proved require kept_is_patient
+    proved require stays_barred
 
-    one_return = gigs.all_changes(before.gigs, (code, was, now) => {
-      reader = private_rows.read_as(code)
-      after.attempt_count(code, reader) > before.attempt_count(code, reader)
-        or (rules.returns_once(was, now) and rules.restarts_minute_once(was, now, tx.user_id))
-    })
+    deal_is_final = tx.keeps_rule(
+      "a gig stays as it was dealt",
+      gigs.all_changes(before.gigs, (_, was, now) => rules.deal_is_final(was, now)),
+    )
+    proved require deal_is_final
 
-    kept_one_return =
-      tx.keeps_rule("nobody comes back or restarts the minute twice in one attempt", one_return)
-    proved require kept_one_return
+    waits_a_minute = tx.keeps_rule(
+      "nobody is covered for unasked until a lift has waited a minute",
+      gigs.all_changes(
+        before.gigs,
+        (_, was, now) => rules.waits_a_minute(was, now, tx.user_id, tx.now),
+      ),
+    )
+    proved require waits_a_minute
 
-    is_prompt =
-      gigs.all_changes(before.gigs, (_, was, now) => rules.keeps_roadies_turn(was, now, tx.user_id))
-    kept_is_prompt = tx.keeps_rule("nobody puts off the roadies' turn", is_prompt)
-    proved require kept_is_prompt
+    returns_once = tx.keeps_rule(
+      "nobody comes back or restarts the minute twice in one attempt",
+      gigs.all_changes(before.gigs, (code, was, now) => {
+        rules.returns_once(was, now, before, after, code, tx.user_id)
+      }),
+    )
+    proved require returns_once
 
-    stays_spent = rides.all_changes(before.rides, (code, stored, new_stored) => {
-      reader = private_rows.read_as(code)
-      was = (stored else return true).read(reader) else return false
-      now = (new_stored else return false).read(reader) else return false
-      was.stays_spent_in(now) and now.route == was.route
-    })
+    keeps_roadies_turn = tx.keeps_rule(
+      "nobody puts off the roadies' turn",
+      gigs.all_changes(
+        before.gigs,
+        (_, was, now) => rules.keeps_roadies_turn(was, now, tx.user_id),
+      ),
+    )
+    proved require keeps_roadies_turn
 
-    kept_stays_spent =
-      tx.keeps_rule("a spent card never returns, and the weights never change", stays_spent)
-    proved require kept_stays_spent
+    stays_spent = tx.keeps_rule(
+      "a spent card never returns, and the weights never change",
+      rides.all_changes(before.rides, (code, was, now) => rules.stays_spent(was, now, code)),
+    )
+    proved require stays_spent
 
-    fair_play = rides.all_changes(before.rides, (code, stored, new_stored) => {
-      (gig, reader) = (gigs.get(code) else return false, private_rows.read_as(code))
-      ride = (new_stored else return false).read(reader) else return false
-      was = stored else return rules.is_first_deal(before.gigs.get(code), gig, ride)
-      was.read(reader) is some(old_ride) and rules.is_own_move(gig, old_ride, ride, tx.user_id)
-    })
-
-    tx.guard_rule("a ride is dealt once, and then changes only by a player's own move", fair_play)
+    tx.guard_rule(
+      "a ride is dealt once, and then changes only by a player's own move",
+      rides.all_changes(before.rides, (code, was, now) => {
+        rules.is_fair_play(was, now, before, after, code, tx.user_id)
+      }),
+    )
   }
 }
