@@ -130,10 +130,8 @@ pub fn roadie_move(db: State, code: Str) -> Moved? {
 // A roadie that drinks plays in the same turn. With a pause between the two, someone could come
 // back and find that it had taken the first pick of the water.
 fn roadie_turn(ride: Ride, seat: Seat, move: Move) -> Ride fails Refusal {
-  next = ride.after(seat, move)
-  if move is not :drink { return next }
-  card = roadie.card(next.sight(seat)) else panic("it has just drawn a card")
-  ride.after_drink_and_play(seat, card)
+  if move is not :drink { return ride.after(seat, move) }
+  ride.after_drink_and_play(seat, it => roadie.card(it) else panic("it has just drawn a card"))
 }
 
 table explain(refusal: Refusal) -> Str {

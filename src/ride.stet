@@ -337,10 +337,13 @@ pub fn Ride.after(self, seat: Seat, move: Move) -> Ride fails Refusal {
   next
 }
 
-pub fn Ride.after_drink_and_play(self, seat: Seat, card: Strength) -> Ride fails Refusal {
+// `choose` picks the card, from the sight that the drink leaves. The two moves share a function so
+// that its claim can span them, as the rule `stays_spent` needs when they're saved as one change.
+pub fn Ride.after_drink_and_play(self, seat: Seat, choose: fn(Sight) -> Strength) -> Ride fails Refusal {
   claim if succeeds { @stays_spent_in(result) and result.route == @route }
 
-  @after(seat, :drink).after(seat, :play(card))
+  drunk = @after(seat, :drink)
+  drunk.after(seat, :play(choose(drunk.sight(seat))))
 }
 
 // Whether one legal move by `seat` turns this ride into `next`.
