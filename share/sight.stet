@@ -1,10 +1,10 @@
 // All that one player knows of a game that's under way.
 import ./game { BottlesPerDrop, Lift, Mood, Seat, Strength }
 
-// What everyone can see of a player.
+// What everyone can see of a Player, which is none of their cards.
 pub data Figure { cards_left: Int, has_played: Bool, mood: Mood? }
 
-// What one player knows of a finished attempt. `own_card` is none if they weren't part of it.
+// What one player knows of a finished Attempt. `own_card` is none if they weren't part of it.
 pub data Outcome { lift: Lift, held: Bool, own_card: Strength? }
 
 // What one player knows of a drink. Attempts count from 0, and `own_card` is none for another's.

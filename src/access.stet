@@ -97,10 +97,10 @@ pub fn ended_gig(db: State, user: User, code: Str) -> Gig {
 pub fn encore_of(db: State, gig: Gig) -> Gig? { db.gigs.get(try gig.encore_code) }
 
 // A ride after a move, ready to be saved.
-pub data Moved { ride: Private<Ride>, settles_lift: Bool }
+pub data Moved { ride: Private<Ride>, ends_attempt: Bool }
 
 fn Moved.new(code: Str, ride: Ride, take next: Ride) -> Moved {
-  Moved { settles_lift: next.attempt_count() > ride.attempt_count(), ride: Private(code, next) }
+  Moved { ends_attempt: next.attempt_count() > ride.attempt_count(), ride: Private(code, next) }
 }
 
 // `attempts_seen` is how many finished attempts the user's screen showed. Without it, a card that

@@ -245,7 +245,7 @@ test "three who come back at the same moment each use up their return" {
   })
 }
 
-// People come and go, are sent roadies and play, and the roadies settle some of the attempts.
+// People come and go, are sent roadies and play, and the roadies end some of the attempts.
 test "all game long, a return is refused exactly when it's the second in its attempt" (seed: Int) {
   set_time_limit(2m)
   play_stacked(() => {

@@ -16,7 +16,7 @@ test "every deal can be won without a drop" (
   var dealt = draw.deal(crew_size, venue, surfer, 0)
   for place in 0..dealt.route.size { lift_with(edit dealt, draw.for_lifts[place]) }
   expect dealt.is_over() and dealt.lives == 3
-  expect dealt.revealed() is some(ending) and ending.hands.all(hand => hand.size == 2)
+  expect dealt.revealed() is some(revealed) and revealed.hands.all(hand => hand.size == 2)
 }
 
 test "a small crew runs round to the front, and a large one stretches the venue" {

@@ -6,7 +6,7 @@ import ../share/game { BottlesPerDrop, Seat, Surfer, Venue, max_crew }
 // A roadie plays for a person who is away.
 pub type Presence = here | away | roadie
 
-// A person's id is their account's.
+// A person or a roadie in a gig's line, as it's saved. A person's id is their account's.
 pub data Fan { id: Text, name: Text, presence: Presence = :here }
 
 pub data Gig {

@@ -9,6 +9,7 @@ import ./state { State }
 
 pub type Presence = gig.Presence
 
+// A Fan as one viewer's page gets them.
 pub data Member { key id: Text, name: Text, presence: Presence, is_host: Bool, is_you: Bool }
 
 // What a gig's crew know of it from start to finish.
@@ -39,9 +40,9 @@ export query open(user: User, db: State, code: Text) -> GigPage {
   bill = bill_for(code, gig, user)
   if not gig.is_dealt { return :lobby(bill) }
   sight = access.sight(db, user, code)
-  cards =
+  revealed =
     access.revealed(db, user, code) else return :riding(bill, sight, gig.may_return(sight.seat))
-  :ended(bill, sight, Recap(cards), encore_offer(db, gig, user))
+  :ended(bill, sight, Recap(revealed), encore_offer(db, gig, user))
 }
 
 fn encore_offer(db: State, gig: Gig, user: User) -> EncoreOffer? {

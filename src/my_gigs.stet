@@ -42,8 +42,8 @@ export query list(user: User, db: State) -> List<Listing> {
 pub fn progress(db: State, user: User, code: Str, gig: Gig) -> Progress {
   if not gig.is_dealt { return :lining_up }
   sight = access.sight(db, user, code)
-  if access.revealed(db, user, code) is some(cards) {
-    return :ended(is_won: sight.lives > 0, wasted: Recap(cards).wasted)
+  if access.revealed(db, user, code) is some(revealed) {
+    return :ended(is_won: sight.lives > 0, wasted: Recap(revealed).wasted)
   }
 
   if sight.awaits(sight.seat) { :your_lift } else { :under_way }

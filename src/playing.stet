@@ -67,7 +67,7 @@ export mutation drink(user: User, edit db: State, edit tx: Tx, code: Text, attem
 fn save_move(edit db: State, now: Moment, code: Str, moved: access.Moved) {
   db.rides.put(code, moved.ride)
   _ = db.gigs.update(code, gig => {
-    if moved.settles_lift { gig.begin_attempt(now) }
+    if moved.ends_attempt { gig.begin_attempt(now) }
     gig.wake_roadies(now)
   })
 }

@@ -93,7 +93,7 @@ test "a card from a screen that's behind isn't spent on the next attempt" {
   })
 }
 
-test "three play at once, one of them from two devices, and the lift is settled once" {
+test "three play at once, one of them from two devices, and the attempt ends once" {
   play_stacked(() => {
     crew = four_friends()
     moves = [(0, 5), (0, 8), (1, 6), (2, 7)]

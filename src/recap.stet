@@ -5,7 +5,7 @@ import ./ride { Attempt, Reveal }
 // `drawn` is what they got from a bottle in this attempt, whether or not they played it.
 pub data Effort { seat: Seat, card: Strength, mood: Mood?, drawn: Strength? }
 
-// One attempt, with its cards face up.
+// An Attempt as the ending shows it, with its cards face up.
 pub data Review {
   place: Int,
   weight: Int,
@@ -31,44 +31,44 @@ pub data Recap {
   unopened_bottles: Int,
 }
 
-pub fn Recap.new(cards: Reveal) -> Recap {
+pub fn Recap.new(revealed: Reveal) -> Recap {
   // Every point of strength that was played is counted once, as either needed or wasted.
-  claim result.spent == cards.attempts.sum(it => it.cards[0] + it.cards[1] + it.cards[2])
+  claim result.spent == revealed.attempts.sum(it => it.cards[0] + it.cards[1] + it.cards[2])
   claim result.spent == result.carried + result.wasted
   claim result.wasted == result.surplus + result.lost_in_drops
   claim result.surplus >= 0
-  claim result.carried == cards.attempts.filter(it => it.held()).sum(it => it.lift.weight)
-  claim result.lost_in_drops == cards.attempts.filter(it => not it.held()).sum(it => it.total())
+  claim result.carried == revealed.attempts.filter(it => it.held()).sum(it => it.lift.weight)
+  claim result.lost_in_drops == revealed.attempts.filter(it => not it.held()).sum(it => it.total())
 
   // Each attempt is shown in its turn, and each player with their own cards.
-  claim result.reviews.size == cards.attempts.size and result.tallies.size == cards.hands.size
-  claim every at, attempt in cards.attempts { is_review_of(result.reviews[at], attempt) }
+  claim result.reviews.size == revealed.attempts.size and result.tallies.size == revealed.hands.size
+  claim every at, attempt in revealed.attempts { is_review_of(result.reviews[at], attempt) }
   claim every seat, shown in result.tallies {
-    shown.played == cards.attempts.filter_map(it => it.card_of(seat))
-      and shown.unplayed == cards.hands[seat]
+    shown.played == revealed.attempts.filter_map(it => it.card_of(seat))
+      and shown.unplayed == revealed.hands[seat]
       and shown.weight_faced
-        == cards.attempts.sum(it => if it.lift.has(seat) { it.lift.weight } else { 0 })
+        == revealed.attempts.sum(it => if it.lift.has(seat) { it.lift.weight } else { 0 })
   }
 
   // Each drink is shown with its attempt and its drinker.
-  claim result.unopened_bottles == cards.bottles_left
+  claim result.unopened_bottles == revealed.bottles_left
   claim every at, shown in result.reviews {
     every effort in shown.efforts {
       effort.drawn
-        == cards.drinks.first_where(it => it.attempt == at and it.seat == effort.seat)?.card
+        == revealed.drinks.first_where(it => it.attempt == at and it.seat == effort.seat)?.card
     }
   }
 
-  attempts = cards.attempts
+  attempts = revealed.attempts
   Recap {
-    reviews: List.filled_by(attempts.size, number => review(cards, number)),
-    tallies: List.filled_by(cards.hands.size, seat => tally(cards, seat)),
+    reviews: List.filled_by(attempts.size, number => review(revealed, number)),
+    tallies: List.filled_by(revealed.hands.size, seat => tally(revealed, seat)),
     spent: attempts.sum(it => it.total()),
     carried: attempts.sum(it => if it.held() { it.lift.weight } else { 0 }),
     surplus: attempts.sum(it => if it.held() { wasted(it) } else { 0 }),
     lost_in_drops: attempts.sum(it => if it.held() { 0 } else { wasted(it) }),
     wasted: attempts.sum(wasted),
-    unopened_bottles: cards.bottles_left,
+    unopened_bottles: revealed.bottles_left,
   }
 }
 
@@ -92,13 +92,13 @@ pub fn wasted(attempt: Attempt) -> Int {
   if attempt.held() { attempt.total() - attempt.lift.weight } else { attempt.total() }
 }
 
-fn review(ending: Reveal, number: Int) -> Review {
-  attempt = ending.attempts[number]
+fn review(revealed: Reveal, number: Int) -> Review {
+  attempt = revealed.attempts[number]
   Attempt { place, lift, cards, moods } = attempt
   best: Int? = if attempt.held() {
     none
   } else {
-    lift.carriers.sum(seat => strongest_held(ending, seat, number))
+    lift.carriers.sum(seat => strongest_held(revealed, seat, number))
   }
 
   Review {
@@ -108,7 +108,7 @@ fn review(ending: Reveal, number: Int) -> Review {
       seat: lift.carriers[at],
       card: cards[at],
       mood: moods[at],
-      drawn: ending.drinks.first_where(
+      drawn: revealed.drinks.first_where(
         it => it.attempt == number and it.seat == lift.carriers[at]
       )?.card,
     }),
@@ -122,9 +122,9 @@ fn review(ending: Reveal, number: Int) -> Review {
 
 // The strongest card that a carrier held as they played. Their hand is worked out backward from the
 // ending, so this needs nothing that an older game didn't save.
-fn strongest_held(ending: Reveal, seat: Seat, number: Int) -> Int {
-  var hand = ending.hands[seat] + ending.attempts[number..].filter_map(it => it.card_of(seat))
-  for drink in ending.drinks {
+fn strongest_held(revealed: Reveal, seat: Seat, number: Int) -> Int {
+  var hand = revealed.hands[seat] + revealed.attempts[number..].filter_map(it => it.card_of(seat))
+  for drink in revealed.drinks {
     if drink.seat == seat and drink.attempt > number {
       _ = hand.remove(hand.find(drink.card) else panic("a drawn card is played later, or kept"))
     }
@@ -133,10 +133,10 @@ fn strongest_held(ending: Reveal, seat: Seat, number: Int) -> Int {
   hand.max() else panic("they held the card that they played")
 }
 
-fn tally(cards: Reveal, seat: Int) -> Tally {
+fn tally(revealed: Reveal, seat: Int) -> Tally {
   Tally {
-    played: cards.attempts.filter_map(it => it.card_of(seat)),
-    unplayed: cards.hands[seat],
-    weight_faced: cards.attempts.filter(it => it.lift.has(seat)).sum(it => it.lift.weight),
+    played: revealed.attempts.filter_map(it => it.card_of(seat)),
+    unplayed: revealed.hands[seat],
+    weight_faced: revealed.attempts.filter(it => it.lift.has(seat)).sum(it => it.lift.weight),
   }
 }

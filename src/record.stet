@@ -14,7 +14,7 @@ pub data Record {
 
 // One game's part of a record. An attempt's total would tell a carrier what the other two cards add
 // up to, so whatever depends on it waits for the ending.
-pub fn Record.new(sight: Sight, ending: Reveal?) -> Record {
+pub fn Record.new(sight: Sight, revealed: Reveal?) -> Record {
   own = sight.outcomes.filter(it => it.own_card is not none)
   known = Record {
     attempts: own.size,
@@ -22,8 +22,8 @@ pub fn Record.new(sight: Sight, ending: Reveal?) -> Record {
     spent: sight.outcomes.sum(it => it.own_card else 0),
   }
 
-  cards = ending else return Record { ..known, unrevealed: own.size }
-  carried = cards.attempts.filter(it => it.lift.has(sight.seat))
+  attempts = revealed?.attempts else return Record { ..known, unrevealed: own.size }
+  carried = attempts.filter(it => it.lift.has(sight.seat))
   Record {
     ..known,
     perfect: carried.count(it => it.total() == it.lift.weight),

@@ -60,7 +60,7 @@ test "each gig counts the seat that the player had in it" {
   })
 }
 
-test "an attempt counts once it's settled, but its waste and whether it was perfect wait for the end" {
+test "an attempt counts once it ends, but its waste and whether it was perfect wait for the ending" {
   play_stacked(() => {
     crew = four_friends()
     crew.players[0].send(crew.playing(5))

@@ -7,9 +7,11 @@ import ../share/game { BottlesPerDrop, DrawnCard, Lift, Mood, Seat, Strength, st
 import ../share/sight { Figure, Outcome, Sight, Sip }
 import ./record { Record }
 
+// A seat's part of a ride, cards and all. Everyone else only gets its Figure.
 pub data Player { hand: List<Strength>, face_down: Strength? = none, mood: Mood? = none }
 
-// A finished try at a lift. The cards and the moods are in the order of its carriers.
+// A finished try at a lift, cards and all. A player gets its Outcome during the game, and its
+// Review at the end. The cards and the moods are in the order of its carriers.
 pub data Attempt { place: Size, lift: Lift, cards: [Strength; 3], moods: [Mood?; 3] }
 
 pub fn Attempt.total(self) -> Int { @cards[0] + @cards[1] + @cards[2] }
@@ -89,7 +91,7 @@ pub type Ride {
 
 pub Ride is store.Row
 
-// How many of a player's cards have this strength, whether they're held, face down or on record.
+// How many of a player's cards have this strength, whether they're held, face down or spent.
 spec fn Ride.copies_of(self, seat: Int, strength: Strength) -> Int {
   @players[seat].hand.count_of(strength)
     + Int(@players[seat].face_down == strength)
@@ -139,7 +141,7 @@ pub fn Ride.awaits(self, seat: Seat) -> Bool {
   not @is_over() and @route[@place].has(seat) and @players[seat].face_down is none
 }
 
-// Puts a card face down. The third one settles the lift.
+// Puts a card face down. The third one ends the attempt.
 pub fn Ride.play(edit self, seat: Seat, card: Strength) fails Refusal {
   claim succeeds == (old @awaits(seat) and old @players[seat].hand.has(card))
   claim if fails { identical(self, old self) }
@@ -157,17 +159,17 @@ pub fn Ride.play(edit self, seat: Seat, card: Strength) fails Refusal {
 
   claim if succeeds { is_outcome(old self, seat, card, self) }
 
-  // Everyone's word stands until the attempt is settled, and then they're all cleared.
-  spec settles = succeeds and is_last_to_play(old self, seat)
+  // Everyone's word stands until the attempt ends, and then they're all cleared.
+  spec ends_attempt = succeeds and is_last_to_play(old self, seat)
   claim every at, was in old @players {
-    @players[at].mood == if settles { none } else { was.mood }
+    @players[at].mood == if ends_attempt { none } else { was.mood }
   }
 
-  // Settling adds one attempt to the record, and nothing else touches it.
-  claim if settles {
+  // An attempt that ends is added to the finished ones, and nothing else touches those.
+  claim if ends_attempt {
     @attempts.last() is some(latest)
       and @attempts == old @attempts + [latest]
-      and is_true_record(latest, old self, seat, card)
+      and is_attempt_as_played(latest, old self, seat, card)
   } else {
     @attempts == old @attempts
   }
@@ -175,7 +177,7 @@ pub fn Ride.play(edit self, seat: Seat, card: Strength) fails Refusal {
   if @is_over() { fail Refusal.game_over }
   if not @route[@place].has(seat) { fail Refusal.not_carrying }
   @players[seat].put_down(card)
-  if @attempt_if_ready() is some(attempt) { @settle(attempt) }
+  if @attempt_if_ready() is some(attempt) { @end_attempt(attempt) }
 }
 
 // What the brief says has to follow when `seat` plays `card`.
@@ -205,7 +207,7 @@ spec fn is_last_to_play(before: Ride, seat: Seat) -> Bool {
 }
 
 // The attempt has the lift that was tried, and under each carrier, their own card and word.
-spec fn is_true_record(attempt: Attempt, before: Ride, seat: Seat, card: Strength) -> Bool {
+spec fn is_attempt_as_played(attempt: Attempt, before: Ride, seat: Seat, card: Strength) -> Bool {
   attempt.place == before.place
     and attempt.lift == before.route[before.place]
     and every at, carrier in attempt.lift.carriers {
@@ -232,7 +234,7 @@ fn Ride.attempt_if_ready(self) -> Attempt? {
   Attempt { place: @place, lift, cards, moods: [a.mood, b.mood, c.mood] }
 }
 
-fn Ride.settle(edit self, take attempt: Attempt) {
+fn Ride.end_attempt(edit self, take attempt: Attempt) {
   proved require not @is_over()
 
   if attempt.held() { @place += 1 } else { @lives -= 1 }
@@ -286,7 +288,7 @@ pub fn Ride.drink(edit self, seat: Seat) fails Refusal {
   @drinks.push(Drink { attempt: @attempts.size, seat, card })
 }
 
-// The drinker gains the next bottle's card, that goes on record, and nothing else changes.
+// The drinker gains the next bottle's card, the drink is listed, and nothing else changes.
 spec fn is_drink(before: Ride, seat: Seat, after: Ride) -> Bool {
   card: Strength = before.crate.cards[before.drinks.size]
   after.drinks == before.drinks + [Drink { attempt: before.attempts.size, seat, card }]
@@ -339,7 +341,8 @@ pub fn Ride.after(self, seat: Seat, move: Move) -> Ride fails Refusal {
 
 // `choose` picks the card, from the sight that the drink leaves. The two moves share a function so
 // that its claim can span them, as the rule `stays_spent` needs when they're saved as one change.
-pub fn Ride.after_drink_and_play(self, seat: Seat, choose: fn(Sight) -> Strength) -> Ride fails Refusal {
+pub fn Ride.after_drink_and_play(self, seat: Seat, choose: fn(Sight) -> Strength) -> Ride
+    fails Refusal {
   claim if succeeds { @stays_spent_in(result) and result.route == @route }
 
   drunk = @after(seat, :drink)
@@ -384,7 +387,7 @@ fn gains_only_drinks(seat: Int, was: [Strength], now: [Strength], drinks: [Drink
   })
 }
 
-// The card that `seat` played in an attempt, which is either on record or the one that's under way.
+// The card that `seat` played in an attempt, which is either finished or under way.
 fn Ride.card_in_attempt(self, seat: Int, number: Int) -> Strength? {
   if @attempts.get(number) is some(attempt) {
     attempt.card_of(seat)

@@ -63,13 +63,13 @@ pub fn Ride.revealed(self) -> Reveal? {
   claim (result is not none) == (@lives == 0 or @place == @route.size)
 
   // It has every attempt, drink and hand, and no card is left face down.
-  claim if result is some(shown) {
-    shown.attempts == @attempts
-      and shown.drinks == @drinks
-      and shown.bottles_left == @bottles_left()
-      and shown.hands.size == @players.size
+  claim if result is some(revealed) {
+    revealed.attempts == @attempts
+      and revealed.drinks == @drinks
+      and revealed.bottles_left == @bottles_left()
+      and revealed.hands.size == @players.size
       and every seat, player in @players {
-        shown.hands[seat] == player.hand and player.face_down is none
+        revealed.hands[seat] == player.hand and player.face_down is none
       }
   }
 

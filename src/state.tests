@@ -207,7 +207,7 @@ fn away_bo_may(returned_seats: List<Seat>, ride: Ride, change: fn(edit Gig)) -> 
 
 fn waiting_for_bo() -> Ride { ride_so_far().after(2, :play(2)) }
 
-test "nobody comes back twice in one attempt, or without it going on record" {
+test "nobody comes back twice in one attempt, or without it being counted" {
   (was, now, is_fair) = each<(List<Seat>, List<Seat>, Bool)>(
     ([], [1], true),
     ([3], [3, 1], true),
@@ -231,8 +231,8 @@ test "only a first return or a new attempt restarts the minute" {
   })
 
   returned_seats: List<Seat> = each([], [1])
-  (move, settles) = each((Move.play(4), true), (Move.announce(:tired), false))
-  expect settles
+  (move, ends_attempt) = each((Move.play(4), true), (Move.announce(:tired), false))
+  expect ends_attempt
     == away_bo_may(returned_seats, waiting_for_bo().after(1, move), gig => gig.begin_attempt(now))
   expect not away_bo_may(returned_seats, waiting_for_bo(), gig => { gig.waiting_since = now })
 }
