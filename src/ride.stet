@@ -346,7 +346,16 @@ pub fn Ride.after_drink_and_play(self, seat: Seat, choose: fn(Sight) -> Strength
   claim if succeeds { @stays_spent_in(result) and result.route == @route }
 
   drunk = @after(seat, :drink)
-  drunk.after(seat, :play(choose(drunk.sight(seat))))
+  played = drunk.after(seat, :play(choose(drunk.sight(seat))))
+
+  // The drink adds only the card that it lists, and the play adds none.
+  prove played.drinks == drunk.drinks
+  prove played.drinks[@drinks.size..] == drunk.drinks[@drinks.size..]
+  prove every at, player in @players {
+    gains_only_drinks(at, player.hand, played.players[at].hand, played.drinks[@drinks.size..])
+  }
+
+  played
 }
 
 // Whether one legal move by `seat` turns this ride into `next`.
