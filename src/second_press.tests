@@ -169,6 +169,30 @@ test "a word can be said for the next lift a few seconds later, or at once after
   })
 }
 
+test "the wait after a word or a drink counts from its answer, however slow that is" {
+  set_time_limit(2m)
+  button = each(Button.tired, Button.drink)
+  play_stacked(() => {
+    crew = four_friends()
+    crew.lift([2, 3, 8])
+    cy = crew.tab(2)
+    cy.resize(1280, 800)
+    cy.set_network(:late_request(2s))
+    press(cy, css(button.selector))
+    wait(3s)
+    cy.set_network(:ok)
+    crew.lift([8, 6, 1])
+    before = crew.page(2)
+
+    // The first of these is 4 seconds after the answer, and the second is 7.
+    for makes_a_move in [false, true] {
+      wait(3s)
+      press_again(cy)
+      expect (crew.page(2) != before) == makes_a_move
+    }
+  })
+}
+
 test "pressing Enter on Play again does nothing, whether or not the card was the third" {
   set_time_limit(2m)
   is_third = each(false, true)
