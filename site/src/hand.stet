@@ -6,7 +6,7 @@ import ../../src/gigs { Bill }
 import ../../src/playing
 import ./bottle { Bottle }
 import ./pieces { StrengthCard, listed }
-import ./second_press { guard_spot }
+import ./second_press { guard_press }
 
 // A card can't be taken back, so it's picked first and then played.
 pub view Hand(bill: Bill, sight: Sight) {
@@ -25,18 +25,15 @@ pub view Hand(bill: Bill, sight: Sight) {
   </hgroup>
   <div class="hand">
     for at, strength in sight.hand key at {
-      <button
+      <HandButton
         class="plain"
         aria-label="Strength {strength}"
         aria-pressed={@may_play and @picked_at == at}
         disabled={not @may_play}
-        on.click={
-          guard_spot(event)
-          @picked_at = at
-        }
+        on.press={@picked_at = at}
       >
         <StrengthCard strength={strength}/>
-      </button>
+      </HandButton>
     }
   </div>
   <div class="row moves">
@@ -44,32 +41,31 @@ pub view Hand(bill: Bill, sight: Sight) {
       <MoodButton code={bill.code} sight={sight} mood={mood}/>
     }
     if @may_play and sight.bottles_per_drop > 0 {
-      <button
+      <HandButton
         class="drink"
         disabled={not sight.may_drink()}
-        on.click={
-          guard_spot(event)
-          await Server.playing.drink(bill.code, sight.outcomes.size)
-        }
+        on.press={await Server.playing.drink(bill.code, sight.outcomes.size)}
       >
         <Bottle is_empty={not sight.may_drink()}/>
         "Drink"
-      </button>
+      </HandButton>
     }
     if @picked is some(card) {
-      <button
+      <HandButton
         class="primary"
-        on.click={
-          guard_spot(event)
-          await Server.playing.play_card(bill.code, sight.outcomes.size, card)
-        }
+        on.press={await Server.playing.play_card(bill.code, sight.outcomes.size, card)}
       >
         "Play {card} face down"
-      </button>
+      </HandButton>
     } else {
       <button class="primary" disabled>{why_no_play(sight)}</button>
     }
   </div>
+}
+
+// A card or a move. Each that can be pressed is one of these, so that a second press does no harm.
+view HandButton(children: view(), on.press, ...button) {
+  <button ... on.click={await guard_press(event, () => await on.press())}>children()</button>
 }
 
 fn why_no_play(sight: Sight) -> Str {
@@ -96,16 +92,13 @@ fn what_follows(sight: Sight) -> Text {
 view MoodButton(code: Str, sight: Sight, mood: Mood) {
   live said = sight.figures[sight.seat].mood
 
-  <button
+  <HandButton
     class="{mood.name}"
     aria-pressed={@said == mood}
     disabled={@said is not none}
-    on.click={
-      guard_spot(event)
-      await Server.playing.announce(code, sight.outcomes.size, mood)
-    }
+    on.press={await Server.playing.announce(code, sight.outcomes.size, mood)}
   >
     <Icon name={if mood == :fresh { icons.zap } else { icons.battery_low }}/>
     "I'm {mood.name}"
-  </button>
+  </HandButton>
 }
