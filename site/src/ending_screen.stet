@@ -1,56 +1,57 @@
 // The ending, where the crew find out what everyone played.
-import router
 import ../../share/sight { Sight }
 import ../../src/gigs { Bill, EncoreOffer }
 import ../../src/hosting
 import ../../src/recap { Recap, Review }
 import ./bottle { Bottle }
-import ./pieces { MoodBadge, StrengthCard, name_at }
+import ./pieces { MoodBadge, StrengthCard, go_to_gig, name_at }
 import ./scene { Scene }
 import ./scoreboard { Scoreboard }
 
 pub view Ending(bill: Bill, sight: Sight, recap: Recap, encore: EncoreOffer?) {
-  live longest_bar = recap.reviews.map(review => max(review.total, review.weight)).max() else 1
-
-  fn go_to_encore() {
-    code = await Server.hosting.encore(bill.code)
-    router.push("/gigs/{code}")
-  }
-
-  fn host_new_gig() {
-    code = await Server.hosting.host()
-    router.push("/gigs/{code}")
-  }
-
   <title>"{bill.host}'s gig"</title>
   <header>
-    // The focus brings the news into view, wherever the player had scrolled to.
-    <hgroup tabindex="-1" autofocus>
-      if sight.lives > 0 {
-        <h1>"{bill.surfer.label} made the stage!"</h1>
-        <p>
-          "You finished with {sight.lives.with_noun("life", "lives")} left. Here's what it cost."
-        </p>
-      } else {
-        <h1>"{bill.surfer.label} hit the floor"</h1>
-        <p>
-          "You were {(sight.route.size - sight.place).with_noun("lift", "lifts")} from the stage. Here's where the strength went."
-        </p>
-      }
-    </hgroup>
-    if encore is some(offer) and offer.refusal is some(reason) {
-      <div class="closed-encore" role="status">
-        <strong>"You can't join {offer.host}'s encore."</strong>
-        <p class="muted">{reason}</p>
-      </div>
-      <button class="primary" on.click={await host_new_gig()}>"Host a new gig"</button>
-    } else {
-      <button class="primary" on.click={await go_to_encore()}>
-        if encore is some(offer) { "Join {offer.host}'s encore" } else { "Play an encore" }
-      </button>
-    }
+    <Headline bill={bill} sight={sight}/>
+    <Encore code={bill.code} encore={encore}/>
   </header>
   <Scene bill={bill} sight={sight}/>
+  <Totals recap={recap} has_water={sight.bottles_per_drop > 0}/>
+  <Reviews bill={bill} reviews={recap.reviews}/>
+  <Scoreboard bill={bill} tallies={recap.tallies}/>
+}
+
+view Headline(bill: Bill, sight: Sight) {
+  // The focus brings the news into view, wherever the player had scrolled to.
+  <hgroup tabindex="-1" autofocus>
+    if sight.lives > 0 {
+      <h1>"{bill.surfer.label} made the stage!"</h1>
+      <p>
+        "You finished with {sight.lives.with_noun("life", "lives")} left. Here's what it cost."
+      </p>
+    } else {
+      <h1>"{bill.surfer.label} hit the floor"</h1>
+      <p>
+        "You were {(sight.route.size - sight.place).with_noun("lift", "lifts")} from the stage. Here's where the strength went."
+      </p>
+    }
+  </hgroup>
+}
+
+view Encore(code: Str, encore: EncoreOffer?) {
+  if encore is some(offer) and offer.refusal is some(reason) {
+    <div class="closed-encore" role="status">
+      <strong>"You can't join {offer.host}'s encore."</strong>
+      <p class="muted">{reason}</p>
+    </div>
+    <button class="primary" on.click={go_to_gig(await Server.hosting.host())}>"Host a new gig"</button>
+  } else {
+    <button class="primary" on.click={go_to_gig(await Server.hosting.encore(code))}>
+      if encore is some(offer) { "Join {offer.host}'s encore" } else { "Play an encore" }
+    </button>
+  }
+}
+
+view Totals(recap: Recap, has_water: Bool) {
   <dl class="stats">
     <div>
       <dt>"Wasted effort"</dt>
@@ -60,7 +61,7 @@ pub view Ending(bill: Bill, sight: Sight, recap: Recap, encore: EncoreOffer?) {
     <div><dt>"Overdone"</dt><dd>"{recap.surplus}"</dd><dd>"above the weights"</dd></div>
     <div><dt>"In vain"</dt><dd>"{recap.lost_in_drops}"</dd><dd>"spent on drops"</dd></div>
     <div><dt>"Well spent"</dt><dd>"{recap.carried}"</dd><dd>"of weight carried"</dd></div>
-    if sight.bottles_per_drop > 0 {
+    if has_water {
       <div>
         <dt>"Water left"</dt>
         <dd class="watery">{recap.unopened_bottles.with_noun("bottle", "bottles")}</dd>
@@ -68,6 +69,11 @@ pub view Ending(bill: Bill, sight: Sight, recap: Recap, encore: EncoreOffer?) {
       </div>
     }
   </dl>
+}
+
+view Reviews(bill: Bill, reviews: [Review]) {
+  live longest_bar = reviews.map(review => max(review.total, review.weight)).max() else 1
+
   <div class="card stack">
     <hgroup>
       <h2>"Every card, face up"</h2>
@@ -76,12 +82,11 @@ pub view Ending(bill: Bill, sight: Sight, recap: Recap, encore: EncoreOffer?) {
       </p>
     </hgroup>
     <ol>
-      for at, review in recap.reviews key at {
+      for at, review in reviews key at {
         <ReviewRow bill={bill} review={review} longest_bar={@longest_bar} style.--order={at}/>
       }
     </ol>
   </div>
-  <Scoreboard bill={bill} tallies={recap.tallies}/>
 }
 
 view ReviewRow(bill: Bill, review: Review, longest_bar: Int, ...li) {

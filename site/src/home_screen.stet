@@ -1,12 +1,12 @@
 // The first screen, where a player hosts a gig, joins one, or goes back to one.
 import calls
-import router
 import ../../src/account
 import ../../src/hosting
 import ../../src/my_gigs
 import ./gig_lists { OpenGigs, PastGigs }
 import ./layout { Layout }
 import ./own_record { OwnRecord }
+import ./pieces { go_to_gig }
 import ./poster { Poster }
 
 view HomeScreen() at "/" in Layout {
@@ -50,8 +50,6 @@ view HomeScreen() at "/" in Layout {
   <OwnRecord record={@record}/>
   <PastGigs listings={@listings}/>
 }
-
-fn go_to_gig(code: Text) { router.push("/gigs/{code}") }
 
 // People add spaces, dashes and full stops, and some of those can't go in an address.
 fn find_gig(code: Text) {

@@ -1,4 +1,5 @@
-// Small things that several of a gig's screens show.
+// Small things that several screens use.
+import router
 import ../../share/game { Mood }
 import ../../src/gigs { Bill }
 
@@ -19,3 +20,5 @@ pub fn listed(names: [Text]) -> Text {
   last = names.last() else return "nobody"
   if names.size == 1 { last } else { "{names[..names.size - 1].join(", ")} and {last}" }
 }
+
+pub fn go_to_gig(code: Text) { router.push("/gigs/{code}") }
