@@ -3,7 +3,6 @@
 import server/access_test { Customer }
 import server/request_search
 import server/scenarios { TestClient, anonymous, wait }
-import server/two_worlds
 import ./helpers { Crew, four_friends, joined }
 import ./lobby
 import ./playing

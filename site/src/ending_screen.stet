@@ -25,9 +25,7 @@ view Headline(bill: Bill, sight: Sight) {
   <hgroup tabindex="-1" autofocus>
     if sight.lives > 0 {
       <h1>"{bill.surfer.label} made the stage!"</h1>
-      <p>
-        "You finished with {sight.lives.with_noun("life", "lives")} left. Here's what it cost."
-      </p>
+      <p>"You finished with {sight.lives.with_noun("life", "lives")} left. Here's what it cost."</p>
     } else {
       <h1>"{bill.surfer.label} hit the floor"</h1>
       <p>
@@ -43,7 +41,9 @@ view Encore(code: Str, encore: EncoreOffer?) {
       <strong>"You can't join {offer.host}'s encore."</strong>
       <p class="muted">{reason}</p>
     </div>
-    <button class="primary" on.click={go_to_gig(await Server.hosting.host())}>"Host a new gig"</button>
+    <button class="primary" on.click={go_to_gig(await Server.hosting.host())}>
+      "Host a new gig"
+    </button>
   } else {
     <button class="primary" on.click={go_to_gig(await Server.hosting.encore(code))}>
       if encore is some(offer) { "Join {offer.host}'s encore" } else { "Play an encore" }

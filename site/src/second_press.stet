@@ -38,7 +38,9 @@ task expire {
 
 // Draws nothing. It sees each click before any button does.
 pub view SecondPressGuard() {
-  task listen { document.on_click(click => drop_if_second_press(click), capture: true) }
+  task listen {
+    document.on_click(click => drop_if_second_press(click), capture: true)
+  }
 }
 
 // A press elsewhere shows that the player has moved on. Picking a card isn't a move, and the hand
