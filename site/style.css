@@ -17,6 +17,7 @@
   --font-heading: "Avenir Next Condensed", "Roboto Condensed", "Arial Narrow", "Liberation Sans Narrow", sans-serif;
   --ink: #1a0f2b;
   --spotlight: #ffd84d;
+  --neon: #ff4fa3;
   --card-back: #c2226f;
   --card-height: clamp(3.5rem, min(14vw, 8.5vh), 4.75rem);
   --held: #5ef2a8;

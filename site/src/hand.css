@@ -1,7 +1,7 @@
 .hand { display: flex; flex-wrap: wrap; gap: 0.6rem 0.45rem }
 .hand button { width: auto; padding: 0; border-radius: 8px; transition: translate 0.12s }
 .hand button:disabled { opacity: 0.75 }
-.hand button[aria-pressed=true]:enabled { translate: 0 -8px; box-shadow: 0 0 0 3px var(--card), 0 0 0 6px #ff4fa3 }
+.hand button[aria-pressed=true]:enabled { translate: 0 -8px; box-shadow: 0 0 0 3px var(--card), 0 0 0 6px var(--neon) }
 
 /* If the button itself rose, it would slip out from under the pointer at its edge, and flicker. */
 .hand :global(.playing-card) { transition: translate 0.12s }

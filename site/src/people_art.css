@@ -10,7 +10,7 @@
 .name { fill: #fff; font-size: 17px; font-weight: 600 }
 .name.you { fill: var(--spotlight) }
 
-.pixie { color: #ff4fa3; --skin: #ffd3b0; --hair: #5ef2d6 }
+.pixie { color: var(--neon); --skin: #ffd3b0; --hair: #5ef2d6 }
 .dex { color: #ffd84d; --skin: #b9784e; --hair: #b388ff }
 .big_lou { color: #ff7a45; --skin: #e8ac82; --hair: #e9e4f2 }
 .skin { stroke: var(--skin) }

@@ -13,7 +13,7 @@ li { margin: 0 }
   font: 1.2rem var(--font-heading);
 }
 
-.weights .yours { border: 3px solid #ff4fa3 }
+.weights .yours { border: 3px solid var(--neon) }
 .weights .done { opacity: 0.35 }
 .weights [aria-current] { background: var(--spotlight); color: var(--ink) }
 

@@ -7,7 +7,7 @@ hgroup { min-width: 0; outline: none }
 
 .supplies { display: grid; flex: none; gap: 0.25rem; justify-items: end }
 
-.lives { display: flex; gap: 0.2rem; color: #ff4fa3 }
+.lives { display: flex; gap: 0.2rem; color: var(--neon) }
 .lives :global(svg) { width: clamp(1.4rem, 4vw, 2rem); height: auto; fill: currentColor }
 .lives .spent { color: #6d5a8c }
 .lives .spent :global(svg) { fill: none }

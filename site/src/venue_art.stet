@@ -26,11 +26,11 @@ pub view Crowd(width: Int) {
 }
 
 pub view Stage() {
-  <path d="M60 -10L-420 296H-120Z" fill="#ff4fa3" opacity="0.1"/>
+  <path d="M60 -10L-420 296H-120Z" style.fill="var(--neon)" opacity="0.1"/>
   <path d="M170 -10L-760 296H-500Z" fill="#5ed7f2" opacity="0.06"/>
   <path d="M100 -20L5 222H150Z" fill="#ffd84d" opacity="0.2"/>
   <rect y="222" width="900" height="74" fill="#1b0f30"/>
-  <rect x="-6" y="218" width="906" height="8" rx="3" fill="#ff4fa3"/>
+  <rect x="-6" y="218" width="906" height="8" rx="3" style.fill="var(--neon)"/>
   <text x="104" y="270" fill="#ff9fcb" font-size="22" font-weight="700" letter-spacing="6">
     "STAGE"
   </text>
