@@ -16,10 +16,11 @@ A *gig* is one game, its *crew* are those in its line, and an *attempt* is one t
 - **Secrets.** Until the game ends, nobody, not even the host, is told anything of another's cards,
   dealt or drawn, held or played, beyond the posted weights, how many each holds, who has played,
   the words said, whether each lift held, how many bottles are left, and who drank in each attempt.
-  Nor is anyone told a drop's best total, or whether it was hopeless.
-- **Outsiders.** A visitor can only read the rules, sign up and sign in. Someone who is signed in and
-  has a gig's code can see who hosts it and how many are in line, and can join until the deal. They
-  see nothing else of it.
+  The crew see all of that, the line, and their own cards. Nobody is told a drop's best total before
+  the end, or whether it was hopeless.
+- **Access.** Nobody is in charge of the site. A visitor can only read the rules, sign up and sign
+  in. Anyone who is signed in can host a gig. With a gig's code, they can see who hosts it and how
+  many are in line, and can join until the deal, but they see nothing else of it from outside.
 - **A record** is shown only to its own player. It counts an attempt once, when the third card is
   down, and only for its three carriers. Perfect and waste wait for the game's ending, even if it
   never comes, since they'd tell a carrier what the other two cards add up to.
@@ -58,7 +59,7 @@ A *gig* is one game, its *crew* are those in its line, and an *attempt* is one t
 - After a drop, the same three try the same weight again.
 - The crew start with no water. Each drop that doesn't end the game brings them the 0 to 3 bottles
   that the host picked, which are shared and keep until the end. A new gig has 2 for each drop, and
-  one that was saved before there was water has 0. With 0, the game shows nothing of water.
+  one that was saved before there was water has 0. With 0, a dealt game shows nothing of water.
 - A carrier who hasn't yet played may drink, which costs no word and changes no timer. It gives them
   an ordinary card from 4 to 9, each equally likely whatever has been dealt or played.
 - A drink is refused in the same words whenever playing a card from that hand would be. Otherwise a

@@ -1,8 +1,9 @@
 // The figures here come from the game that's set out in stacked_deck.tests.
-import test_tabs { BrowserTab, css }
+import test_tabs { BrowserTab, css, open_tab }
 import server/scenarios { wait }
-import ./helpers { four_friends, joined, lined_up, play_card, shown, shows_water }
+import ./helpers { four_friends, joined, lined_up, play_card, shown, shows_water, sign_up_by_form }
 import ./lobby
+import ./main { play_shuffled }
 import ./stacked_deck { play_stacked }
 
 with scenarios, test_tabs
@@ -134,6 +135,26 @@ test "a hidden tab's title says when it's the player's lift" {
     crew.lift([5, 6, 7])
     wait(10s)
     expect di.title() == "Your lift!"
+  })
+}
+
+test "a newcomer gets to their first lift by the steps in README.md" {
+  play_shuffled(() => {
+    ann = open_tab("/")
+    sign_up_by_form(ann, "Ann")
+    for button in ["Host a gig", "Add a roadie", "Add a roadie", "Deal the cards"] {
+      ann.click(button)
+      wait(1s)
+    }
+
+    expect ann.is_visible("Lift 1 of 7") and shown(ann, ".crew strong") == "You | Amp | Fuzz"
+    hand = ann.texts(css(".hand button"))
+    expect hand.size == 9
+    wait(2s)
+    ann.click(css(".hand button:nth-child(5)"))
+    ann.click("Play {hand[4]} face down")
+    wait(3s)
+    expect ["It held!", "Dropped!"].any(news => shown(ann, ".news").starts_with(news))
   })
 }
 
